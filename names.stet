@@ -1,0 +1,24 @@
+// Cleans names, so that a collector can read them.
+
+// Returns a name that has only ASCII letters, digits, `_` and `:`, and doesn't start with a digit.
+// Each other character becomes `_`, and a leading digit gets a `_` before it.
+pub fn clean_family(name: Str) -> Text { clean(name, allows_colon: true) }
+
+// Cleans as for a family, except that a label can't have `:`, and starts with at most one `_`.
+// Collectors keep labels that start with two for themselves, and `__name__` would rename a series.
+pub fn clean_label(name: Str) -> Text {
+  spelling = clean(name, allows_colon: false)
+  underscores = spelling.bytes.find_where(byte => byte != '_') else spelling.size
+  spelling[max(underscores - 1, 0)..]
+}
+
+fn clean(name: Str, allows_colon: Bool) -> Text {
+  var spelling = ""
+  for char in name.chars {
+    if spelling.is_empty() and char is '0'..='9' { spelling.push('_') }
+    is_allowed = char is 'a'..='z' | 'A'..='Z' | '0'..='9' or (allows_colon and char == ':')
+    spelling.push_char(if is_allowed { char } else { '_' })
+  }
+
+  spelling
+}
