@@ -13,3 +13,8 @@
 5. Different names that would clean to the same spelling are reported as a conflict, and never merged.
 6. The same measurements give the same page, in whatever order they arrive.
 7. Each bucket line is the running total up to its bound, and the last one equals the histogram's count.
+
+## Other rules
+- A Problem names a bad sample by its position, and never quotes label values, which may be private.
+- Help text is trimmed. If components word it differently, the page has each wording, sorted and joined by ` / `.
+- A family with no samples still gets its `# HELP` and `# TYPE` lines.

@@ -1,0 +1,77 @@
+import metricspage { Component, Family, Problem }
+import ./helpers { component, count, counter, lines, text_of }
+
+expect text_of([]) == ""
+
+test "families, labels and series are in order, under clean names" {
+  var web = Component { name: "web" }
+  web.add(counter("http.requests", ["url.path", "method"]), [
+    count(["/b", "GET"], 2),
+    count(["/a", "PUT"], 3),
+    count(["/a", "GET"], 1),
+  ])
+  web.add(Family { name: "http_errors", kind: :counter, help: "Failed requests." }, [count([], 0)])
+
+  expect text_of([web]) == lines([
+    "# HELP http_errors Failed requests.",
+    "# TYPE http_errors counter",
+    "http_errors 0",
+    "# TYPE http_requests counter",
+    `http_requests{method="GET",url_path="/a"} 1`,
+    `http_requests{method="GET",url_path="/b"} 2`,
+    `http_requests{method="PUT",url_path="/a"} 3`,
+  ])
+}
+
+test "components share a family, even if they list its labels in another order" {
+  var web = component("web", counter("jobs", ["queue", "state"]), [count(["mail", "done"], 1)])
+  web.add(counter("logins"), [count([], 7)])
+  worker = component("worker", counter("jobs", ["state", "queue"]), [
+    count(["done", "mail"], 10),
+    count(["mail", "done"], 100),
+  ])
+
+  expect text_of([web, worker]) == lines([
+    "# TYPE jobs counter",
+    `jobs{queue="done",state="mail"} 100`,
+    `jobs{queue="mail",state="done"} 11`,
+    "# TYPE logins counter",
+    "logins 7",
+  ])
+}
+
+test "a total is exact beyond 64 bits" {
+  most = count([], Int.max_value())
+  expect text_of([component("web", counter("bytes"), [most, most, most])])
+    == lines(["# TYPE bytes counter", "bytes 27670116110564327421"])
+}
+
+test "each wording of a family's help is kept once" {
+  components = ["Jobs run.", "", "Finished jobs.", " Jobs run.\n"].map(help => {
+    component("worker", Family { name: "jobs", kind: :counter, help })
+  })
+
+  expect text_of(components)
+    == lines(["# HELP jobs Finished jobs. / Jobs run.", "# TYPE jobs counter"])
+}
+
+test "help and label values can't forge a line" {
+  family = Family { name: "hits", kind: :counter, help: "a\\b \"c\"\nhits 9", labels: ["path"] }
+  expect text_of([component("web", family, [count(["é\\\"} 1\nhits 9"], 1)])]) == lines([
+    `# HELP hits a\\b "c"\nhits 9`,
+    "# TYPE hits counter",
+    `hits{path="é\\\"} 1\nhits 9"} 1`,
+  ])
+}
+
+test "a bad sample is refused, with where it came from" {
+  hits = counter("web.hits", ["path"])
+  expect text_of([
+    component("web", hits, [count(["/"], 1), count(each([], ["/", "/"]), 1)]),
+  ]) fails Problem { component: "web", family: "web.hits", reason: :wrong_label_count(1) }
+  expect text_of([component("web", hits, [count(["/"], -1)])]) fails Problem {
+    component: "web",
+    family: "web.hits",
+    reason: :negative_count(0),
+  }
+}

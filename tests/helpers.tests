@@ -1,0 +1,16 @@
+import metricspage { Component, Family, Metric, Sample, render }
+
+pub fn counter(name: Str, labels: List<Text> = []) -> Family {
+  Family { name, kind: :counter, labels }
+}
+
+pub fn count(labels: List<Text>, count: Int) -> Sample { Sample { labels, value: :count(count) } }
+
+// A component that has just one family.
+pub fn component(name: Str, family: Family, samples: List<Sample> = []) -> Component {
+  Component { name, metrics: [Metric { family, samples }] }
+}
+
+pub fn text_of(components: [Component]) -> Text { render(components).text }
+
+pub fn lines(each_line: [Str]) -> Text { each_line.join("\n") + "\n" }
