@@ -18,3 +18,4 @@
 - A Problem names a bad sample by its position, and never quotes label values, which may be private.
 - Help text is trimmed. If components word it differently, the page has each wording, sorted and joined by ` / `.
 - A family with no samples still gets its `# HELP` and `# TYPE` lines.
+- Labels conflict only within one family. Two families may each have their own spelling of a label.

@@ -2,7 +2,7 @@
 
 import ./metricspage { Component, Family, Kind, Metric, Sample }
 import ./names
-import ./problem { Problem, Reason }
+import ./problem { Conflict, Problem, Reason }
 import ./series { Row }
 
 // A family with all its components' samples. Its names are clean, its labels are in order of name,
@@ -11,6 +11,9 @@ pub data MergedFamily { name: Text, kind: Kind, help: Text, labels: List<Text>, 
 
 // A metric, and the component that it came from.
 data Source { component: Str, metric: read Metric }
+
+// A name as it was declared, and a spelling that it needs to itself on the page.
+data Need { source: Source, given: Str, spelling: Text }
 
 // Returns the families in order of their clean names.
 pub fn merge(components: [Component]) -> List<MergedFamily> fails Problem {
@@ -21,9 +24,82 @@ pub fn merge(components: [Component]) -> List<MergedFamily> fails Problem {
 
   sources.sort_by(source => source.metric.family.name[..])
   groups = sources.chunks_by(source => source.metric.family.name[..])
+  for group in groups { check_declarations(group) }
+  check_family_names(groups.map(group => group[0]))
+
   var merged = groups.map(group => merge_one(group))
   merged.sort_by(family => family.name[..])
   merged
+}
+
+// Checks that the sources which declare one name are each sound, and agree with each other.
+fn check_declarations(sources: [Source]) fails Problem {
+  for source in sources {
+    if declaration_fault(source.metric.family) is some(reason) { fail source.problem(reason) }
+  }
+
+  check_label_names(sources)
+
+  first = sources[0]
+  for source in sources[1..] {
+    if source.metric.family.kind != first.metric.family.kind {
+      fail source.problem(:different_kind(first.component))
+    }
+
+    if source.metric.family.labels.sorted() != first.metric.family.labels.sorted() {
+      fail source.problem(:different_labels(first.component))
+    }
+  }
+}
+
+fn declaration_fault(family: Family) -> Reason? {
+  if family.name.is_empty() { return :empty_name }
+  var seen = Set<Str>()
+  for label in family.labels {
+    if label.is_empty() { return :empty_label }
+    if seen.has(label) { return :repeated_label(label) }
+    seen.add(label)
+  }
+
+  none
+}
+
+// Looks across all of a family's sources, since two components may each spell a label their own
+// way.
+fn check_label_names(sources: [Source]) fails Problem {
+  var seen = Set<Str>(), needs = List<Need>()
+  for source in sources {
+    for label in source.metric.family.labels {
+      if seen.has(label) { continue }
+      seen.add(label)
+      needs.push(Need { source, given: label, spelling: names.clean_label(label) })
+    }
+  }
+
+  if find_conflict(needs) is some((source, conflict)) {
+    fail source.problem(:label_conflict(conflict))
+  }
+}
+
+// Takes one source for each family.
+fn check_family_names(sources: [Source]) fails Problem {
+  var needs = List<Need>()
+  for source in sources {
+    name = source.metric.family.name
+    needs.push(Need { source, given: name, spelling: names.clean_family(name) })
+  }
+
+  if find_conflict(needs) is some((source, conflict)) {
+    fail source.problem(:name_conflict(conflict))
+  }
+}
+
+// Returns a conflict, and the source of its second name.
+fn find_conflict(needs: [Need]) -> (Source, Conflict)? {
+  (earlier, later) = try names.find_clash(needs.map(need => need.spelling[..]))
+  first = needs[earlier]
+  second = needs[later]
+  (second.source, Conflict { first: first.given, second: second.given, spelling: second.spelling })
 }
 
 // Merges the sources that declare one name.

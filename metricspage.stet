@@ -9,6 +9,7 @@ import ./text_format
 
 pub type Problem = problem.Problem
 pub type Reason = problem.Reason
+pub type Conflict = problem.Conflict
 
 // The Content-Type header to serve a page with.
 pub const content_type = "text/plain; version=0.0.4; charset=utf-8"

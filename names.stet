@@ -1,4 +1,4 @@
-// Cleans names, so that a collector can read them.
+// Cleans names so that a collector can read them, and finds those that then clash.
 
 // Returns a name that has only ASCII letters, digits, `_` and `:`, and doesn't start with a digit.
 // Each other character becomes `_`, and a leading digit gets a `_` before it.
@@ -21,4 +21,15 @@ fn clean(name: Str, allows_colon: Bool) -> Text {
   }
 
   spelling
+}
+
+// Returns the positions of two spellings that are the same, if there are any.
+pub fn find_clash(spellings: [Str]) -> (Int, Int)? {
+  var seen = Map<Str, Int>()
+  for at, spelling in spellings {
+    if seen.get(spelling) is some(earlier) { return (earlier, at) }
+    seen[spelling] = at
+  }
+
+  none
 }

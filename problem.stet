@@ -3,8 +3,27 @@
 // `family` is the name as it was declared, before any cleaning.
 pub data Problem { component: Text, family: Text, reason: Reason }
 
-// A sample is named by its position in its Metric, since its label values may be private.
-pub type Reason = wrong_label_count(Int) | negative_count(Int)
+pub type Reason =
+  | empty_name
+  | empty_label
+  | repeated_label(Text)
+  | name_conflict(Conflict)
+  | label_conflict(Conflict)
+  // These hold the name of the component that declared the family another way.
+  | different_kind(Text)
+  | different_labels(Text)
+  // These hold the sample's position in its Metric, since its label values may be private.
+  | wrong_label_count(Int)
+  | negative_count(Int)
+
+// Two different names that would have the same spelling on the page.
+pub data Conflict { first: Text, second: Text, spelling: Text }
+
+Conflict is Shown {
+  fn text(self) -> Text {
+    "\"{@first}\" and \"{@second}\" would both be written as {@spelling}"
+  }
+}
 
 Problem is Shown {
   fn text(self) -> Text {
@@ -14,6 +33,13 @@ Problem is Shown {
 
 fn explain(reason: Reason) -> Text {
   match reason {
+    :empty_name => "its name is empty"
+    :empty_label => "a label's name is empty"
+    :repeated_label(label) => "it lists the label \"{label}\" twice"
+    :name_conflict(conflict) => "the names {conflict}"
+    :label_conflict(conflict) => "the labels {conflict}"
+    :different_kind(other) => "component \"{other}\" declares it as another kind"
+    :different_labels(other) => "component \"{other}\" declares it with other labels"
     :wrong_label_count(at) => "samples[{at}] doesn't have one value for each label"
     :negative_count(at) => "samples[{at}] has a negative count"
   }

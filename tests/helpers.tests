@@ -14,3 +14,9 @@ pub fn component(name: Str, family: Family, samples: List<Sample> = []) -> Compo
 pub fn text_of(components: [Component]) -> Text { render(components).text }
 
 pub fn lines(each_line: [Str]) -> Text { each_line.join("\n") + "\n" }
+
+// The message of the Problem that the components cause.
+pub fn refusal(components: [Component]) -> Text {
+  _ = render(components) catch problem { return "{problem}" }
+  "no problem"
+}
