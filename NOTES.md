@@ -19,3 +19,4 @@
 - Help text is trimmed. If components word it differently, the page has each wording, sorted and joined by ` / `.
 - A family with no samples still gets its `# HELP` and `# TYPE` lines.
 - Labels conflict only within one family. Two families may each have their own spelling of a label.
+- A gauge may be NaN or infinite, and one NaN makes its whole series NaN. Negative zero is written as `0`.

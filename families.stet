@@ -140,9 +140,14 @@ fn Source.add_rows(self, edit rows: List<Row>) fails Problem {
 
 fn sample_fault(family: Family, sample: Sample, position: Int) -> Reason? {
   if sample.labels.size != family.labels.size { return :wrong_label_count(position) }
-  match sample.value {
-    :count(count) => if count < 0 { :negative_count(position) } else { none }
+  is_valid = match sample.value {
+    :count(count) if family.kind is :counter => count >= 0
+    :number(number) if family.kind is :float_counter => number >= 0.0
+    :number(_) if family.kind is :gauge(_) => true
+    else => return :wrong_value_kind(position)
   }
+
+  if is_valid { none } else { :invalid_count(position) }
 }
 
 fn Source.problem(self, take reason: Reason) -> Problem {

@@ -17,12 +17,19 @@ pub const content_type = "text/plain; version=0.0.4; charset=utf-8"
 // Declares a metric. Its name and its labels' names are cleaned when the page is written.
 pub data Family { name: Text, kind: Kind, help: Text = "", labels: List<Text> = [] }
 
-pub type Kind = counter
+pub type Kind =
+  | counter         // Takes `:count` values, and its totals are exact.
+  | float_counter   // Takes `:number` values that aren't negative, such as seconds of CPU time.
+  | gauge(Combine)  // Takes any `:number` values.
+
+// How a gauge's samples become one value when they share a series. A sum suits queue lengths, but
+// would make nonsense of temperatures. A NaN among the samples always gives NaN.
+pub type Combine = sum | min | max
 
 // A current measurement. `labels` has a value for each of its family's labels, in that order.
 pub data Sample { labels: List<Text> = [], value: Value }
 
-pub type Value = count(Int)
+pub type Value = count(Int) | number(F64)
 
 // One family's samples, from one component.
 pub data Metric { family: Family, samples: List<Sample> }
@@ -41,7 +48,7 @@ pub data Page { text: Text }
 pub fn render(components: [Component]) -> Page fails Problem {
   var page = Page { text: "" }
   for family in families.merge(components) {
-    text_format.write_family(edit page.text, family, series.merge(family.rows))
+    text_format.write_family(edit page.text, family, series.merge(family.kind, family.rows))
   }
 
   page

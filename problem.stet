@@ -14,7 +14,8 @@ pub type Reason =
   | different_labels(Text)
   // These hold the sample's position in its Metric, since its label values may be private.
   | wrong_label_count(Int)
-  | negative_count(Int)
+  | wrong_value_kind(Int)
+  | invalid_count(Int)
 
 // Two different names that would have the same spelling on the page.
 pub data Conflict { first: Text, second: Text, spelling: Text }
@@ -41,6 +42,7 @@ fn explain(reason: Reason) -> Text {
     :different_kind(other) => "component \"{other}\" declares it as another kind"
     :different_labels(other) => "component \"{other}\" declares it with other labels"
     :wrong_label_count(at) => "samples[{at}] doesn't have one value for each label"
-    :negative_count(at) => "samples[{at}] has a negative count"
+    :wrong_value_kind(at) => "samples[{at}] has a value for another kind of family"
+    :invalid_count(at) => "samples[{at}] has a count that's negative or NaN"
   }
 }

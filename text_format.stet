@@ -1,6 +1,7 @@
 // Writes the lines of the Prometheus text format, version 0.0.4.
 
 import ./families { MergedFamily }
+import ./metricspage { Kind }
 import ./series { Series }
 
 const special_in_help = ascii_set("\\\n")
@@ -13,12 +14,26 @@ pub fn write_family(edit out: Text, family: MergedFamily, all_series: [Series]) 
     out.push('\n')
   }
 
-  out.add("# TYPE {family.name} counter\n")
+  out.add("# TYPE {family.name} {type_name(family.kind)}\n")
   for series in all_series {
     out.add(family.name)
     write_braced(edit out, label_pairs(family.labels, series.labels))
-    out.add(" {series.count}\n")
+    match family.kind {
+      :counter => out.add(" {series.total.counts[0]}\n")
+      :float_counter | :gauge(_) => out.add(" {number_text(series.total.number)}\n")
+    }
   }
+}
+
+table type_name(kind: Kind) -> Str {
+  :counter or :float_counter => "counter"
+  :gauge(_)                  => "gauge"
+}
+
+// Uses the fewest digits that read back as the same number.
+fn number_text(number: F64) -> Text {
+  if number.is_finite() { return "{number}" }
+  if number.is_nan() { "NaN" } else if number > 0.0 { "+Inf" } else { "-Inf" }
 }
 
 // Returns text such as `method="GET",path="/"`.

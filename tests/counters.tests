@@ -72,6 +72,6 @@ test "a bad sample is refused, with where it came from" {
   expect text_of([component("web", hits, [count(["/"], -1)])]) fails Problem {
     component: "web",
     family: "web.hits",
-    reason: :negative_count(0),
+    reason: :invalid_count(0),
   }
 }

@@ -20,3 +20,7 @@ pub fn refusal(components: [Component]) -> Text {
   _ = render(components) catch problem { return "{problem}" }
   "no problem"
 }
+
+pub fn number(labels: List<Text>, number: F64) -> Sample {
+  Sample { labels, value: :number(number) }
+}
