@@ -42,26 +42,51 @@ fn check_declarations(sources: [Source]) fails Problem {
 
   first = sources[0]
   for source in sources[1..] {
-    if source.metric.family.kind != first.metric.family.kind {
-      fail source.problem(:different_kind(first.component))
-    }
+    if disagreement(first, source.metric.family) is some(reason) { fail source.problem(reason) }
+  }
+}
 
-    if source.metric.family.labels.sorted() != first.metric.family.labels.sorted() {
-      fail source.problem(:different_labels(first.component))
+fn disagreement(first: Source, family: Family) -> Reason? {
+  expected = first.metric.family
+  if family.kind != expected.kind {
+    are_histograms = family.kind is :histogram(_) and expected.kind is :histogram(_)
+    return if are_histograms {
+      :different_bounds(first.component)
+    } else {
+      :different_kind(first.component)
     }
   }
+
+  if family.labels.sorted() != expected.labels.sorted() {
+    return :different_labels(first.component)
+  }
+
+  none
 }
 
 fn declaration_fault(family: Family) -> Reason? {
   if family.name.is_empty() { return :empty_name }
+  if family.kind is :histogram(bounds) and not are_finite_and_rising(bounds) {
+    return :invalid_bounds
+  }
+
   var seen = Set<Str>()
   for label in family.labels {
     if label.is_empty() { return :empty_label }
+    if names.is_reserved(names.clean_label(label), family.kind) { return :reserved_label(label) }
     if seen.has(label) { return :repeated_label(label) }
     seen.add(label)
   }
 
   none
+}
+
+fn are_finite_and_rising(bounds: [F64]) -> Bool {
+  for at, bound in bounds {
+    if not bound.is_finite() or (at > 0 and bound <= bounds[at - 1]) { return false }
+  }
+
+  true
 }
 
 // Looks across all of a family's sources, since two components may each spell a label their own
@@ -85,8 +110,10 @@ fn check_label_names(sources: [Source]) fails Problem {
 fn check_family_names(sources: [Source]) fails Problem {
   var needs = List<Need>()
   for source in sources {
-    name = source.metric.family.name
-    needs.push(Need { source, given: name, spelling: names.clean_family(name) })
+    family = source.metric.family
+    for spelling in names.spellings(names.clean_family(family.name), family.kind) {
+      needs.push(Need { source, given: family.name, spelling })
+    }
   }
 
   if find_conflict(needs) is some((source, conflict)) {
@@ -134,7 +161,7 @@ fn Source.add_rows(self, edit rows: List<Row>) fails Problem {
   order.sort_by(at => names.clean_label(family.labels[at]))
   for position, sample in @metric.samples {
     if sample_fault(family, sample, position) is some(reason) { fail @problem(reason) }
-    rows.push(Row { labels: order.map(at => sample.labels[at][..]), value: sample.value })
+    rows.push(Row.new(order.map(at => sample.labels[at][..]), sample.value))
   }
 }
 
@@ -144,6 +171,10 @@ fn sample_fault(family: Family, sample: Sample, position: Int) -> Reason? {
     :count(count) if family.kind is :counter => count >= 0
     :number(number) if family.kind is :float_counter => number >= 0.0
     :number(_) if family.kind is :gauge(_) => true
+    :buckets(buckets) if family.kind is :histogram(bounds) => {
+      if buckets.counts.size != bounds.size + 1 { return :wrong_bucket_count(position) }
+      buckets.counts.all(count => count >= 0)
+    }
     else => return :wrong_value_kind(position)
   }
 

@@ -18,9 +18,10 @@ pub const content_type = "text/plain; version=0.0.4; charset=utf-8"
 pub data Family { name: Text, kind: Kind, help: Text = "", labels: List<Text> = [] }
 
 pub type Kind =
-  | counter         // Takes `:count` values, and its totals are exact.
-  | float_counter   // Takes `:number` values that aren't negative, such as seconds of CPU time.
+  | counter  // Takes `:count` values, and its totals are exact.
+  | float_counter  // Takes `:number` values that aren't negative, such as seconds of CPU time.
   | gauge(Combine)  // Takes any `:number` values.
+  | histogram(List<F64>)  // Takes `:buckets`. Holds their upper bounds, finite and rising.
 
 // How a gauge's samples become one value when they share a series. A sum suits queue lengths, but
 // would make nonsense of temperatures. A NaN among the samples always gives NaN.
@@ -29,7 +30,12 @@ pub type Combine = sum | min | max
 // A current measurement. `labels` has a value for each of its family's labels, in that order.
 pub data Sample { labels: List<Text> = [], value: Value }
 
-pub type Value = count(Int) | number(F64)
+pub type Value = count(Int) | number(F64) | buckets(Buckets)
+
+// `counts` has the number of observations that fell in each bucket alone, and not running totals.
+// It has one for each bound, and then one for what was above them all. `sum` is the sum of the
+// observed values.
+pub data Buckets { counts: List<Int>, sum: F64 }
 
 // One family's samples, from one component.
 pub data Metric { family: Family, samples: List<Sample> }

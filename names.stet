@@ -1,5 +1,9 @@
 // Cleans names so that a collector can read them, and finds those that then clash.
 
+import ./metricspage { Kind }
+
+pub const bound_label = "le"
+
 // Returns a name that has only ASCII letters, digits, `_` and `:`, and doesn't start with a digit.
 // Each other character becomes `_`, and a leading digit gets a `_` before it.
 pub fn clean_family(name: Str) -> Text { clean(name, allows_colon: true) }
@@ -21,6 +25,16 @@ fn clean(name: Str, allows_colon: Bool) -> Text {
   }
 
   spelling
+}
+
+// The names that a family's lines use, which no other family may.
+pub fn spellings(name: Str, kind: Kind) -> List<Text> {
+  if kind is :histogram(_) { [name, "{name}_bucket", "{name}_sum", "{name}_count"] } else { [name] }
+}
+
+// Whether the page may add a label with this clean name to such a family's lines.
+pub fn is_reserved(label: Str, kind: Kind) -> Bool {
+  label == bound_label and kind is :histogram(_)
 }
 
 // Returns the positions of two spellings that are the same, if there are any.

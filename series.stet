@@ -3,13 +3,21 @@
 import math
 import ./metricspage { Combine, Kind, Value }
 
-// A sample, with its label values in the page's order.
-pub data Row { labels: List<Str>, value: read Value }
+// A sample, with its label values in the page's order. An integer counter has one count. A
+// histogram has one for each bucket, with its sum in `number`. The other kinds use only `number`.
+pub data Row { labels: List<Str>, counts: List<Int> = [], number: F64 = 0.0 }
+
+pub fn Row.new(take labels: List<Str>, value: Value) -> Row {
+  match value {
+    :count(count) => Row { labels, counts: [count] }
+    :number(number) => Row { labels, number }
+    :buckets(buckets) => Row { labels, counts: buckets.counts, number: buckets.sum }
+  }
+}
 
 pub data Series { labels: List<Str>, total: Total }
 
-// What some rows come to. An integer counter has one count, and the other kinds use `number`. The
-// counts are wider than a sample's, so that they're always exact.
+// What some rows come to. The counts are wider than a row's, so that they're always exact.
 pub data Total { counts: List<i128> = [], number: F64 = 0.0 }
 
 // Returns a series for each distinct combination of label values, in order of those values.
@@ -22,34 +30,33 @@ pub fn merge(kind: Kind, rows: [Row]) -> List<Series> {
 
 fn total_of(kind: Kind, rows: [Row]) -> Total {
   match kind {
-    :counter => Total { counts: [add_counts(rows)] }
+    :counter => Total { counts: add_counts(rows, 1) }
     :float_counter => Total { number: combine_numbers(rows, :sum) }
     :gauge(combine) => Total { number: combine_numbers(rows, combine) }
+    :histogram(bounds) => Total {
+      counts: add_counts(rows, bounds.size + 1),
+      number: combine_numbers(rows, :sum),
+    }
   }
 }
 
-fn add_counts(rows: [Row]) -> i128 {
-  var total: i128 = 0
-  for row in rows {
-    :count(count) = row.value else panic("a sample's kind wasn't checked")
-    total += count
-  }
+fn add_counts(rows: [Row], columns: Size) -> List<i128> {
+  List.filled_by(columns, column => add_column(rows, column))
+}
 
+fn add_column(rows: [Row], column: Size) -> i128 {
+  var total: i128 = 0
+  for row in rows { total += row.counts[column] }
   total
 }
 
 // A sum is rounded only once, so it doesn't depend on the order of the rows.
 fn combine_numbers(rows: [Row], combine: Combine) -> F64 {
-  if rows is [only] { return only.number() }
-  numbers = rows.map(row => row.number())
+  if rows is [only] { return only.number }
+  numbers = rows.map(row => row.number)
   match combine {
     :sum => math.exact_sum(numbers)
     :min => numbers.min() else panic("a series has no rows")
     :max => numbers.max() else panic("a series has no rows")
   }
-}
-
-fn Row.number(self) -> F64 {
-  :number(number) = @value else panic("a sample's kind wasn't checked")
-  number
 }

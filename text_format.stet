@@ -2,7 +2,8 @@
 
 import ./families { MergedFamily }
 import ./metricspage { Kind }
-import ./series { Series }
+import ./names { bound_label }
+import ./series { Series, Total }
 
 const special_in_help = ascii_set("\\\n")
 const special_in_label = ascii_set("\\\n\"")
@@ -15,19 +16,51 @@ pub fn write_family(edit out: Text, family: MergedFamily, all_series: [Series]) 
   }
 
   out.add("# TYPE {family.name} {type_name(family.kind)}\n")
+  bounds = bound_texts(family.kind)
   for series in all_series {
-    out.add(family.name)
-    write_braced(edit out, label_pairs(family.labels, series.labels))
+    pairs = label_pairs(family.labels, series.labels)
+    total = series.total
     match family.kind {
-      :counter => out.add(" {series.total.counts[0]}\n")
-      :float_counter | :gauge(_) => out.add(" {number_text(series.total.number)}\n")
+      :counter => out.add("{family.name}{braced(pairs)} {total.counts[0]}\n")
+      :float_counter | :gauge(_) =>
+        out.add("{family.name}{braced(pairs)} {number_text(total.number)}\n")
+      :histogram(_) => write_histogram(edit out, family.name, pairs, bounds, total)
     }
   }
+}
+
+fn write_histogram(edit out: Text, name: Str, pairs: Str, bounds: [Text], total: Total) {
+  running = running_totals(total.counts)
+  comma = if pairs.is_empty() { "" } else { "," }
+  for at, bound in bounds {
+    out.add("{name}_bucket\{{pairs}{comma}{bound_label}=\"{bound}\"} {running[at]}\n")
+  }
+
+  labels = braced(pairs)
+  out.add("{name}_sum{labels} {number_text(total.number)}\n")
+  out.add("{name}_count{labels} {running[running.size - 1]}\n")
+}
+
+fn running_totals(counts: [i128]) -> List<i128> {
+  var totals = List<i128>(), total: i128 = 0
+  for count in counts {
+    total += count
+    totals.push(total)
+  }
+
+  totals
+}
+
+// The upper bound of each bucket, if the kind has any.
+fn bound_texts(kind: Kind) -> List<Text> {
+  :histogram(bounds) = kind else return []
+  (bounds + [F64.infinity()]).map(number_text)
 }
 
 table type_name(kind: Kind) -> Str {
   :counter or :float_counter => "counter"
   :gauge(_)                  => "gauge"
+  :histogram(_)              => "histogram"
 }
 
 // Uses the fewest digits that read back as the same number.
@@ -37,11 +70,11 @@ fn number_text(number: F64) -> Text {
 }
 
 // Returns text such as `method="GET",path="/"`.
-fn label_pairs(names: [Text], values: [Str]) -> Text {
+fn label_pairs(labels: [Text], values: [Str]) -> Text {
   var pairs = ""
-  for at, name in names {
+  for at, label in labels {
     if at > 0 { pairs.push(',') }
-    pairs.add("{name}=\"")
+    pairs.add("{label}=\"")
     write_escaped(edit pairs, values[at], special_in_label)
     pairs.push('"')
   }
@@ -49,8 +82,8 @@ fn label_pairs(names: [Text], values: [Str]) -> Text {
   pairs
 }
 
-fn write_braced(edit out: Text, pairs: Str) {
-  if not pairs.is_empty() { out.add("\{{pairs}}") }
+fn braced(pairs: Str) -> Text {
+  if pairs.is_empty() { "" } else { "\{{pairs}}" }
 }
 
 fn write_escaped(edit out: Text, text: Str, special: AsciiSet) {

@@ -1,4 +1,4 @@
-import metricspage { Component, Family, Metric, Sample, render }
+import metricspage { Buckets, Component, Family, Metric, Sample, render }
 
 pub fn counter(name: Str, labels: List<Text> = []) -> Family {
   Family { name, kind: :counter, labels }
@@ -23,4 +23,12 @@ pub fn refusal(components: [Component]) -> Text {
 
 pub fn number(labels: List<Text>, number: F64) -> Sample {
   Sample { labels, value: :number(number) }
+}
+
+pub fn histogram(name: Str, bounds: List<F64>, labels: List<Text> = []) -> Family {
+  Family { name, kind: :histogram(bounds), labels }
+}
+
+pub fn buckets(labels: List<Text>, counts: List<Int>, sum: F64) -> Sample {
+  Sample { labels, value: :buckets(Buckets { counts, sum }) }
 }
