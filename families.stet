@@ -1,13 +1,20 @@
 // Checks what the components passed in, and gathers it by family.
 
-import ./metricspage { Component, Family, Kind, Metric, Sample }
+import ./metricspage { Component, Family, Kind, Metric, Sample, SeriesLimit }
 import ./names
 import ./problem { Conflict, Problem, Reason }
 import ./series { Row }
 
 // A family with all its components' samples. Its names are clean, its labels are in order of name,
 // and each row has its label values in that same order.
-pub data MergedFamily { name: Text, kind: Kind, help: Text, labels: List<Text>, rows: List<Row> }
+pub data MergedFamily {
+  name: Text,
+  kind: Kind,
+  help: Text,
+  labels: List<Text>,
+  max_series: SeriesLimit?,
+  rows: List<Row>,
+}
 
 // A metric, and the component that it came from.
 data Source { component: Str, metric: read Metric }
@@ -140,6 +147,7 @@ fn merge_one(sources: [Source]) -> MergedFamily fails Problem {
     kind: family.kind,
     help: joined_help(sources),
     labels: family.labels.map(label => names.clean_label(label)).sorted(),
+    max_series: sources.filter_map(source => source.metric.family.max_series).min(),
     rows,
   }
 }

@@ -15,7 +15,18 @@ pub type Conflict = problem.Conflict
 pub const content_type = "text/plain; version=0.0.4; charset=utf-8"
 
 // Declares a metric. Its name and its labels' names are cleaned when the page is written.
-pub data Family { name: Text, kind: Kind, help: Text = "", labels: List<Text> = [] }
+pub data Family {
+  name: Text,
+  kind: Kind,
+  help: Text = "",
+  labels: List<Text> = [],
+  // Replaces the page's limit. If several components give one, the lowest applies.
+  max_series: SeriesLimit? = none,
+}
+
+// The most series that a family may have on the page, including its overflow series. All of a
+// histogram's lines for one combination of label values count as one series.
+pub type SeriesLimit = Int where it >= 1
 
 pub type Kind =
   | counter  // Takes `:count` values, and its totals are exact.
@@ -47,14 +58,36 @@ pub fn Component.add(edit self, take family: Family, take samples: List<Sample>)
   @metrics.push(Metric { family, samples })
 }
 
-pub data Page { text: Text }
+// `folds` has an entry for each family that was over its limit, in the page's order.
+pub data Page { text: Text, folds: List<Fold> }
+
+// What went into one family's overflow series, in the page's spelling and order. Each of the
+// `combinations` has a value for each of the `labels`.
+pub data Fold {
+  family: Text,
+  max_series: SeriesLimit,
+  labels: List<Text>,
+  combinations: List<List<Text>>,
+}
 
 // Writes one page for all the components. Families that have the same name are merged, and so are
-// samples that have the same label values.
-pub fn render(components: [Component]) -> Page fails Problem {
-  var page = Page { text: "" }
+// samples that have the same label values. `max_series` is for families with no limit of their own.
+//
+// In a family that's over its limit, the first series keep their lines, and the rest are folded
+// into one that's labeled `series_overflow="true"`.
+pub fn render(components: [Component], max_series: SeriesLimit) -> Page fails Problem {
+  var page = Page { text: "", folds: [] }
   for family in families.merge(components) {
-    text_format.write_family(edit page.text, family, series.merge(family.kind, family.rows))
+    limit = family.max_series else max_series
+    limited = series.merge_and_fold(family.kind, family.rows, limit)
+    text_format.write_family(edit page.text, family, limited)
+    if limited.folded.is_empty() { continue }
+    page.folds.push(Fold {
+      family: family.name,
+      max_series: limit,
+      labels: family.labels,
+      combinations: limited.folded.map(values => values.map(value => copy value)),
+    })
   }
 
   page

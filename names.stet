@@ -3,6 +3,7 @@
 import ./metricspage { Kind }
 
 pub const bound_label = "le"
+pub const overflow_label = "series_overflow"
 
 // Returns a name that has only ASCII letters, digits, `_` and `:`, and doesn't start with a digit.
 // Each other character becomes `_`, and a leading digit gets a `_` before it.
@@ -34,7 +35,7 @@ pub fn spellings(name: Str, kind: Kind) -> List<Text> {
 
 // Whether the page may add a label with this clean name to such a family's lines.
 pub fn is_reserved(label: Str, kind: Kind) -> Bool {
-  label == bound_label and kind is :histogram(_)
+  label == overflow_label or (label == bound_label and kind is :histogram(_))
 }
 
 // Returns the positions of two spellings that are the same, if there are any.

@@ -1,7 +1,7 @@
-// Turns one family's samples into its series.
+// Turns one family's samples into no more series than its limit allows.
 
 import math
-import ./metricspage { Combine, Kind, Value }
+import ./metricspage { Combine, Kind, SeriesLimit, Value }
 
 // A sample, with its label values in the page's order. An integer counter has one count. A
 // histogram has one for each bucket, with its sum in `number`. The other kinds use only `number`.
@@ -20,12 +20,26 @@ pub data Series { labels: List<Str>, total: Total }
 // What some rows come to. The counts are wider than a row's, so that they're always exact.
 pub data Total { counts: List<i128> = [], number: F64 = 0.0 }
 
-// Returns a series for each distinct combination of label values, in order of those values.
-pub fn merge(kind: Kind, rows: [Row]) -> List<Series> {
+// A family's series. `overflow` is the total for the label values in `folded`, if there are any.
+pub data Limited { kept: List<Series>, folded: List<List<Str>>, overflow: Total? }
+
+// Makes a series for each distinct combination of label values, in order of those values, and
+// folds the last ones if there are too many. Choosing by labels, and not by size, keeps a counter
+// from moving out of the overflow series as it grows, which a collector would take for a reset.
+pub fn merge_and_fold(kind: Kind, rows: [Row], limit: SeriesLimit) -> Limited {
   sorted = rows.sorted_by(row => row.labels[..])
-  sorted
-    .chunks_by(row => row.labels[..])
-    .map(run => Series { labels: run[0].labels, total: total_of(kind, run) })
+  runs = sorted.chunks_by(row => row.labels[..])
+  kept_count = if runs.size <= limit { runs.size } else { limit - 1 }
+  folded_rows = sorted[runs[..kept_count].sum(run => run.size)..]
+
+  Limited {
+    kept: runs[..kept_count].map(run => Series {
+      labels: run[0].labels,
+      total: total_of(kind, run),
+    }),
+    folded: runs[kept_count..].map(run => run[0].labels),
+    overflow: if folded_rows.is_empty() { none } else { total_of(kind, folded_rows) },
+  }
 }
 
 fn total_of(kind: Kind, rows: [Row]) -> Total {

@@ -2,13 +2,13 @@
 
 import ./families { MergedFamily }
 import ./metricspage { Kind }
-import ./names { bound_label }
-import ./series { Series, Total }
+import ./names { bound_label, overflow_label }
+import ./series { Limited, Total }
 
 const special_in_help = ascii_set("\\\n")
 const special_in_label = ascii_set("\\\n\"")
 
-pub fn write_family(edit out: Text, family: MergedFamily, all_series: [Series]) {
+pub fn write_family(edit out: Text, family: MergedFamily, limited: Limited) {
   if not family.help.is_empty() {
     out.add("# HELP {family.name} ")
     write_escaped(edit out, family.help, special_in_help)
@@ -17,15 +17,21 @@ pub fn write_family(edit out: Text, family: MergedFamily, all_series: [Series]) 
 
   out.add("# TYPE {family.name} {type_name(family.kind)}\n")
   bounds = bound_texts(family.kind)
-  for series in all_series {
-    pairs = label_pairs(family.labels, series.labels)
-    total = series.total
-    match family.kind {
-      :counter => out.add("{family.name}{braced(pairs)} {total.counts[0]}\n")
-      :float_counter | :gauge(_) =>
-        out.add("{family.name}{braced(pairs)} {number_text(total.number)}\n")
-      :histogram(_) => write_histogram(edit out, family.name, pairs, bounds, total)
-    }
+  for series in limited.kept {
+    write_series(edit out, family, bounds, label_pairs(family.labels, series.labels), series.total)
+  }
+
+  if limited.overflow is some(total) {
+    write_series(edit out, family, bounds, "{overflow_label}=\"true\"", total)
+  }
+}
+
+fn write_series(edit out: Text, family: MergedFamily, bounds: [Text], pairs: Str, total: Total) {
+  name = family.name
+  match family.kind {
+    :counter => out.add("{name}{braced(pairs)} {total.counts[0]}\n")
+    :float_counter | :gauge(_) => out.add("{name}{braced(pairs)} {number_text(total.number)}\n")
+    :histogram(_) => write_histogram(edit out, name, pairs, bounds, total)
   }
 }
 

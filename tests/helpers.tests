@@ -11,13 +11,13 @@ pub fn component(name: Str, family: Family, samples: List<Sample> = []) -> Compo
   Component { name, metrics: [Metric { family, samples }] }
 }
 
-pub fn text_of(components: [Component]) -> Text { render(components).text }
+pub fn text_of(components: [Component]) -> Text { render(components, max_series: 100).text }
 
 pub fn lines(each_line: [Str]) -> Text { each_line.join("\n") + "\n" }
 
 // The message of the Problem that the components cause.
 pub fn refusal(components: [Component]) -> Text {
-  _ = render(components) catch problem { return "{problem}" }
+  _ = render(components, max_series: 100) catch problem { return "{problem}" }
   "no problem"
 }
 
