@@ -1,0 +1,154 @@
+// Compares whole pages with a slow model, and tries hostile input on a strict reader.
+
+import metricspage { Component, Family, Problem, Sample, render }
+import random
+import ./collector { Line, collect }
+import ./helpers { buckets, component, count, counter, histogram, number }
+
+// With so few values, samples often share a series.
+type Digit = Int where 0 <= it <= 2
+type Count = Int where it >= 0
+type Limit = Int where 1 <= it <= 10
+data Event { host: Digit, path: Digit, is_flipped: Bool, counts: [Count; 3], level: i16 }
+
+const words: [Str; _] = ["", "a", "a\""]
+
+fn Event.key(self) -> List<Text> { [words[@host], words[@path]] }
+
+// A component that reports the event in a family of each kind.
+fn Event.component(self) -> Component {
+  labels: List<Text> = if @is_flipped { ["path", "host"] } else { ["host", "path"] }
+  values = if @is_flipped { @key().reversed() } else { @key() }
+  level = F64(@level)
+  var part = component("part", counter("hits", labels), [count(values, @counts[0])])
+  part.add(Family { name: "level", kind: :gauge(:max), labels }, [number(values, level)])
+  part.add(histogram("wait", [1.0, 2.0], labels), [
+    buckets(values, @counts.map(n => Int(n)), level),
+  ])
+  part
+}
+
+fn add_up(events: [Event], last_bucket: Int) -> Text {
+  var total: i128 = 0
+  for event in events {
+    for bucket in 0..=last_bucket { total += event.counts[bucket] }
+  }
+
+  "{total}"
+}
+
+fn model_lines(groups: [(Map<Text, Text>, List<Event>)]) -> List<Line> {
+  var lines =
+    groups.map(((labels, events)) => Line { name: "hits", labels, value: add_up(events, 0) })
+  for (labels, events) in groups {
+    highest = events.map(event => event.level).max() else panic("an empty group")
+    lines.push(Line { name: "level", labels, value: "{highest}" })
+  }
+
+  for (labels, events) in groups {
+    for bucket, bound in ["1", "2", "+Inf"] {
+      var with_bound = copy labels
+      with_bound["le"] = bound
+      lines.push(Line { name: "wait_bucket", labels: with_bound, value: add_up(events, bucket) })
+    }
+
+    lines.push(Line { name: "wait_sum", labels, value: "{events.sum(event => Int(event.level))}" })
+    lines.push(Line { name: "wait_count", labels, value: add_up(events, 2) })
+  }
+
+  lines
+}
+
+test "the page and its report agree with a plain model" (events: List<Event>, limit: Limit) {
+  var kept = Set.of(events.map(event => event.key())).keys().sorted(), folded = List<List<Text>>()
+  if kept.size > limit { folded = kept.split_off(limit - 1) }
+
+  var groups = kept.map(key => {
+    (
+      Map<Text, Text>.of_pairs([("host", key[0]), ("path", key[1])]),
+      events.filter(event => event.key() == key),
+    )
+  })
+
+  if not folded.is_empty() {
+    overflow = Map<Text, Text>.of_pairs([("series_overflow", "true")])
+    groups.push((overflow, events.filter(event => folded.has(event.key()))))
+  }
+
+  page = render(events.map(event => event.component()), limit)
+  expect collect(page.text) == model_lines(groups)
+  if folded.is_empty() {
+    expect page.folds.is_empty()
+  } else {
+    expect page.folds.map(fold => fold.family) == ["hits", "level", "wait"]
+    expect page.folds.all(fold => fold.labels == ["host", "path"] and fold.combinations == folded)
+  }
+}
+
+test "the order of the input doesn't matter" (
+  events: List<Event>,
+  numbers: List<F64>,
+  limit: Limit,
+  seed: Int,
+) {
+  var components = events.map(event => event.component())
+  for at, x in numbers {
+    family = Family { name: "any", kind: :gauge(:sum), help: words[at % 3], labels: ["n"] }
+    components.push(component("part", family, [number(["{at % 4}"], x)]))
+  }
+
+  page = render(components, limit)
+  var rng = random.new(seed)
+  rng.shuffle(edit components)
+  for edit part in components { rng.shuffle(edit part.metrics) }
+  expect render(components, limit) == page
+}
+
+test "any text reads back as it was given" (
+  name: Text,
+  label: Text,
+  help: Text,
+  values: Set<Text>,
+) {
+  family = Family { name: "{name}x", kind: :counter, help, labels: ["{label}x"] }
+  page =
+    render([component("part", family, values.map(value => count([value], 1)))], values.size + 1)
+  expect collect(page.text).flat_map(line => line.labels.values()) == values.keys().sorted()
+}
+
+// Each piece is one that cleaning or a histogram's suffixes could confuse with another.
+table Piece  | text: Str {
+  letter     | "a"
+  digit      | "1"
+  dot        | "."
+  underscore | "_"
+  colon      | ":"
+  suffix     | "_count"
+}
+
+type Pieces = List<Piece> where 1 <= it.size <= 3
+
+test "whatever the names, the page is sound or they're reported" (names: List<(Pieces, Bool)>) {
+  components = names.map(((pieces, is_histogram)) => {
+    name = pieces.map(piece => piece.text).join("")
+    if is_histogram {
+      component("part", histogram(name, []), [buckets([], [1], 0.0)])
+    } else {
+      component("part", counter(name), [count([], 1)])
+    }
+  })
+
+  page = render(components, 5) catch problem {
+    expect problem.reason is :name_conflict(_) | :different_kind(_)
+    return
+  }
+
+  _ = collect(page.text)
+  given = Set.of(components.map(part => part.metrics[0].family.name))
+  expect page.text.count("# TYPE") == given.size
+}
+
+test "any input gives a sound page or a Problem" (components: List<Component>, limit: Limit) {
+  page = render(components, limit) catch _ { return }
+  expect collect(page.text) succeeds
+}
