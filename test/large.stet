@@ -1,0 +1,73 @@
+// Renders inputs that are large in each direction, checks their last lines and prints their times.
+import metricspage { Buckets, Component, Family, Sample, SeriesLimit }
+
+fn check(title: Str, components: [Component], limit: SeriesLimit, lines: Int, last_line: Str) {
+  start = Clock.monotonic()
+  text = metricspage.render(components, limit).text
+  Console.print("{title}: {text.size} bytes in {Clock.monotonic() - start}")
+  if text.count("\n") != lines or not text.ends_with("\n{last_line}\n") {
+    panic("wrong page for {title}")
+  }
+}
+
+fn one_family(take family: Family, take samples: List<Sample>) -> List<Component> {
+  var component = Component { name: "large" }
+  component.add(family, samples)
+  [component]
+}
+
+// Gives each number below `size` once, out of order. 7919 is a prime that divides no size here.
+fn scrambled(at: Int, size: Int) -> Text { (at * 7919 % size).zero_pad(6) }
+
+fn many_series() {
+  hits = one_family(
+    Family { name: "hits", kind: :counter, labels: ["method", "path"] },
+    List.filled_by(1_000_000, at => Sample {
+      labels: ["GET", "/users/{scrambled(at, 1_000_000)}"],
+      value: :count(3),
+    }),
+  )
+
+  check("a million series", hits, 1_000_000, 1_000_001, `hits{method="GET",path="/users/999999"} 3`)
+  check("a million series, folded", hits, 1000, 1001, `hits{series_overflow="true"} 2997003`)
+}
+
+fn many_histograms() {
+  value = Buckets { counts: List.filled(20, 1), sum: 0.5 }
+  waits = one_family(
+    Family { name: "wait", kind: :histogram(List.filled_by(19, at => F64(at))), labels: ["user"] },
+    List.filled_by(100_000, at => Sample {
+      labels: [scrambled(at, 100_000)],
+      value: :buckets(value),
+    }),
+  )
+
+  check("100,000 histograms", waits, 100_000, 2_200_001, `wait_count{user="099999"} 20`)
+  check("100,000 histograms, folded", waits, 1, 23, `wait_count{series_overflow="true"} 2000000`)
+}
+
+fn many_families() {
+  components = List.filled_by(200_000, at => {
+    family = Family { name: "level.{scrambled(at, 100_000)}", kind: :gauge(:sum) }
+    one_family(family, [Sample { value: :number(0.25) }])[0]
+  })
+
+  check("100,000 families", components, 1, 200_000, "level_099999 0.5")
+}
+
+fn many_labels() {
+  labels = List.filled_by(100_000, at => "label.{scrambled(at, 100_000)}")
+  wide = one_family(
+    Family { name: "wide", kind: :counter, labels },
+    List.filled_by(10, at => Sample { labels: List.filled(labels.size, "{at}"), value: :count(1) }),
+  )
+
+  check("100,000 labels", wide, 5, 6, `wide{series_overflow="true"} 6`)
+}
+
+fn main() {
+  many_series()
+  many_histograms()
+  many_families()
+  many_labels()
+}
