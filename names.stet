@@ -7,17 +7,27 @@ pub const overflow_label = "series_overflow"
 
 // Returns a name that has only ASCII letters, digits, `_` and `:`, and doesn't start with a digit.
 // Each other character becomes `_`, and a leading digit gets a `_` before it.
-pub fn clean_family(name: Str) -> Text { clean(name, allows_colon: true) }
+pub fn clean_family(name: Str) -> Text {
+  claim is_identifier(result.bytes) and result.is_empty() == name.is_empty()
+
+  clean(name, allows_colon: true)
+}
 
 // Cleans as for a family, except that a label can't have `:`, and starts with at most one `_`.
 // Collectors keep labels that start with two for themselves, and `__name__` would rename a series.
 pub fn clean_label(name: Str) -> Text {
+  claim is_identifier(result.bytes) and result.is_empty() == name.is_empty()
+  claim not result.has(':') and not result.starts_with("__")
+
   spelling = clean(name, allows_colon: false)
   underscores = spelling.bytes.find_where(byte => byte != '_') else spelling.size
   spelling[max(underscores - 1, 0)..]
 }
 
 fn clean(name: Str, allows_colon: Bool) -> Text {
+  claim is_identifier(result.bytes) and result.is_empty() == name.is_empty()
+  claim allows_colon or not result.has(':')
+
   var spelling = ""
   for char in name.chars {
     if spelling.is_empty() and char is '0'..='9' { spelling.push('_') }
@@ -40,6 +50,14 @@ pub fn is_reserved(label: Str, kind: Kind) -> Bool {
 
 // Returns the positions of two spellings that are the same, if there are any.
 pub fn find_clash(spellings: [Str]) -> (Int, Int)? {
+  claim if result is some((earlier, later)) {
+    0 <= earlier < later < spellings.size and spellings[earlier] == spellings[later]
+  } else {
+    every later in 0..spellings.size {
+      every earlier in 0..later { spellings[earlier] != spellings[later] }
+    }
+  }
+
   var seen = Map<Str, Int>()
   for at, spelling in spellings {
     if seen.get(spelling) is some(earlier) { return (earlier, at) }
@@ -47,4 +65,9 @@ pub fn find_clash(spellings: [Str]) -> (Int, Int)? {
   }
 
   none
+}
+
+spec fn is_identifier(name: [u8]) -> Bool {
+  (every byte in name { byte is 'a'..='z' | 'A'..='Z' | '0'..='9' | '_' | ':' })
+    and (name.size == 0 or name[0] is not '0'..='9')
 }

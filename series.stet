@@ -1,5 +1,7 @@
 // Turns one family's samples into no more series than its limit allows.
 
+part proofs/runs
+
 import math
 import ./metricspage { Combine, Kind, SeriesLimit, Value }
 
@@ -27,12 +29,45 @@ pub data Limited { kept: List<Series>, folded: List<List<Str>>, overflow: Total?
 // folds the last ones if there are too many. Choosing by labels, and not by size, keeps a counter
 // from moving out of the overflow series as it grows, which a collector would take for a reset.
 pub fn merge_and_fold(kind: Kind, rows: [Row], limit: SeriesLimit) -> Limited {
+  require rows.all(row => row.counts.size == count_columns(kind))
+
+  // The limit is kept, and nothing is folded unless it has to be.
+  spec listed = result.kept.map(series => series.labels) + result.folded
+  claim (result.overflow is none) == result.folded.is_empty()
+  claim result.kept.size == if listed.size <= limit { listed.size } else { limit - 1 }
+
+  // Each combination is either kept or reported as folded, just once and in order.
+  claim every later in 0..listed.size {
+    every earlier in 0..later { listed[earlier] < listed[later] }
+  }
+
+  claim every row in rows { listed.has(row.labels) }
+  claim every labels in listed {
+    any row in rows { row.labels == labels }
+  }
+
+  // No count is lost or invented.
+  claim every column in 0..count_columns(kind) {
+    result.kept.sum(series => count_in(series.total, column))
+        + (if result.overflow is some(total) { count_in(total, column) } else { 0 })
+      == column_sum(rows, column)
+  }
+
+  // A series that's kept has exactly its own rows' counts.
+  claim every series in result.kept {
+    every column in 0..count_columns(kind) {
+      count_in(series.total, column)
+        == column_sum(rows.filter(row => row.labels == series.labels), column)
+    }
+  }
+
   sorted = rows.sorted_by(row => row.labels[..])
-  runs = sorted.chunks_by(row => row.labels[..])
+  runs = split_by_labels(sorted)
   kept_count = if runs.size <= limit { runs.size } else { limit - 1 }
   folded_rows = sorted[runs[..kept_count].sum(run => run.size)..]
+  proof rest_is_later_runs(sorted, runs, kept_count)
 
-  Limited {
+  limited = Limited {
     kept: runs[..kept_count].map(run => Series {
       labels: run[0].labels,
       total: total_of(kind, run),
@@ -40,9 +75,58 @@ pub fn merge_and_fold(kind: Kind, rows: [Row], limit: SeriesLimit) -> Limited {
     folded: runs[kept_count..].map(run => run[0].labels),
     overflow: if folded_rows.is_empty() { none } else { total_of(kind, folded_rows) },
   }
+
+  proof runs_cover_rows(rows, sorted, runs)
+  prove limited.kept.map(series => series.labels) + limited.folded == runs.map(run => run[0].labels)
+  prove every column in 0..count_columns(kind) {
+    limited.kept.sum(series => count_in(series.total, column)) + column_sum(folded_rows, column)
+      == column_sum(rows, column)
+  } by {
+    runs_add_up(rows, sorted, runs, kept_count, column)
+    prove limited.kept.sum(series => count_in(series.total, column))
+      == runs[..kept_count].sum(run => column_sum(run, column))
+  }
+
+  prove every at in 0..kept_count {
+    every column in 0..count_columns(kind) {
+      column_sum(runs[at], column)
+        == column_sum(rows.filter(row => row.labels == runs[at][0].labels), column)
+    }
+  } by {
+    run_has_its_rows(rows, sorted, runs, at, column)
+  }
+
+  limited
+}
+
+// Returns the runs of rows that have the same label values.
+fn split_by_labels(sorted: [Row]) -> List<[Row]> {
+  proved require every later in 0..sorted.size {
+    every earlier in 0..later { sorted[earlier].labels <= sorted[later].labels }
+  }
+
+  claim are_runs_of(result, sorted)
+
+  runs = sorted.chunks_by(row => row.labels[..])
+  prove every at in 1..runs.size { runs[at - 1][0].labels < runs[at][0].labels }
+  proof rising_throughout(runs)
+  runs
+}
+
+fn count_columns(kind: Kind) -> Size {
+  match kind {
+    :counter => 1
+    :float_counter | :gauge(_) => 0
+    :histogram(bounds) => bounds.size + 1
+  }
 }
 
 fn total_of(kind: Kind, rows: [Row]) -> Total {
+  claim result.counts.size == count_columns(kind)
+  claim every column in 0..count_columns(kind) {
+    count_in(result, column) == column_sum(rows, column)
+  }
+
   match kind {
     :counter => Total { counts: add_counts(rows, 1) }
     :float_counter => Total { number: combine_numbers(rows, :sum) }
@@ -59,6 +143,8 @@ fn add_counts(rows: [Row], columns: Size) -> List<i128> {
 }
 
 fn add_column(rows: [Row], column: Size) -> i128 {
+  claim result == column_sum(rows, column)
+
   var total: i128 = 0
   for row in rows { total += row.counts[column] }
   total
@@ -73,4 +159,20 @@ fn combine_numbers(rows: [Row], combine: Combine) -> F64 {
     :min => numbers.min() else panic("a series has no rows")
     :max => numbers.max() else panic("a series has no rows")
   }
+}
+
+spec fn column_sum(rows: [Row], column: Int) -> Int {
+  rows.sum(row => row.counts.get(column) else 0)
+}
+
+spec fn count_in(total: Total, column: Int) -> Int { total.counts.get(column) else 0 }
+
+spec fn are_runs_of(runs: [[Row]], sorted: [Row]) -> Bool {
+  identical(runs.flat_map(run => run), sorted)
+    and (every run in runs {
+      run.size > 0 and every row in run { row.labels == run[0].labels }
+    })
+    and every later in 0..runs.size {
+      every earlier in 0..later { runs[earlier][0].labels < runs[later][0].labels }
+    }
 }

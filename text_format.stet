@@ -48,6 +48,9 @@ fn write_histogram(edit out: Text, name: Str, pairs: Str, bounds: [Text], total:
 }
 
 fn running_totals(counts: [i128]) -> List<i128> {
+  claim result.size == counts.size
+  claim every at, total in result { total == counts[..at + 1].sum() }
+
   var totals = List<i128>(), total: i128 = 0
   for count in counts {
     total += count
@@ -93,8 +96,15 @@ fn braced(pairs: Str) -> Text {
 }
 
 fn write_escaped(edit out: Text, text: Str, special: AsciiSet) {
+  proved require special.has('\n')
+
+  // Whatever the text holds, it stays on the line that it's written to.
+  claim out.bytes.count_of('\n') == (old out).bytes.count_of('\n')
+
   var rest = text[..]
   while rest.find_in(special) is some(at) {
+    invariant out.bytes.count_of('\n') == (old out).bytes.count_of('\n')
+
     out.add(rest[..at])
     out.push('\\')
     out.add(if rest[at] == '\n' { "n" } else { rest[at..at + 1] })
