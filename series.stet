@@ -83,8 +83,6 @@ pub fn merge_and_fold(kind: Kind, rows: [Row], limit: SeriesLimit) -> Limited {
       == column_sum(rows, column)
   } by {
     runs_add_up(rows, sorted, runs, kept_count, column)
-    prove limited.kept.sum(series => count_in(series.total, column))
-      == runs[..kept_count].sum(run => column_sum(run, column))
   }
 
   prove every at in 0..kept_count {
@@ -108,7 +106,6 @@ fn split_by_labels(sorted: [Row]) -> List<[Row]> {
   claim are_runs_of(result, sorted)
 
   runs = sorted.chunks_by(row => row.labels[..])
-  prove every at in 1..runs.size { runs[at - 1][0].labels < runs[at][0].labels }
   proof rising_throughout(runs)
   runs
 }

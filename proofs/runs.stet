@@ -32,14 +32,6 @@ proof fn runs_cover_rows(rows: [Row], sorted: [Row], runs: [[Row]]) {
   claim every run in runs {
     any row in rows { row.labels == run[0].labels }
   }
-
-  prove every row in sorted {
-    any run in runs { run[0].labels == row.labels }
-  }
-
-  prove every run in runs {
-    any row in sorted { identical(row, run[0]) }
-  }
 }
 
 proof fn runs_add_up(rows: [Row], sorted: [Row], runs: [[Row]], count: Int, column: Int) {
@@ -52,7 +44,6 @@ proof fn runs_add_up(rows: [Row], sorted: [Row], runs: [[Row]], count: Int, colu
   prove column_sum(sorted, column) == column_sum(rows, column)
 
   sum_by_runs(runs, column)
-  sum_by_runs(runs[count..], column)
 }
 
 proof fn sum_by_runs(runs: [[Row]], column: Int) {
@@ -71,13 +62,10 @@ proof fn run_has_its_rows(rows: [Row], sorted: [Row], runs: [[Row]], at: Int, co
   claim column_sum(runs[at], column) == column_sum(rows.filter(row => row.labels == labels), column)
   spec before = runs[..at].flat_map(run => run)
   spec after = runs[at + 1..].flat_map(run => run)
-  prove identical(runs, runs[..at] + [runs[at]] + runs[at + 1..])
   prove identical(sorted, before + runs[at] + after)
   prove every row in before { row.labels != labels }
   prove every row in after { row.labels != labels }
   filter_none(before, row => row.labels == labels)
   filter_none(after, row => row.labels == labels)
-  filter_all(runs[at], row => row.labels == labels)
   prove identical(sorted.filter(row => row.labels == labels), runs[at])
-  permutation_filter(sorted, rows, row => row.labels == labels)
 }
