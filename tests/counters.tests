@@ -1,5 +1,5 @@
 import metricspage { Component, Family, Problem }
-import ./helpers { component, count, counter, lines, text_of }
+import ./helpers { component, count, counter, lines, refusal, text_of }
 
 expect text_of([]) == ""
 
@@ -74,4 +74,9 @@ test "a bad sample is refused, with where it came from" {
     family: "web.hits",
     reason: :invalid_count(0),
   }
+}
+
+test "a refusal doesn't quote label values" {
+  expect refusal([component("web", counter("logins"), [count(["ann"], 1)])])
+    == `family "logins" of component "web": samples[0] doesn't have one value for each label`
 }

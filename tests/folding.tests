@@ -1,4 +1,5 @@
-import metricspage { Family, Fold, render }
+import metricspage { Family, Fold, Sample, render }
+import ./collector { collect }
 import ./helpers { buckets, component, count, counter, histogram, lines, number, refusal }
 
 const hits = counter("web.hits", ["url.path"])
@@ -75,4 +76,21 @@ test "no sample can pass for the overflow series" {
   label = each("series_overflow", "series.overflow")
   expect refusal([component("a", counter("hits", [label]))])
     == "family \"hits\" of component \"a\": the label \"{label}\" would be written as one that the page adds"
+}
+
+// A collector takes a fall in a counter for a restart.
+test "the overflow counter never falls as samples are added" (steps: List<(u8, u8)>) {
+  var samples = List<Sample>(), overflow = 0
+  for (path, amount) in steps {
+    samples.push(count(["/{path % 6}"], amount))
+    last_line = collect(render([component("web", hits, samples)], max_series: 3).text).last()
+    now = if last_line is some(line) and line.labels.has("series_overflow") {
+      line.value.to_int() else panic("not a count")
+    } else {
+      0
+    }
+
+    expect now >= overflow
+    overflow = now
+  }
 }
