@@ -1,4 +1,5 @@
 import metricspage { Conflict, Problem }
+import ./collector { collect }
 import ./helpers { buckets, component, count, counter, histogram, lines, refusal, text_of }
 
 test "buckets are merged, and written as running totals" {
@@ -36,6 +37,29 @@ test "running totals are exact beyond 64 bits" {
   text = text_of([component("web", histogram("size", [-1.0]), [most, most])])
   expect text.contains(`size_bucket{le="-1"} 18446744073709551614`)
   expect text.contains("size_count 36893488147419103228")
+}
+
+// The `le` of each bucket on the page.
+fn written_bounds(bounds: List<F64>) -> List<Text> {
+  sample = buckets([], List.filled(bounds.size + 1, 1), 0.0)
+  page = text_of([component("web", histogram("wait", bounds), [sample])])
+  collect(page).filter_map(line => line.labels.get("le").map(bound => copy bound))
+}
+
+test written_bounds {
+  [0.0001, 0.0002]                 => ["0.0001", "0.0002", "+Inf"]
+  [1.0, 1.0000000000000002]        => ["1", "1.0000000000000002", "+Inf"]
+  [-5.0e-324, -0.0, 5.0e-324]      => ["-5e-324", "0", "5e-324", "+Inf"]
+  [1.0e21, 1.7976931348623157e308] => ["1e+21", "1.7976931348623157e+308", "+Inf"]
+}
+
+test "bounds read back exactly, however close they are" (numbers: List<F64>) {
+  // Flipping the last bit gives the nearest float on one side.
+  var bounds = numbers + numbers.map(x => F64.from_bits(x.bits() ^ 1))
+  bounds.retain(bound => bound.is_finite())
+  bounds.sort()
+  bounds.dedup()
+  expect written_bounds(bounds).filter_map(bound => bound.to_float()) == bounds
 }
 
 test "no other family can take the name of a histogram's line" {

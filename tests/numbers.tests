@@ -1,5 +1,6 @@
-import metricspage { Family, Kind }
-import ./helpers { component, count, lines, number, refusal, text_of }
+import metricspage { Family, Kind, render }
+import ./collector { collect }
+import ./helpers { buckets, component, count, histogram, lines, number, refusal, text_of }
 
 const infinity = F64.infinity()
 
@@ -40,6 +41,46 @@ test combined {
 test "a sum is rounded once, whatever its order" {
   numbers = each([1.0e100, 1.0, -1.0e100], [1.0, 1.0e100, -1.0e100], [1.0e100, -1.0e100, 1.0])
   expect combined(:gauge(:sum), numbers) == "1"
+}
+
+// What the page has for the sum of some numbers, which either share a series or are folded into
+// one.
+fn summed(kind: Kind, numbers: [F64], is_folded: Bool) -> Text {
+  samples = List.filled_by(numbers.size, at => {
+    labels: List<Text> = [if is_folded { "{at}" } else { "same" }]
+    if kind is :histogram(_) {
+      buckets(labels, [1], numbers[at])
+    } else {
+      number(labels, numbers[at])
+    }
+  })
+
+  page = render([component("part", Family { name: "x", kind, labels: ["n"] }, samples)], 1)
+  line = collect(page.text).first_where(line => line.name is "x" | "x_sum") else panic("no sum")
+  line.value
+}
+
+test "each kind's sum is rounded once, whether it's merged or folded" {
+  kind: Kind = each(:float_counter, :gauge(:sum), :histogram([]))
+
+  // Each 1 is lost if it's added to 2^53 alone.
+  large = 9007199254740992.0
+  numbers = each([large, 1.0, 1.0], [1.0, large, 1.0], [1.0, 1.0, large])
+  expect summed(kind, numbers, is_folded: each(false, true)) == "9007199254740994"
+}
+
+test "a sum doesn't overflow on the way to a finite total" {
+  kind: Kind = each(:gauge(:sum), :histogram([]))
+  most = F64.max_value()
+  numbers = each([most, most, -most], [most, -most, most], [-most, most, most])
+  expect summed(kind, numbers, is_folded: each(false, true)) == "1.7976931348623157e+308"
+}
+
+test "a finite number reads back exactly" (x: F64) {
+  if not x.is_finite() { return }
+  kind: Kind = each(:float_counter, :gauge(:min), :histogram([]))
+  given = if kind is :float_counter { x.abs() } else { x }
+  expect summed(kind, [given], is_folded: false).to_float() == given
 }
 
 test "a NaN is never hidden" {
