@@ -1,5 +1,6 @@
 // Reads a page as a strict collector would, sharing no code with the package. It panics at a line
-// that's malformed, that's apart from its family, or that repeats a series.
+// that's malformed, that's apart from its family, or that repeats a series, and at a histogram
+// whose lines don't add up.
 
 pub data Line { name: Text, labels: Map<Text, Text>, value: Text }
 
@@ -12,10 +13,18 @@ pub fn collect(page: Str) -> List<Line> {
   body = page.strip_suffix("\n") else panic("the last line has no newline")
   var lines = List<Line>(), current = List<Text>(), taken = Set<Text>()
   var seen = Set<(Text, List<(Text, Text)>)>()
-  for text in body.split('\n') {
-    if text.starts_with("# HELP ") { continue }
+  texts = body.split('\n').list()
+  for at, text in texts {
+    if text.strip_prefix("# HELP ") is some(help) {
+      next = texts.get(at + 1) else ""
+      if not next.starts_with("# TYPE {help.cut(' ').0} ") { panic("stray help: {text}") }
+      if help.replace(`\\`, "").replace(`\n`, "").has('\\') { panic("bad escape: {text}") }
+      continue
+    }
+
     if text.strip_prefix("# TYPE ") is some(declaration) {
       [name, kind] = declaration.split(' ').list() else panic("bad TYPE line: {text}")
+      if kind is not "counter" | "gauge" | "histogram" { panic("bad type: {text}") }
       current = if kind == "histogram" {
         ["{name}_bucket", "{name}_sum", "{name}_count"]
       } else {
@@ -28,6 +37,12 @@ pub fn collect(page: Str) -> List<Line> {
 
       taken.add(name)
       taken.extend(current)
+      if kind == "histogram" {
+        rest = texts[at + 1..]
+        end = rest.find_where(later => later.starts_with("#")) else rest.size
+        check_histogram(name, rest[..end].map(later => read_line(later)))
+      }
+
       continue
     }
 
@@ -43,6 +58,31 @@ pub fn collect(page: Str) -> List<Line> {
   }
 
   lines
+}
+
+// Each series has buckets that rise to +Inf, then its sum, and then a count that's its last
+// bucket's.
+fn check_histogram(name: Str, lines: [Line]) {
+  for series in lines.chunks_by(line => line.labels.filter((label, _) => label != "le")) {
+    if series.size < 3 { panic("missing lines in {name}") }
+    buckets = series[..series.size - 2]
+    names = buckets.map(_ => "{name}_bucket") + ["{name}_sum", "{name}_count"]
+    if series.map(line => line.name) != names { panic("misplaced lines in {name}") }
+
+    bounds = buckets.map(line => line.labels["le"].to_float() else F64.infinity())
+    for at in 1..buckets.size {
+      if bounds[at] <= bounds[at - 1] { panic("bounds don't rise in {name}") }
+
+      // A total may be too large for an Int, so these are compared as text.
+      if buckets[at].value.pad_start(40) < buckets[at - 1].value.pad_start(40) {
+        panic("totals fall in {name}")
+      }
+    }
+
+    last = buckets[buckets.size - 1]
+    if last.labels["le"] != "+Inf" { panic("no +Inf bucket in {name}") }
+    if last.value != series[series.size - 1].value { panic("wrong count in {name}") }
+  }
 }
 
 fn read_line(text: Str) -> Line {
