@@ -9,7 +9,15 @@ import ./helpers { buckets, component, count, counter, histogram, number }
 type Digit = Int where 0 <= it <= 2
 type Count = Int where it >= 0
 type Limit = Int where 1 <= it <= 10
-data Event { host: Digit, path: Digit, is_flipped: Bool, counts: [Count; 3], level: i16 }
+
+data Event {
+  host: Digit,
+  path: Digit,
+  is_flipped: Bool,
+  counts: [Count; 3],
+  level: i16,
+  max_series: Limit?,
+}
 
 const words: [Str; _] = ["", "a", "a\""]
 
@@ -22,9 +30,13 @@ fn Event.component(self) -> Component {
   level = F64(@level)
   var part = component("part", counter("hits", labels), [count(values, @counts[0])])
   part.add(Family { name: "level", kind: :gauge(:max), labels }, [number(values, level)])
+  part.add(Family { name: "low", kind: :gauge(:min), labels }, [number(values, level)])
+  part.add(Family { name: "net", kind: :gauge(:sum), labels }, [number(values, level)])
+  part.add(Family { name: "used", kind: :float_counter, labels }, [number(values, level.abs())])
   part.add(histogram("wait", [1.0, 2.0], labels), [
     buckets(values, @counts.map(n => Int(n)), level),
   ])
+  for edit metric in part.metrics { metric.family.max_series = @max_series }
   part
 }
 
@@ -40,9 +52,18 @@ fn add_up(events: [Event], last_bucket: Int) -> Text {
 fn model_lines(groups: [(Map<Text, Text>, List<Event>)]) -> List<Line> {
   var lines =
     groups.map(((labels, events)) => Line { name: "hits", labels, value: add_up(events, 0) })
-  for (labels, events) in groups {
-    highest = events.map(event => event.level).max() else panic("an empty group")
-    lines.push(Line { name: "level", labels, value: "{highest}" })
+  for name in ["level", "low", "net", "used"] {
+    for (labels, events) in groups {
+      levels = events.map(event => Int(event.level)).sorted()
+      value = match name {
+        "level" => levels[levels.size - 1]
+        "low" => levels[0]
+        "net" => levels.sum()
+        else => levels.sum(level => level.abs())
+      }
+
+      lines.push(Line { name, labels, value: "{value}" })
+    }
   }
 
   for (labels, events) in groups {
@@ -59,7 +80,8 @@ fn model_lines(groups: [(Map<Text, Text>, List<Event>)]) -> List<Line> {
   lines
 }
 
-test "the page and its report agree with a plain model" (events: List<Event>, limit: Limit) {
+test "the page and its report agree with a plain model" (events: List<Event>, page_limit: Limit) {
+  limit = events.filter_map(event => event.max_series).sorted().first() else page_limit
   var kept = Set.of(events.map(event => event.key())).keys().sorted(), folded = List<List<Text>>()
   if kept.size > limit { folded = kept.split_off(limit - 1) }
 
@@ -75,12 +97,13 @@ test "the page and its report agree with a plain model" (events: List<Event>, li
     groups.push((overflow, events.filter(event => folded.has(event.key()))))
   }
 
-  page = render(events.map(event => event.component()), limit)
+  page = render(events.map(event => event.component()), page_limit)
   expect collect(page.text) == model_lines(groups)
   if folded.is_empty() {
     expect page.folds.is_empty()
   } else {
-    expect page.folds.map(fold => fold.family) == ["hits", "level", "wait"]
+    expect page.folds.map(fold => fold.family) == ["hits", "level", "low", "net", "used", "wait"]
+    expect page.folds.all(fold => fold.max_series == limit)
     expect page.folds.all(fold => fold.labels == ["host", "path"] and fold.combinations == folded)
   }
 }
@@ -94,7 +117,16 @@ test "the order of the input doesn't matter" (
   var components = events.map(event => event.component())
   for at, x in numbers {
     family = Family { name: "any", kind: :gauge(:sum), help: words[at % 3], labels: ["n"] }
-    components.push(component("part", family, [number(["{at % 4}"], x)]))
+    values: List<Text> = ["{at % 4}"]
+    var part = component("part", family, [number(values, x)])
+    part.add(Family { ..family, name: "least", kind: :gauge(:min) }, [number(values, x)])
+    part.add(Family { ..family, name: "most", kind: :gauge(:max) }, [number(values, x)])
+    part.add(histogram("sizes", [], ["n"]), [buckets(values, [1], x)])
+    if not x.is_nan() {
+      part.add(Family { ..family, name: "spent", kind: :float_counter }, [number(values, x.abs())])
+    }
+
+    components.push(part)
   }
 
   page = render(components, limit)
