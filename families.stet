@@ -1,7 +1,10 @@
 // Checks what the components passed in, and gathers it by family.
 
+part proofs/groups
+
 import ./metricspage { Component, Family, Kind, Metric, Sample, SeriesLimit }
-import ./names
+import ./names { family_spelling, label_spelling }
+import ./rules/input
 import ./problem { Conflict, Problem, Reason }
 import ./series { Row }
 
@@ -24,23 +27,81 @@ data Need { source: Source, given: Str, spelling: Text }
 
 // Returns the families in order of their clean names.
 pub fn merge(components: [Component]) -> List<MergedFamily> fails Problem {
-  var sources = List<Source>()
-  for component in components {
-    for metric in component.metrics { sources.push(Source { component: component.name, metric }) }
+  spec metrics = input.metrics_of(components)
+  claim succeeds == (input.is_well_formed(metrics) and not input.has_conflict(metrics))
+  claim if fails problem {
+    if input.is_conflict(problem) {
+      input.has_conflict(metrics)
+    } else {
+      not input.is_well_formed(metrics)
+    }
   }
 
+  var sources = sources_of(components)
+  spec given = sources
   sources.sort_by(source => source.metric.family.name[..])
-  groups = sources.chunks_by(source => source.metric.family.name[..])
+  groups = split_by_name(sources)
+  proof sorting_groups(given, sources, groups)
+  proof faults_by_group(groups, metrics)
   for group in groups { check_declarations(group) }
   check_family_names(groups.map(group => group[0]))
 
-  var merged = groups.map(group => merge_one(group))
+  var merged = List<MergedFamily>()
+  for group in groups { merged.push(merge_one(group)) }
   merged.sort_by(family => family.name[..])
   merged
 }
 
+fn sources_of(components: [Component]) -> List<Source> {
+  claim identical(metrics_in(result), input.metrics_of(components))
+
+  var sources = List<Source>()
+  for at, component in components {
+    invariant identical(metrics_in(sources), input.metrics_of(components[..at]))
+
+    for done, metric in component.metrics {
+      invariant identical(
+        metrics_in(sources),
+        input.metrics_of(components[..at]) + component.metrics[..done],
+      )
+
+      sources.push(Source { component: component.name, metric })
+    }
+  }
+
+  sources
+}
+
+// Returns the runs of sources that declare one name.
+fn split_by_name(sorted: [Source]) -> List<[Source]> {
+  proved require every later in 0..sorted.size {
+    every earlier in 0..later {
+      sorted[earlier].metric.family.name <= sorted[later].metric.family.name
+    }
+  }
+
+  claim are_runs_of(result, sorted)
+
+  groups = sorted.chunks_by(source => source.metric.family.name[..])
+  proof names_rise_throughout(groups)
+  groups
+}
+
 // Checks that the sources which declare one name are each sound, and agree with each other.
 fn check_declarations(sources: [Source]) fails Problem {
+  proved require has_one_name(sources)
+  claim if succeeds {
+    are_declared_well(sources) and not has_label_conflict(sources)
+  }
+
+  claim if fails problem {
+    if input.is_conflict(problem) {
+      has_label_conflict(sources)
+    } else {
+      not are_declared_well(sources)
+    }
+  }
+
   for source in sources {
     if declaration_fault(source.metric.family) is some(reason) { fail source.problem(reason) }
   }
@@ -54,6 +115,12 @@ fn check_declarations(sources: [Source]) fails Problem {
 }
 
 fn disagreement(first: Source, family: Family) -> Reason? {
+  proved require input.is_sound(first.metric.family), input.is_sound(family)
+  proved require first.metric.family.name == family.name,
+    not input.labels_conflict(first.metric.family, family)
+  claim (result is none) == input.agree(first.metric.family, family)
+  claim result is not some(:name_conflict(_) | :label_conflict(_))
+
   expected = first.metric.family
   if family.kind != expected.kind {
     are_histograms = family.kind is :histogram(_) and expected.kind is :histogram(_)
@@ -64,6 +131,7 @@ fn disagreement(first: Source, family: Family) -> Reason? {
     }
   }
 
+  proof same_labels_sort_alike(expected, family)
   if family.labels.sorted() != expected.labels.sorted() {
     return :different_labels(first.component)
   }
@@ -72,13 +140,23 @@ fn disagreement(first: Source, family: Family) -> Reason? {
 }
 
 fn declaration_fault(family: Family) -> Reason? {
+  claim (result is none) == input.is_sound(family)
+  claim result is not some(:name_conflict(_) | :label_conflict(_))
+
   if family.name.is_empty() { return :empty_name }
   if family.kind is :histogram(bounds) and not are_finite_and_rising(bounds) {
     return :invalid_bounds
   }
 
   var seen = Set<Str>()
-  for label in family.labels {
+  for at, label in family.labels {
+    invariant every name: Text { seen.has(name) == family.labels[..at].has(name) }
+    invariant every i in 0..at {
+      family.labels[i].size > 0
+        and input.is_free(label_spelling(family.labels[i]), family.kind)
+        and every earlier in 0..i { family.labels[earlier] != family.labels[i] }
+    }
+
     if label.is_empty() { return :empty_label }
     if names.is_reserved(names.clean_label(label), family.kind) { return :reserved_label(label) }
     if seen.has(label) { return :repeated_label(label) }
@@ -89,6 +167,8 @@ fn declaration_fault(family: Family) -> Reason? {
 }
 
 fn are_finite_and_rising(bounds: [F64]) -> Bool {
+  claim result == input.are_sound_bounds(bounds)
+
   for at, bound in bounds {
     if not bound.is_finite() or (at > 0 and bound <= bounds[at - 1]) { return false }
   }
@@ -99,6 +179,29 @@ fn are_finite_and_rising(bounds: [F64]) -> Bool {
 // Looks across all of a family's sources, since two components may each spell a label their own
 // way.
 fn check_label_names(sources: [Source]) fails Problem {
+  proved require has_one_name(sources)
+  claim fails == has_label_conflict(sources)
+  claim if fails problem { input.is_conflict(problem) }
+
+  if find_conflict(label_needs(sources)) is some((source, conflict)) {
+    fail source.problem(:label_conflict(conflict))
+  }
+}
+
+// Lists each of the sources' labels once.
+fn label_needs(sources: [Source]) -> List<Need> {
+  claim result.all_distinct(need => need.given)
+  claim every need in result {
+    need.spelling == label_spelling(need.given)
+      and any source in sources { source.metric.family.labels.has(need.given) }
+  }
+
+  claim every source in sources {
+    every label in source.metric.family.labels {
+      any need in result { need.given == label }
+    }
+  }
+
   var seen = Set<Str>(), needs = List<Need>()
   for source in sources {
     for label in source.metric.family.labels {
@@ -108,21 +211,30 @@ fn check_label_names(sources: [Source]) fails Problem {
     }
   }
 
-  if find_conflict(needs) is some((source, conflict)) {
-    fail source.problem(:label_conflict(conflict))
-  }
+  needs
 }
 
 // Takes one source for each family.
 fn check_family_names(sources: [Source]) fails Problem {
+  proved require sources.all_distinct(source => source.metric.family.name)
+  claim fails == has_name_conflict(sources)
+  claim if fails problem { input.is_conflict(problem) }
+
   var needs = List<Need>()
-  for source in sources {
+  for at, source in sources {
+    invariant needs.map(need => need.spelling.bytes)
+      == sources[..at].flat_map(each => taken_by(each))
+
     family = source.metric.family
-    for spelling in names.spellings(names.clean_family(family.name), family.kind) {
+    spec before = needs.map(need => need.spelling.bytes)
+    for done, spelling in names.spellings(names.clean_family(family.name), family.kind) {
+      invariant needs.map(need => need.spelling.bytes) == before + taken_by(source)[..done]
+
       needs.push(Need { source, given: family.name, spelling })
     }
   }
 
+  proof taken_twice(sources)
   if find_conflict(needs) is some((source, conflict)) {
     fail source.problem(:name_conflict(conflict))
   }
@@ -130,6 +242,8 @@ fn check_family_names(sources: [Source]) fails Problem {
 
 // Returns a conflict, and the source of its second name.
 fn find_conflict(needs: [Need]) -> (Source, Conflict)? {
+  claim (result is none) == needs.all_distinct(need => need.spelling)
+
   (earlier, later) = try names.find_clash(needs.map(need => need.spelling[..]))
   first = needs[earlier]
   second = needs[later]
@@ -138,6 +252,9 @@ fn find_conflict(needs: [Need]) -> (Source, Conflict)? {
 
 // Merges the sources that declare one name.
 fn merge_one(sources: [Source]) -> MergedFamily fails Problem {
+  claim succeeds == have_fitting_samples(sources)
+  claim if fails problem { not input.is_conflict(problem) }
+
   family = sources[0].metric.family
   var rows = List<Row>()
   for source in sources { source.add_rows(edit rows) }
@@ -164,6 +281,9 @@ fn joined_help(sources: [Source]) -> Text {
 fn Source.add_rows(self, edit rows: List<Row>) fails Problem {
   from self
 
+  claim succeeds == input.has_fitting_samples(@metric)
+  claim if fails problem { not input.is_conflict(problem) }
+
   family = @metric.family
   var order = List.filled_by(family.labels.size, at => at)
   order.sort_by(at => names.clean_label(family.labels[at]))
@@ -174,6 +294,9 @@ fn Source.add_rows(self, edit rows: List<Row>) fails Problem {
 }
 
 fn sample_fault(family: Family, sample: Sample, position: Int) -> Reason? {
+  claim (result is none) == input.fits(family, sample)
+  claim result is not some(:name_conflict(_) | :label_conflict(_))
+
   if sample.labels.size != family.labels.size { return :wrong_label_count(position) }
   is_valid = match sample.value {
     :count(count) if family.kind is :counter => count >= 0

@@ -4,6 +4,7 @@ pub module
 
 import ./families
 import ./problem
+import ./rules/input
 import ./series
 import ./text_format
 
@@ -76,6 +77,20 @@ pub data Fold {
 // In a family that's over its limit, the first series keep their lines, and the rest are folded
 // into one that's labeled `series_overflow="true"`.
 pub fn render(components: [Component], max_series: SeriesLimit) -> Page fails Problem {
+  spec metrics = input.metrics_of(components)
+
+  // Different names never share a spelling on a page, and sound input always gets one.
+  claim succeeds == (input.is_well_formed(metrics) and not input.has_conflict(metrics))
+
+  // So if a conflict is all that's wrong, it's reported as one. None is reported that isn't there.
+  claim if fails refusal {
+    if input.is_conflict(refusal) {
+      input.has_conflict(metrics)
+    } else {
+      not input.is_well_formed(metrics)
+    }
+  }
+
   var page = Page { text: "", folds: [] }
   for family in families.merge(components) {
     limit = family.max_series else max_series
