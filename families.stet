@@ -1,10 +1,11 @@
 // Checks what the components passed in, and gathers it by family.
 
-part proofs/groups
+part proofs/groups, proofs/rows
 
 import ./metricspage { Component, Family, Kind, Metric, Sample, SeriesLimit }
 import ./names { family_spelling, label_spelling }
 import ./rules/input
+import ./rules/merging
 import ./problem { Conflict, Problem, Reason }
 import ./series { Row }
 
@@ -29,6 +30,7 @@ data Need { source: Source, given: Str, spelling: Text }
 pub fn merge(components: [Component]) -> List<MergedFamily> fails Problem {
   spec metrics = input.metrics_of(components)
   claim succeeds == (input.is_well_formed(metrics) and not input.has_conflict(metrics))
+  claim if succeeds { merging.are_merged_from(result, metrics) }
   claim if fails problem {
     if input.is_conflict(problem) {
       input.has_conflict(metrics)
@@ -47,8 +49,17 @@ pub fn merge(components: [Component]) -> List<MergedFamily> fails Problem {
   check_family_names(groups.map(group => group[0]))
 
   var merged = List<MergedFamily>()
-  for group in groups { merged.push(merge_one(group)) }
+  for at, group in groups {
+    invariant merged.size == at and every done in 0..at {
+      is_family_of(merged[done], groups[done]) and have_fitting_samples(groups[done])
+    }
+
+    merged.push(merge_one(group))
+  }
+
+  spec unsorted = merged
   merged.sort_by(family => family.name[..])
+  proof groups_give_families(merged, unsorted, groups, metrics)
   merged
 }
 
@@ -252,21 +263,44 @@ fn find_conflict(needs: [Need]) -> (Source, Conflict)? {
 
 // Merges the sources that declare one name.
 fn merge_one(sources: [Source]) -> MergedFamily fails Problem {
+  proved require has_one_name(sources), are_declared_well(sources), not has_label_conflict(sources)
   claim succeeds == have_fitting_samples(sources)
+  claim if succeeds { is_family_of(result, sources) }
   claim if fails problem { not input.is_conflict(problem) }
 
   family = sources[0].metric.family
+  prove every source in sources { has_distinct_spellings(source.metric.family) }
+  labels = sorted_labels(family)
+  prove every source in sources { merging.are_labels_of(labels, source.metric.family) }
   var rows = List<Row>()
-  for source in sources { source.add_rows(edit rows) }
+  for at, source in sources {
+    invariant have_fitting_samples(sources[..at])
+    invariant merging.readings_in(rows) == merging.readings_of(metrics_in(sources)[..at], labels)
+
+    source.add_rows(edit rows, proof_only(labels))
+  }
 
   MergedFamily {
     name: names.clean_family(family.name),
     kind: family.kind,
     help: joined_help(sources),
-    labels: family.labels.map(label => names.clean_label(label)).sorted(),
-    max_series: sources.filter_map(source => source.metric.family.max_series).min(),
+    labels,
+    max_series: lowest_limit(sources),
     rows,
   }
+}
+
+fn sorted_labels(family: Family) -> List<Text> {
+  proved require has_distinct_spellings(family)
+  claim merging.are_labels_of(result, family)
+
+  family.labels.map(label => names.clean_label(label)).sorted()
+}
+
+fn lowest_limit(sources: [Source]) -> SeriesLimit? {
+  claim merging.is_lowest_limit(result, metrics_in(sources))
+
+  sources.filter_map(source => source.metric.family.max_series).min()
 }
 
 // Components that word a family's help differently do no harm, so each wording is kept.
@@ -278,19 +312,48 @@ fn joined_help(sources: [Source]) -> Text {
   wordings.join(" / ")
 }
 
-fn Source.add_rows(self, edit rows: List<Row>) fails Problem {
+fn Source.add_rows(self, edit rows: List<Row>, labels: ProofOnly<List<Text>>) fails Problem {
   from self
-
+  proved require has_distinct_spellings(@metric.family),
+    merging.are_labels_of(labels, @metric.family)
   claim succeeds == input.has_fitting_samples(@metric)
+  claim if succeeds {
+    merging.readings_in(rows)
+      == merging.readings_in(old rows) + merging.readings_of([@metric], labels)
+  }
+
   claim if fails problem { not input.is_conflict(problem) }
 
   family = @metric.family
-  var order = List.filled_by(family.labels.size, at => at)
-  order.sort_by(at => names.clean_label(family.labels[at]))
+  order = label_order(family, labels)
   for position, sample in @metric.samples {
+    invariant every earlier in @metric.samples[..position] { input.fits(family, earlier) }
+    invariant merging.readings_in(rows)
+      == merging.readings_in(old rows)
+        + @metric.samples[..position].map(each => merging.reading_of(each, family, labels))
+
     if sample_fault(family, sample, position) is some(reason) { fail @problem(reason) }
-    rows.push(Row.new(order.map(at => sample.labels[at][..]), sample.value))
+    proof values_in_order(sample, family, order, labels)
+    row = Row.new(order.map(at => sample.labels[at][..]), sample.value)
+    prove row.labels == merging.reading_of(sample, family, labels).values
+    prove row.counts == merging.reading_of(sample, family, labels).counts
+    rows.push(row)
   }
+}
+
+// Returns where the family lists each of the page's labels.
+fn label_order(family: Family, labels: ProofOnly<List<Text>>) -> List<Int> {
+  proved require has_distinct_spellings(family), merging.are_labels_of(labels, family)
+  claim result.size == labels.size
+  claim every i in 0..result.size {
+    0 <= result[i] < family.labels.size and labels[i] == label_spelling(family.labels[result[i]])
+  }
+
+  var order = List.filled_by(family.labels.size, at => at)
+  prove order == range_list(0, family.labels.size)
+  order.sort_by(at => names.clean_label(family.labels[at]))
+  proof order_gives_labels(family, order, labels)
+  order
 }
 
 fn sample_fault(family: Family, sample: Sample, position: Int) -> Reason? {
