@@ -31,6 +31,10 @@ pub fn merge(components: [Component]) -> List<MergedFamily> fails Problem {
   spec metrics = input.metrics_of(components)
   claim succeeds == (input.is_well_formed(metrics) and not input.has_conflict(metrics))
   claim if succeeds { merging.are_merged_from(result, metrics) }
+  claim if succeeds {
+    every family in result { has_full_rows(family) }
+  }
+
   claim if fails problem {
     if input.is_conflict(problem) {
       input.has_conflict(metrics)
@@ -51,7 +55,9 @@ pub fn merge(components: [Component]) -> List<MergedFamily> fails Problem {
   var merged = List<MergedFamily>()
   for at, group in groups {
     invariant merged.size == at and every done in 0..at {
-      is_family_of(merged[done], groups[done]) and have_fitting_samples(groups[done])
+      is_family_of(merged[done], groups[done])
+        and has_full_rows(merged[done])
+        and have_fitting_samples(groups[done])
     }
 
     merged.push(merge_one(group))
@@ -265,7 +271,7 @@ fn find_conflict(needs: [Need]) -> (Source, Conflict)? {
 fn merge_one(sources: [Source]) -> MergedFamily fails Problem {
   proved require has_one_name(sources), are_declared_well(sources), not has_label_conflict(sources)
   claim succeeds == have_fitting_samples(sources)
-  claim if succeeds { is_family_of(result, sources) }
+  claim if succeeds { is_family_of(result, sources) and has_full_rows(result) }
   claim if fails problem { not input.is_conflict(problem) }
 
   family = sources[0].metric.family
@@ -275,6 +281,7 @@ fn merge_one(sources: [Source]) -> MergedFamily fails Problem {
   var rows = List<Row>()
   for at, source in sources {
     invariant have_fitting_samples(sources[..at])
+    invariant every row in rows { row.labels.size == labels.size }
     invariant merging.readings_in(rows) == merging.readings_of(metrics_in(sources)[..at], labels)
 
     source.add_rows(edit rows, proof_only(labels))
@@ -316,6 +323,10 @@ fn Source.add_rows(self, edit rows: List<Row>, labels: ProofOnly<List<Text>>) fa
   from self
   proved require has_distinct_spellings(@metric.family),
     merging.are_labels_of(labels, @metric.family)
+  claim if every row in old rows { row.labels.size == labels.size } {
+    every row in rows { row.labels.size == labels.size }
+  }
+
   claim succeeds == input.has_fitting_samples(@metric)
   claim if succeeds {
     merging.readings_in(rows)
@@ -377,4 +388,8 @@ fn sample_fault(family: Family, sample: Sample, position: Int) -> Reason? {
 
 fn Source.problem(self, take reason: Reason) -> Problem {
   Problem { component: @component, family: @metric.family.name, reason }
+}
+
+pub spec fn has_full_rows(family: MergedFamily) -> Bool {
+  every row in family.rows { row.labels.size == family.labels.size }
 }

@@ -53,6 +53,12 @@ pub fn merge_and_fold(kind: Kind, rows: [Row], limit: SeriesLimit) -> Limited {
       == column_sum(rows, column)
   }
 
+  claim every series in result.kept {
+    any row in rows { row.labels == series.labels }
+  }
+
+  claim has_every_column(result, kind)
+
   // A series that's kept has exactly its own rows' counts.
   claim every series in result.kept {
     every column in 0..count_columns(kind) {
@@ -94,6 +100,7 @@ pub fn merge_and_fold(kind: Kind, rows: [Row], limit: SeriesLimit) -> Limited {
     run_has_its_rows(rows, sorted, runs, at, column)
   }
 
+  prove every at in 0..kept_count { limited.kept[at].labels == runs[at][0].labels }
   limited
 }
 
@@ -110,7 +117,7 @@ fn split_by_labels(sorted: [Row]) -> List<[Row]> {
   runs
 }
 
-fn count_columns(kind: Kind) -> Size {
+pub fn count_columns(kind: Kind) -> Size {
   match kind {
     :counter => 1
     :float_counter | :gauge(_) => 0
@@ -172,4 +179,9 @@ spec fn are_runs_of(runs: [[Row]], sorted: [Row]) -> Bool {
     and every later in 0..runs.size {
       every earlier in 0..later { runs[earlier][0].labels < runs[later][0].labels }
     }
+}
+
+pub spec fn has_every_column(limited: Limited, kind: Kind) -> Bool {
+  (every series in limited.kept { series.total.counts.size == count_columns(kind) })
+    and if limited.overflow is some(total) { total.counts.size == count_columns(kind) }
 }
