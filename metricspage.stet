@@ -4,7 +4,9 @@ pub module
 
 import ./families
 import ./problem
+import ./proofs/sections as lemmas
 import ./rules/input
+import ./rules/layout { Layout, Section }
 import ./series
 import ./text_format
 
@@ -91,10 +93,25 @@ pub fn render(components: [Component], max_series: SeriesLimit) -> Page fails Pr
     }
   }
 
+  // The text and the report come from the components' samples, with no count lost or invented.
+  claim if succeeds { layout.is_page_of(result, metrics, max_series) }
+
   var page = Page { text: "", folds: [] }
-  for family in families.merge(components) {
+  merged = families.merge(components)
+  spec var sections = List<Section>()
+  for at, family in merged {
+    invariant identical(sections.map(section => section.family), merged[..at])
+    invariant every section in sections { layout.is_section_of(section, metrics, max_series) }
+    invariant layout.shows(page, sections, max_series)
+
     limit = family.max_series else max_series
     limited = series.merge_and_fold(family.kind, family.rows, limit)
+    spec section = Section { family, limited }
+    proof lemmas.totals_reach_samples(section, metrics, max_series)
+    proof lemmas.one_more_section(sections, section)
+    proof lemmas.kept_are_full(section, limit)
+    spec sections = sections + [section]
+
     text_format.write_family(edit page.text, family, limited)
     if limited.folded.is_empty() { continue }
     page.folds.push(Fold {
@@ -105,5 +122,6 @@ pub fn render(components: [Component], max_series: SeriesLimit) -> Page fails Pr
     })
   }
 
+  proof lemmas.layout_exists(page, Layout { sections }, metrics, max_series)
   page
 }

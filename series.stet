@@ -30,42 +30,7 @@ pub data Limited { kept: List<Series>, folded: List<List<Str>>, overflow: Total?
 // from moving out of the overflow series as it grows, which a collector would take for a reset.
 pub fn merge_and_fold(kind: Kind, rows: [Row], limit: SeriesLimit) -> Limited {
   require rows.all(row => row.counts.size == count_columns(kind))
-
-  // The limit is kept, and nothing is folded unless it has to be.
-  spec listed = result.kept.map(series => series.labels) + result.folded
-  claim (result.overflow is none) == result.folded.is_empty()
-  claim result.kept.size == if listed.size <= limit { listed.size } else { limit - 1 }
-
-  // Each combination is either kept or reported as folded, just once and in order.
-  claim every later in 0..listed.size {
-    every earlier in 0..later { listed[earlier] < listed[later] }
-  }
-
-  claim every row in rows { listed.has(row.labels) }
-  claim every labels in listed {
-    any row in rows { row.labels == labels }
-  }
-
-  // No count is lost or invented.
-  claim every column in 0..count_columns(kind) {
-    result.kept.sum(series => count_in(series.total, column))
-        + (if result.overflow is some(total) { count_in(total, column) } else { 0 })
-      == column_sum(rows, column)
-  }
-
-  claim every series in result.kept {
-    any row in rows { row.labels == series.labels }
-  }
-
-  claim has_every_column(result, kind)
-
-  // A series that's kept has exactly its own rows' counts.
-  claim every series in result.kept {
-    every column in 0..count_columns(kind) {
-      count_in(series.total, column)
-        == column_sum(rows.filter(row => row.labels == series.labels), column)
-    }
-  }
+  claim is_folding_of(result, kind, rows, limit)
 
   sorted = rows.sorted_by(row => row.labels[..])
   runs = split_by_labels(sorted)
@@ -102,6 +67,48 @@ pub fn merge_and_fold(kind: Kind, rows: [Row], limit: SeriesLimit) -> Limited {
 
   prove every at in 0..kept_count { limited.kept[at].labels == runs[at][0].labels }
   limited
+}
+
+// What `merge_and_fold` promises, named so that `render` can promise it too.
+pub spec fn is_folding_of(limited: Limited, kind: Kind, rows: [Row], limit: Int) -> Bool {
+  listed = limited.kept.map(series => series.labels) + limited.folded
+
+  // The limit is kept, and nothing is folded unless it has to be.
+  keeps_limit = (limited.overflow is none) == limited.folded.is_empty()
+    and limited.kept.size == if listed.size <= limit { listed.size } else { limit - 1 }
+
+  // Each combination is either kept or reported as folded, just once and in order.
+  is_in_order = every later in 0..listed.size {
+    every earlier in 0..later { listed[earlier] < listed[later] }
+  }
+
+  lists_each = every row in rows { listed.has(row.labels) }
+  lists_no_other = every labels in listed {
+    any row in rows { row.labels == labels }
+  }
+
+  // No count is lost or invented.
+  keeps_totals = every column in 0..count_columns(kind) {
+    limited.kept.sum(series => count_in(series.total, column))
+        + (if limited.overflow is some(total) { count_in(total, column) } else { 0 })
+      == column_sum(rows, column)
+  }
+
+  // A series that's kept has exactly its own rows' counts.
+  keeps_own_counts = every series in limited.kept {
+    every column in 0..count_columns(kind) {
+      count_in(series.total, column)
+        == column_sum(rows.filter(row => row.labels == series.labels), column)
+    }
+  }
+
+  keeps_limit
+    and is_in_order
+    and lists_each
+    and lists_no_other
+    and keeps_totals
+    and keeps_own_counts
+    and has_every_column(limited, kind)
 }
 
 // Returns the runs of rows that have the same label values.
@@ -165,11 +172,11 @@ fn combine_numbers(rows: [Row], combine: Combine) -> F64 {
   }
 }
 
-spec fn column_sum(rows: [Row], column: Int) -> Int {
+pub spec fn column_sum(rows: [Row], column: Int) -> Int {
   rows.sum(row => row.counts.get(column) else 0)
 }
 
-spec fn count_in(total: Total, column: Int) -> Int { total.counts.get(column) else 0 }
+pub spec fn count_in(total: Total, column: Int) -> Int { total.counts.get(column) else 0 }
 
 spec fn are_runs_of(runs: [[Row]], sorted: [Row]) -> Bool {
   identical(runs.flat_map(run => run), sorted)

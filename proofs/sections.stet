@@ -1,0 +1,79 @@
+// Lemmas about putting a page together from its families.
+
+import ../families { has_full_rows }
+import ../metricspage { Fold, Metric, Page, SeriesLimit }
+import ../rules/layout { Layout, Section, total_in }
+import ../rules/lines { as_text }
+import ../rules/merging { Reading, readings_in }
+import ../series { Row, column_sum, count_columns, is_folding_of }
+
+// A family's rows have the same totals as the samples that they came from.
+pub proof fn totals_reach_samples(section: Section, metrics: [Metric], max_series: SeriesLimit) {
+  spec family = section.family
+
+  require merging.is_merge_of(family, merging.written_as(family.name, metrics))
+  require is_folding_of(
+    section.limited,
+    family.kind,
+    family.rows,
+    family.max_series else max_series,
+  )
+
+  claim layout.is_section_of(section, metrics, max_series)
+
+  samples = merging.readings_of(merging.written_as(family.name, metrics), family.labels)
+  prove every column in 0..count_columns(family.kind) {
+    total_in(samples, column) == column_sum(family.rows, column)
+  } by {
+    permutation_sum(readings_in(family.rows), samples, sample => sample.counts.get(column) else 0)
+  }
+
+  prove every column in 0..count_columns(family.kind) {
+    every series in section.limited.kept {
+      total_in(samples.filter(sample => sample.values == series.labels), column)
+        == column_sum(family.rows.filter(row => row.labels == series.labels), column)
+    }
+  } by {
+    same_series_total(family.rows, samples, series.labels, column)
+  }
+}
+
+proof fn same_series_total(rows: [Row], samples: [Reading], labels: [Str], column: Int) {
+  require is_permutation(readings_in(rows), samples)
+  claim total_in(samples.filter(sample => sample.values == labels), column)
+    == column_sum(rows.filter(row => row.labels == labels), column)
+
+  permutation_filter(readings_in(rows), samples, sample => sample.values == labels)
+  permutation_sum(
+    readings_in(rows).filter(sample => sample.values == labels),
+    samples.filter(sample => sample.values == labels),
+    sample => sample.counts.get(column) else 0,
+  )
+  filter_rows(rows, labels)
+}
+
+proof fn filter_rows(rows: [Row], labels: [Str]) {
+  claim readings_in(rows).filter(sample => sample.values == labels)
+    == readings_in(rows.filter(row => row.labels == labels))
+}
+
+pub proof fn one_more_section(sections: [Section], section: Section) {
+  claim as_text(layout.page_lines(sections + [section]))
+    == as_text(layout.page_lines(sections))
+      + as_text(lines.family_lines(section.family, section.limited))
+}
+
+pub proof fn layout_exists(page: Page, found: Layout, metrics: [Metric], max_series: SeriesLimit) {
+  require layout.is_layout_of(found.sections, metrics, max_series),
+    layout.shows(page, found.sections, max_series)
+  claim layout.is_page_of(page, metrics, max_series)
+}
+
+pub proof fn kept_are_full(section: Section, limit: Int) {
+  require has_full_rows(section.family),
+    is_folding_of(section.limited, section.family.kind, section.family.rows, limit)
+  claim every series in section.limited.kept { series.labels.size == section.family.labels.size }
+
+  listed = section.limited.kept.map(series => series.labels) + section.limited.folded
+  prove every at, series in section.limited.kept { listed[at] == series.labels }
+}
