@@ -5,7 +5,9 @@ pub module
 import ./families
 import ./problem
 import ./proofs/sections as lemmas
+import ./proofs/reading_back
 import ./rules/input
+import ./rules/reading
 import ./rules/layout { Layout, Section }
 import ./series
 import ./text_format
@@ -96,6 +98,11 @@ pub fn render(components: [Component], max_series: SeriesLimit) -> Page fails Pr
   // The text and the report come from the components' samples, with no count lost or invented.
   claim if succeeds { layout.is_page_of(result, metrics, max_series) }
 
+  // Each family's lines stay together.
+  claim if succeeds {
+    every metric in metrics { reading.keeps_together(result.text, metric.family) }
+  }
+
   var page = Page { text: "", folds: [] }
   merged = families.merge(components)
   spec var sections = List<Section>()
@@ -123,5 +130,6 @@ pub fn render(components: [Component], max_series: SeriesLimit) -> Page fails Pr
   }
 
   proof lemmas.layout_exists(page, Layout { sections }, metrics, max_series)
+  proof reading_back.families_stay_together(sections, metrics, max_series)
   page
 }

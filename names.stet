@@ -82,6 +82,7 @@ pub spec fn family_spelling(name: [u8]) -> [u8] {
   opaque
 
   claim is_identifier(result)
+  claim (result.size > 0) == (utf8_chars(name).size > 0)
 
   cleaned(utf8_chars(name), allows_colon: true)
 }
