@@ -4,6 +4,7 @@ part proofs/groups, proofs/rows
 
 import ./metricspage { Component, Family, Kind, Metric, Sample, SeriesLimit }
 import ./names { family_spelling, label_spelling }
+import ./proofs/distinct
 import ./rules/input
 import ./rules/merging
 import ./problem { Conflict, Problem, Reason }

@@ -6,7 +6,9 @@ import ./families
 import ./problem
 import ./proofs/sections as lemmas
 import ./proofs/reading_back
+import ./proofs/repeats
 import ./rules/input
+import ./rules/lines
 import ./rules/reading
 import ./rules/layout { Layout, Section }
 import ./series
@@ -98,6 +100,11 @@ pub fn render(components: [Component], max_series: SeriesLimit) -> Page fails Pr
   // The text and the report come from the components' samples, with no count lost or invented.
   claim if succeeds { layout.is_page_of(result, metrics, max_series) }
 
+  // No series appears twice. The condition is about Stet's own printing of floats, and is tested.
+  claim if succeeds and lines.bounds_print_apart(metrics) {
+    reading.has_no_series_twice(result.text)
+  }
+
   // Each family's lines stay together.
   claim if succeeds {
     every metric in metrics { reading.keeps_together(result.text, metric.family) }
@@ -131,5 +138,6 @@ pub fn render(components: [Component], max_series: SeriesLimit) -> Page fails Pr
 
   proof lemmas.layout_exists(page, Layout { sections }, metrics, max_series)
   proof reading_back.families_stay_together(sections, metrics, max_series)
+  proof repeats.no_series_repeats(sections, metrics, max_series)
   page
 }

@@ -150,30 +150,7 @@ proof fn taken_twice(sources: [Source]) {
       any b in sources { input.names_conflict(a.metric.family, b.metric.family) }
     }
 
-  distinct_pieces(sources, source => taken_by(source))
-}
-
-proof fn distinct_pieces<T: Exact>(xs: [T], piece: fn(T) -> [[u8]]) {
-  require every x in xs { piece(x).all_distinct(item => item) }
-  claim xs.flat_map(piece).all_distinct(item => item) == every later in 0..xs.size {
-    every earlier in 0..later {
-      every item in piece(xs[later]) { not piece(xs[earlier]).has(item) }
-    }
-  }
-
-  if xs.size > 0 {
-    rest = xs[..xs.size - 1]
-    distinct_pieces(rest, piece)
-    prove xs.flat_map(piece) == rest.flat_map(piece) + piece(xs[xs.size - 1])
-    distinct_join(rest.flat_map(piece), piece(xs[xs.size - 1]))
-  }
-}
-
-proof fn distinct_join(a: [[u8]], b: [[u8]]) {
-  claim (a + b).all_distinct(item => item)
-    == (a.all_distinct(item => item)
-      and b.all_distinct(item => item)
-      and every item in b { not a.has(item) })
+  distinct.pieces(sources, source => taken_by(source), name => name)
 }
 
 proof fn groups_cover_metrics(groups: [[Source]], metrics: [Metric]) {

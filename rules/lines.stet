@@ -1,6 +1,7 @@
 // Says how a family is written as lines of text. Only claims use this.
 
 import ../families { MergedFamily }
+import ../metricspage { Metric }
 import ../series { Limited, Total }
 
 // A label and its value, before any escaping.
@@ -82,6 +83,14 @@ pub spec fn float_text(number: F64) -> [u8] {
 
 // This is ordinary code, with an optional result, so that a proof can see how Stet prints a float.
 fn digits(number: F64) -> Text? { "{number}" }
+
+// Whether Stet prints each of a histogram's bounds differently. It prints a float with the digits
+// that identify it, so this is true of any bounds that rise, but the prover doesn't know that.
+pub spec fn bounds_print_apart(metrics: [Metric]) -> Bool {
+  every metric in metrics {
+    if metric.family.kind is :histogram(bounds) { bounds.all_distinct(bound => digits(bound)) }
+  }
+}
 
 pub spec fn texts(lines: [Line]) -> [[u8]] { lines.map(line => line_text(line)) }
 

@@ -30,7 +30,7 @@ pub spec fn written_as(name: [u8], metrics: [Metric]) -> [Metric] {
 
 // The family is as each of the metrics declares it, and has one row for each of their samples.
 pub spec fn is_merge_of(family: MergedFamily, metrics: [Metric]) -> Bool {
-  metrics.size > 0
+  (any metric in metrics { identical(family.kind, metric.family.kind) })
     and (every metric in metrics {
       family.kind == metric.family.kind and are_labels_of(family.labels, metric.family)
     })

@@ -17,6 +17,15 @@ pub spec fn name_in(line: [u8]) -> [u8] {
   rest[..rest.find_where(byte => byte == ' ' or byte == '{') else rest.size]
 }
 
+// A line's name and labels, which are all that's before its value.
+pub spec fn series_in(line: [u8]) -> [u8] {
+  line[..line.find_last_where(byte => byte == ' ') else 0]
+}
+
+pub spec fn has_no_series_twice(text: [u8]) -> Bool {
+  lines_in(text).filter(line => not is_comment(line)).all_distinct(line => series_in(line))
+}
+
 // Whether no other line comes between two of the family's.
 pub spec fn keeps_together(text: [u8], family: Family) -> Bool {
   own = names_taken(family_spelling(family.name), family.kind)

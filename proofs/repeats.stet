@@ -1,0 +1,249 @@
+// Lemmas that show that no series is on a page twice.
+
+import ../families { MergedFamily, has_full_rows }
+import ../metricspage { Metric, SeriesLimit }
+import ../names { names_taken }
+import ../rules/input
+import ../rules/layout { Section, page_lines }
+import ../rules/lines { Entry, Line, Pair, as_text, entry_lines }
+import ../rules/merging
+import ../rules/reading { is_comment, series_in }
+import ../series { is_folding_of }
+import ./distinct
+import ./reading_back { is_clean, is_writable, sample_lines }
+import ./sections as section_lemmas
+import ./unambiguous
+
+spec data Key { name: [u8], pairs: [Pair] }
+
+spec fn key_of(line: Line) -> Key { Key { name: line.name, pairs: line.pairs } }
+
+spec fn has_distinct_bounds(family: MergedFamily) -> Bool {
+  if family.kind is :histogram(bounds) { lines.bound_list(bounds).all_distinct(text => text) }
+}
+
+spec fn has_distinct_entries(section: Section) -> Bool {
+  lines.entries(section.family, section.limited).all_distinct(entry => entry.pairs)
+}
+
+spec fn samples_in(sections: [Section]) -> [Line] {
+  sections.flat_map(section => sample_lines(section.family, section.limited))
+}
+
+pub proof fn no_series_repeats(sections: [Section], metrics: [Metric], max_series: SeriesLimit) {
+  require input.are_declared_well(metrics), layout.is_layout_of(sections, metrics, max_series)
+  require every section in sections { has_full_rows(section.family) }
+  claim if lines.bounds_print_apart(metrics) {
+    reading.has_no_series_twice(as_text(page_lines(sections)))
+  }
+
+  if not lines.bounds_print_apart(metrics) { return }
+  reading_back.sections_are_writable(sections, metrics, max_series)
+  reading_back.page_reads_back(sections)
+  prove reading_back.are_apart(sections)
+  prove every at in 0..sections.size { has_distinct_bounds(sections[at].family) } by {
+    prove identical(sections.map(section => section.family)[at], sections[at].family)
+    bounds_are_distinct(sections[at].family, metrics)
+  }
+
+  prove every section in sections { has_distinct_entries(section) } by {
+    entries_are_distinct(section, section.family.max_series else max_series)
+  }
+
+  page_has_distinct_keys(sections)
+  prove every section in sections {
+    every line in sample_lines(section.family, section.limited) { is_clean(line) }
+  } by {
+    reading_back.samples_are_clean(section.family, section.limited)
+  }
+
+  only_samples_remain(sections)
+  texts_are_distinct(samples_in(sections))
+}
+
+proof fn bounds_are_distinct(family: MergedFamily, metrics: [Metric]) {
+  require input.are_declared_well(metrics), lines.bounds_print_apart(metrics)
+  require merging.is_merge_of(family, merging.written_as(family.name, metrics))
+  claim has_distinct_bounds(family)
+
+  prove any metric in metrics { identical(family.kind, metric.family.kind) }
+
+  if family.kind is :histogram(bounds) {
+    prove input.are_sound_bounds(bounds) and bounds.all_distinct(bound => lines.float_text(bound))
+    prove every bound in bounds { lines.float_text(bound) != "+Inf" }
+  }
+}
+
+proof fn entries_are_distinct(section: Section, limit: Int) {
+  spec family = section.family
+  spec kept = section.limited.kept
+
+  require is_writable(family),
+    has_full_rows(family),
+    is_folding_of(section.limited, family.kind, family.rows, limit)
+
+  claim has_distinct_entries(section)
+
+  section_lemmas.kept_are_full(section, limit)
+  listed = kept.map(series => series.labels) + section.limited.folded
+  prove every at, series in kept { listed[at] == series.labels }
+  prove every later in 0..kept.size {
+    every earlier in 0..later {
+      lines.paired(family.labels, kept[earlier].labels)
+        != lines.paired(family.labels, kept[later].labels)
+    }
+  } by {
+    values_in_pairs(family.labels, kept[earlier].labels)
+    values_in_pairs(family.labels, kept[later].labels)
+    prove listed[earlier] < listed[later]
+  }
+
+  prove every series in kept {
+    lines.paired(family.labels, series.labels) != [Pair { label: "series_overflow", value: "true" }]
+  }
+}
+
+proof fn values_in_pairs(labels: [Text], values: [Str]) {
+  require labels.size == values.size
+  claim lines.paired(labels, values).map(pair => pair.value) == values
+}
+
+proof fn entry_has_distinct_keys(family: MergedFamily, entry: Entry) {
+  require has_distinct_bounds(family)
+  claim entry_lines(family, entry).all_distinct(line => key_of(line))
+
+  if family.kind is :histogram(bounds) {
+    buckets = lines.bucket_lines(family.name, entry, lines.bound_list(bounds))
+    prove every at, line in buckets {
+      line.pairs[entry.pairs.size].value == lines.bound_list(bounds)[at]
+    }
+
+    prove buckets.all_distinct(line => key_of(line))
+  }
+}
+
+// The pairs of the entry that a line with this key is for.
+spec fn entry_pairs(family: MergedFamily, key: Key) -> [Pair] {
+  if key.name == family.name.bytes + "_bucket" and key.pairs.size > 0 {
+    key.pairs[..key.pairs.size - 1]
+  } else {
+    key.pairs
+  }
+}
+
+proof fn keys_tell_the_entry(family: MergedFamily, entry: Entry) {
+  claim every line in entry_lines(family, entry) {
+    entry_pairs(family, key_of(line)) == entry.pairs
+  }
+}
+
+proof fn section_has_distinct_keys(section: Section) {
+  spec family = section.family
+
+  require has_distinct_bounds(family), has_distinct_entries(section)
+
+  claim sample_lines(family, section.limited).all_distinct(line => key_of(line))
+
+  entries = lines.entries(family, section.limited)
+  prove every entry in entries {
+    entry_lines(family, entry).all_distinct(line => key_of(line))
+  } by {
+    entry_has_distinct_keys(family, entry)
+  }
+
+  prove every entry in entries {
+    every line in entry_lines(family, entry) { entry_pairs(family, key_of(line)) == entry.pairs }
+  } by {
+    keys_tell_the_entry(family, entry)
+  }
+
+  distinct.pieces(entries, entry => entry_lines(family, entry), line => key_of(line))
+}
+
+proof fn page_has_distinct_keys(sections: [Section]) {
+  require reading_back.are_apart(sections)
+  require every section in sections {
+    is_writable(section.family)
+      and has_distinct_bounds(section.family)
+      and has_distinct_entries(section)
+  }
+
+  claim samples_in(sections).all_distinct(line => key_of(line))
+
+  prove every section in sections {
+    sample_lines(section.family, section.limited).all_distinct(line => key_of(line))
+  } by {
+    section_has_distinct_keys(section)
+  }
+
+  prove every section in sections {
+    every line in sample_lines(section.family, section.limited) {
+      names_taken(section.family.name, section.family.kind).has(line.name)
+    }
+  } by {
+    reading_back.samples_are_clean(section.family, section.limited)
+  }
+
+  distinct.pieces(
+    sections,
+    section => sample_lines(section.family, section.limited),
+    line => key_of(line),
+  )
+}
+
+proof fn only_samples_remain(sections: [Section]) {
+  require every section in sections { is_writable(section.family) }
+  claim page_lines(sections).filter(line => not is_comment(line))
+    == lines.texts(samples_in(sections))
+
+  if sections.size == 0 { return }
+  family = sections[0].family
+  samples = sample_lines(family, sections[0].limited)
+  only_samples_remain(sections[1..])
+  reading_back.comments_read_back(family)
+  reading_back.samples_are_clean(family, sections[0].limited)
+  prove every line in samples { not is_comment(lines.line_text(line)) } by {
+    reading_back.line_reads_back(line)
+  }
+
+  filter_none(lines.comments(family), line => not is_comment(line))
+  filter_all(lines.texts(samples), line => not is_comment(line))
+  prove page_lines(sections)
+    == lines.comments(family) + lines.texts(samples) + page_lines(sections[1..])
+  prove samples_in(sections) == samples + samples_in(sections[1..])
+}
+
+proof fn texts_are_distinct(samples: [Line]) {
+  require samples.all_distinct(line => key_of(line)), every line in samples { is_clean(line) }
+  claim lines.texts(samples).all_distinct(line => series_in(line))
+
+  prove every line in samples {
+    series_in(lines.line_text(line)) == lines.series_text(line.name, line.pairs)
+  } by {
+    series_reads_back(line)
+  }
+
+  prove every later in 0..samples.size {
+    every earlier in 0..later {
+      lines.series_text(samples[earlier].name, samples[earlier].pairs)
+        != lines.series_text(samples[later].name, samples[later].pairs)
+    }
+  } by {
+    unambiguous.series_differ(
+      samples[earlier].name,
+      samples[earlier].pairs,
+      samples[later].name,
+      samples[later].pairs,
+    )
+  }
+}
+
+proof fn series_reads_back(line: Line) {
+  require not line.value.has(' ')
+
+  spec series = lines.series_text(line.name, line.pairs)
+  claim series_in(lines.line_text(line)) == series
+
+  prove lines.line_text(line)[series.size] == ' '
+  prove lines.line_text(line).find_last_where(byte => byte == ' ') == series.size
+}
