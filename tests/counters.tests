@@ -1,4 +1,4 @@
-import metricspage { Component, Family, Problem }
+import metricspage { Component, Family, Kind, Problem, Sample, Value }
 import ./helpers { component, count, counter, lines, refusal, text_of }
 
 expect text_of([]) == ""
@@ -79,4 +79,17 @@ test "a bad sample is refused, with where it came from" {
 test "a refusal doesn't quote label values" {
   expect refusal([component("web", counter("logins"), [count(["ann"], 1)])])
     == `family "logins" of component "web": samples[0] doesn't have one value for each label`
+}
+
+test "no refusal depends on label values" (kind: Kind, samples: List<(Text, Bool, Value)>) {
+  refusals = [false, true].map(is_hidden => {
+    given = samples.map(((secret, is_doubled, value)) => {
+      label: Text = if is_hidden { "" } else { secret }
+      Sample { labels: List.filled(if is_doubled { 2 } else { 1 }, label), value }
+    })
+
+    refusal([component("web", Family { name: "logins", kind, labels: ["user"] }, given)])
+  })
+
+  expect refusals[0] == refusals[1]
 }
