@@ -4,10 +4,10 @@ part proofs/groups, proofs/rows
 
 import ./metricspage { Component, Family, Kind, Metric, Sample, SeriesLimit }
 import ./names { family_spelling, label_spelling }
+import ./problem { Conflict, Problem, Reason }
 import ./proofs/distinct
 import ./rules/input
 import ./rules/merging
-import ./problem { Conflict, Problem, Reason }
 import ./series { Row }
 
 // A family with all its components' samples. Its names are clean, its labels are in order of name,
@@ -75,8 +75,6 @@ fn sources_of(components: [Component]) -> List<Source> {
 
   var sources = List<Source>()
   for at, component in components {
-    invariant identical(metrics_in(sources), input.metrics_of(components[..at]))
-
     for done, metric in component.metrics {
       invariant identical(
         metrics_in(sources),
@@ -100,9 +98,7 @@ fn split_by_name(sorted: [Source]) -> List<[Source]> {
 
   claim are_runs_of(result, sorted)
 
-  groups = sorted.chunks_by(source => source.metric.family.name[..])
-  proof names_rise_throughout(groups)
-  groups
+  sorted.chunks_by(source => source.metric.family.name[..])
 }
 
 // Checks that the sources which declare one name are each sound, and agree with each other.
@@ -169,11 +165,6 @@ fn declaration_fault(family: Family) -> Reason? {
   var seen = Set<Str>()
   for at, label in family.labels {
     invariant every name: Text { seen.has(name) == family.labels[..at].has(name) }
-    invariant every i in 0..at {
-      family.labels[i].size > 0
-        and input.is_free(label_spelling(family.labels[i]), family.kind)
-        and every earlier in 0..i { family.labels[earlier] != family.labels[i] }
-    }
 
     if label.is_empty() { return :empty_label }
     if names.is_reserved(names.clean_label(label), family.kind) { return :reserved_label(label) }
@@ -345,11 +336,7 @@ fn Source.add_rows(self, edit rows: List<Row>, labels: ProofOnly<List<Text>>) fa
         + @metric.samples[..position].map(each => merging.reading_of(each, family, labels))
 
     if sample_fault(family, sample, position) is some(reason) { fail @problem(reason) }
-    proof values_in_order(sample, family, order, labels)
-    row = Row.new(order.map(at => sample.labels[at][..]), sample.value)
-    prove row.labels == merging.reading_of(sample, family, labels).values
-    prove row.counts == merging.reading_of(sample, family, labels).counts
-    rows.push(row)
+    rows.push(Row.new(order.map(at => sample.labels[at][..]), sample.value))
   }
 }
 
@@ -362,7 +349,6 @@ fn label_order(family: Family, labels: ProofOnly<List<Text>>) -> List<Int> {
   }
 
   var order = List.filled_by(family.labels.size, at => at)
-  prove order == range_list(0, family.labels.size)
   order.sort_by(at => names.clean_label(family.labels[at]))
   proof order_gives_labels(family, order, labels)
   order

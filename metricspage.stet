@@ -4,13 +4,13 @@ pub module
 
 import ./families
 import ./problem
-import ./proofs/sections as lemmas
 import ./proofs/reading_back
 import ./proofs/repeats
+import ./proofs/sections as lemmas
 import ./rules/input
+import ./rules/layout { Section }
 import ./rules/lines
 import ./rules/reading
-import ./rules/layout { Layout, Section }
 import ./series
 import ./text_format
 
@@ -115,7 +115,6 @@ pub fn render(components: [Component], max_series: SeriesLimit) -> Page fails Pr
   spec var sections = List<Section>()
   for at, family in merged {
     invariant identical(sections.map(section => section.family), merged[..at])
-    invariant every section in sections { layout.is_section_of(section, metrics, max_series) }
     invariant layout.shows(page, sections, max_series)
 
     limit = family.max_series else max_series
@@ -123,7 +122,6 @@ pub fn render(components: [Component], max_series: SeriesLimit) -> Page fails Pr
     spec section = Section { family, limited }
     proof lemmas.totals_reach_samples(section, metrics, max_series)
     proof lemmas.one_more_section(sections, section)
-    proof lemmas.kept_are_full(section, limit)
     spec sections = sections + [section]
 
     text_format.write_family(edit page.text, family, limited)
@@ -136,7 +134,6 @@ pub fn render(components: [Component], max_series: SeriesLimit) -> Page fails Pr
     })
   }
 
-  proof lemmas.layout_exists(page, Layout { sections }, metrics, max_series)
   proof reading_back.families_stay_together(sections, metrics, max_series)
   proof repeats.no_series_repeats(sections, metrics, max_series)
   page

@@ -24,22 +24,12 @@ pub fn write_family(edit out: Text, family: MergedFamily, limited: Limited) {
     invariant out == start + entries_text(family, entries[..at])
 
     pairs = label_pairs(family.labels, series.labels)
-    prove identical(entries[at], Entry {
-      pairs: lines.paired(family.labels, series.labels),
-      total: series.total,
-    })
-
     write_series(edit out, family, bounds, pairs, series.total, proof_only(entries[at]))
   }
 
   if limited.overflow is some(total) {
     pairs = "{overflow_label}=\"true\""
     proof needs_no_escape("true", true)
-    prove identical(
-      entries,
-      entries[..limited.kept.size]
-        + [Entry { pairs: [Pair { label: "series_overflow", value: "true" }], total }],
-    )
     write_series(edit out, family, bounds, pairs, total, proof_only(entries[limited.kept.size]))
   }
 
@@ -59,6 +49,7 @@ fn write_comments(edit out: Text, family: MergedFamily) {
   out.add("# TYPE {family.name} {type_name(family.kind)}\n")
 }
 
+// `entry` is the same series with its labels unescaped, which only the claims need.
 fn write_series(
   edit out: Text,
   family: MergedFamily,

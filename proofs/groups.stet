@@ -42,7 +42,6 @@ proof fn sorting_groups(given: [Source], sorted: [Source], groups: [[Source]]) {
   require is_permutation(sorted, given), are_runs_of(groups, sorted)
   claim are_groups_of(groups, metrics_in(given))
 
-  permutation_map(sorted, given, source => source.metric)
   prove every at in 0..groups.size {
     is_permutation(
       metrics_in(groups[at]),
@@ -56,28 +55,6 @@ proof fn sorting_groups(given: [Source], sorted: [Source], groups: [[Source]]) {
   }
 
   permutation_has_same_items(sorted, given)
-  prove every source in sorted {
-    any group in groups { group[0].metric.family.name == source.metric.family.name }
-  }
-
-  prove every source in given {
-    any group in groups { group[0].metric.family.name == source.metric.family.name }
-  }
-}
-
-proof fn names_rise_throughout(groups: [[Source]]) {
-  require every group in groups { group.size > 0 }
-  require every at in 1..groups.size {
-    groups[at - 1][0].metric.family.name < groups[at][0].metric.family.name
-  }
-
-  claim every later in 0..groups.size {
-    every earlier in 0..later {
-      groups[earlier][0].metric.family.name < groups[later][0].metric.family.name
-    }
-  }
-
-  if groups.size > 0 { names_rise_throughout(groups[..groups.size - 1]) }
 }
 
 proof fn group_has_its_sources(groups: [[Source]], at: Int) {
@@ -98,8 +75,6 @@ proof fn group_has_its_sources(groups: [[Source]], at: Int) {
   prove identical(groups.flat_map(group => group), before + groups[at] + after)
   prove every source in before { source.metric.family.name != name }
   prove every source in after { source.metric.family.name != name }
-  filter_none(before, source => source.metric.family.name == name)
-  filter_none(after, source => source.metric.family.name == name)
 }
 
 proof fn filter_by_name(sources: [Source], name: [u8]) {
@@ -116,10 +91,6 @@ proof fn same_labels_sort_alike(a: Family, b: Family) {
   }
 
   if input.has_labels_of(a, b) and input.has_labels_of(b, a) {
-    prove every x in a.labels { b.labels.has(x) }
-    prove every y in b.labels { a.labels.has(y) }
-    permutation_distinct(a.labels.sorted(), a.labels, label => label)
-    permutation_distinct(b.labels.sorted(), b.labels, label => label)
     same_members_sorted(a.labels.sorted(), b.labels.sorted(), (x, y) => x < y)
   }
 }

@@ -1,11 +1,11 @@
 // Lemmas that find a page's lines, and their names, in its text.
 
 import ../families { MergedFamily }
-import ../metricspage { Family, Metric, SeriesLimit }
+import ../metricspage { Metric, SeriesLimit }
 import ../names { family_spelling, is_identifier, names_taken }
 import ../rules/input
 import ../rules/layout { Section, page_lines }
-import ../rules/lines { Entry, Line, Pair, as_text, family_lines }
+import ../rules/lines { Line, Pair, as_text, family_lines }
 import ../rules/merging
 import ../rules/reading { is_comment, lines_in, name_in }
 import ../series { Limited }
@@ -25,7 +25,6 @@ pub proof fn sections_are_writable(
   claim every section in sections { is_writable(section.family) }
 
   prove every at in 0..sections.size { is_writable(sections[at].family) } by {
-    prove identical(sections.map(section => section.family)[at], sections[at].family)
     merge_is_writable(sections[at].family, metrics)
   }
 }
@@ -37,7 +36,6 @@ proof fn merge_is_writable(family: MergedFamily, metrics: [Metric]) {
 
   first = merging.written_as(family.name, metrics)[0].family
   prove input.is_sound(first) and family.name == family_spelling(first.name)
-  prove family.kind == first.kind and merging.are_labels_of(family.labels, first)
   prove is_utf8(first.name) and utf8_chars(first.name).size > 0
 }
 
@@ -66,41 +64,16 @@ pub proof fn samples_are_clean(family: MergedFamily, limited: Limited) {
   require is_writable(family)
   claim every line in sample_lines(family, limited) { is_line_of(line, family) }
 
-  prove every entry in lines.entries(family, limited) { have_clean_labels(entry.pairs) }
   prove every entry in lines.entries(family, limited) {
     every line in lines.entry_lines(family, entry) { is_line_of(line, family) }
-  } by {
-    entry_is_clean(family, entry)
   }
-}
-
-proof fn entry_is_clean(family: MergedFamily, entry: Entry) {
-  require is_writable(family), have_clean_labels(entry.pairs)
-  claim every line in lines.entry_lines(family, entry) { is_line_of(line, family) }
-
-  name = family.name.bytes
-  prove is_identifier(name + "_bucket")
-    and is_identifier(name + "_sum")
-    and is_identifier(name + "_count")
-  if family.kind is :histogram(bounds) {
-    prove every line in lines.bucket_lines(name, entry, lines.bound_list(bounds)) {
-      is_line_of(line, family)
-    }
-  }
-}
-
-proof fn escaped_is_one_line(text: [u8], is_quoted: Bool) {
-  claim not lines.escaped(text, is_quoted).has('\n')
 }
 
 proof fn pairs_are_one_line(pairs: [Pair]) {
   require have_clean_labels(pairs)
   claim not lines.pairs_text(pairs).has('\n')
 
-  if pairs.last() is some(last) {
-    pairs_are_one_line(pairs[..pairs.size - 1])
-    escaped_is_one_line(last.value, true)
-  }
+  if pairs.last() is some(last) { pairs_are_one_line(pairs[..pairs.size - 1]) }
 }
 
 pub proof fn line_reads_back(line: Line) {
@@ -110,27 +83,12 @@ pub proof fn line_reads_back(line: Line) {
   claim not text.has('\n') and not is_comment(text) and name_in(text) == line.name
 
   pairs_are_one_line(line.pairs)
-  prove text[..line.name.size] == line.name and text[line.name.size] is ' ' | '{'
-  prove text.find_where(byte => byte == ' ' or byte == '{') == line.name.size
 }
 
 pub proof fn comments_read_back(family: MergedFamily) {
   require is_writable(family)
   claim every line in lines.comments(family) {
     not line.has('\n') and is_comment(line) and name_in(line) == family.name
-  }
-
-  escaped_is_one_line(family.help, false)
-  size = family.name.size
-  prove every line in lines.comments(family) {
-    line.size > 7 + size
-      and line[0] == '#'
-      and line[7..][..size] == family.name
-      and line[7..][size] == ' '
-  }
-
-  prove every line in lines.comments(family) {
-    line[7..].find_where(byte => byte == ' ' or byte == '{') == size
   }
 }
 
@@ -140,7 +98,6 @@ proof fn family_reads_back(family: MergedFamily, limited: Limited) {
     not line.has('\n') and names_taken(family.name, family.kind).has(name_in(line))
   }
 
-  comments_read_back(family)
   samples_are_clean(family, limited)
   prove every line in sample_lines(family, limited) {
     not lines.line_text(line).has('\n') and name_in(lines.line_text(line)) == line.name
@@ -201,16 +158,6 @@ proof fn has_no_line_of(others: [Section], family: MergedFamily) {
   }
 }
 
-proof fn marks_one_block(before: [[u8]], block: [[u8]], after: [[u8]], own: [[u8]]) {
-  require every line in before { not own.has(name_in(line)) }
-  require every line in block { own.has(name_in(line)) }
-  require every line in after { not own.has(name_in(line)) }
-  claim reading.is_one_block((before + block + after).map(line => own.has(name_in(line))))
-
-  marks = (before + block + after).map(line => own.has(name_in(line)))
-  prove every at in 0..marks.size { marks[at] == (before.size <= at < before.size + block.size) }
-}
-
 proof fn section_is_one_block(sections: [Section], at: Int) {
   require 0 <= at < sections.size,
     are_apart(sections),
@@ -220,15 +167,10 @@ proof fn section_is_one_block(sections: [Section], at: Int) {
   spec own = names_taken(family.name, family.kind)
   claim reading.is_one_block(page_lines(sections).map(line => own.has(name_in(line))))
 
-  before = page_lines(sections[..at])
-  block = family_lines(family, sections[at].limited)
-  after = page_lines(sections[at + 1..])
   prove identical(sections, sections[..at] + [sections[at]] + sections[at + 1..])
-  prove page_lines(sections) == before + block + after
   has_no_line_of(sections[..at], family)
   has_no_line_of(sections[at + 1..], family)
   family_reads_back(family, sections[at].limited)
-  marks_one_block(before, block, after, own)
 }
 
 pub proof fn families_stay_together(
@@ -253,8 +195,6 @@ pub proof fn families_stay_together(
     prove at < sections.size
       and identical(families[at], sections[at].family)
       and families[at].name == name
-    prove any own in merging.written_as(name, metrics) { identical(own, metric) }
-    prove families[at].kind == metric.family.kind
     prove names_taken(name, metric.family.kind) == names_taken(families[at].name, families[at].kind)
     section_is_one_block(sections, at)
   }

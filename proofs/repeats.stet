@@ -5,13 +5,12 @@ import ../metricspage { Metric, SeriesLimit }
 import ../names { names_taken }
 import ../rules/input
 import ../rules/layout { Section, page_lines }
-import ../rules/lines { Entry, Line, Pair, as_text, entry_lines }
+import ../rules/lines { Line, Pair, as_text, entry_lines }
 import ../rules/merging
 import ../rules/reading { is_comment, series_in }
 import ../series { is_folding_of }
 import ./distinct
 import ./reading_back { is_clean, is_writable, sample_lines }
-import ./sections as section_lemmas
 import ./unambiguous
 
 spec data Key { name: [u8], pairs: [Pair] }
@@ -40,9 +39,7 @@ pub proof fn no_series_repeats(sections: [Section], metrics: [Metric], max_serie
   if not lines.bounds_print_apart(metrics) { return }
   reading_back.sections_are_writable(sections, metrics, max_series)
   reading_back.page_reads_back(sections)
-  prove reading_back.are_apart(sections)
   prove every at in 0..sections.size { has_distinct_bounds(sections[at].family) } by {
-    prove identical(sections.map(section => section.family)[at], sections[at].family)
     bounds_are_distinct(sections[at].family, metrics)
   }
 
@@ -84,9 +81,6 @@ proof fn entries_are_distinct(section: Section, limit: Int) {
 
   claim has_distinct_entries(section)
 
-  section_lemmas.kept_are_full(section, limit)
-  listed = kept.map(series => series.labels) + section.limited.folded
-  prove every at, series in kept { listed[at] == series.labels }
   prove every later in 0..kept.size {
     every earlier in 0..later {
       lines.paired(family.labels, kept[earlier].labels)
@@ -94,47 +88,12 @@ proof fn entries_are_distinct(section: Section, limit: Int) {
     }
   } by {
     values_in_pairs(family.labels, kept[earlier].labels)
-    values_in_pairs(family.labels, kept[later].labels)
-    prove listed[earlier] < listed[later]
-  }
-
-  prove every series in kept {
-    lines.paired(family.labels, series.labels) != [Pair { label: "series_overflow", value: "true" }]
   }
 }
 
 proof fn values_in_pairs(labels: [Text], values: [Str]) {
   require labels.size == values.size
   claim lines.paired(labels, values).map(pair => pair.value) == values
-}
-
-proof fn entry_has_distinct_keys(family: MergedFamily, entry: Entry) {
-  require has_distinct_bounds(family)
-  claim entry_lines(family, entry).all_distinct(line => key_of(line))
-
-  if family.kind is :histogram(bounds) {
-    buckets = lines.bucket_lines(family.name, entry, lines.bound_list(bounds))
-    prove every at, line in buckets {
-      line.pairs[entry.pairs.size].value == lines.bound_list(bounds)[at]
-    }
-
-    prove buckets.all_distinct(line => key_of(line))
-  }
-}
-
-// The pairs of the entry that a line with this key is for.
-spec fn entry_pairs(family: MergedFamily, key: Key) -> [Pair] {
-  if key.name == family.name.bytes + "_bucket" and key.pairs.size > 0 {
-    key.pairs[..key.pairs.size - 1]
-  } else {
-    key.pairs
-  }
-}
-
-proof fn keys_tell_the_entry(family: MergedFamily, entry: Entry) {
-  claim every line in entry_lines(family, entry) {
-    entry_pairs(family, key_of(line)) == entry.pairs
-  }
 }
 
 proof fn section_has_distinct_keys(section: Section) {
@@ -145,17 +104,6 @@ proof fn section_has_distinct_keys(section: Section) {
   claim sample_lines(family, section.limited).all_distinct(line => key_of(line))
 
   entries = lines.entries(family, section.limited)
-  prove every entry in entries {
-    entry_lines(family, entry).all_distinct(line => key_of(line))
-  } by {
-    entry_has_distinct_keys(family, entry)
-  }
-
-  prove every entry in entries {
-    every line in entry_lines(family, entry) { entry_pairs(family, key_of(line)) == entry.pairs }
-  } by {
-    keys_tell_the_entry(family, entry)
-  }
 
   distinct.pieces(entries, entry => entry_lines(family, entry), line => key_of(line))
 }
@@ -180,8 +128,6 @@ proof fn page_has_distinct_keys(sections: [Section]) {
     every line in sample_lines(section.family, section.limited) {
       names_taken(section.family.name, section.family.kind).has(line.name)
     }
-  } by {
-    reading_back.samples_are_clean(section.family, section.limited)
   }
 
   distinct.pieces(
@@ -217,12 +163,6 @@ proof fn texts_are_distinct(samples: [Line]) {
   require samples.all_distinct(line => key_of(line)), every line in samples { is_clean(line) }
   claim lines.texts(samples).all_distinct(line => series_in(line))
 
-  prove every line in samples {
-    series_in(lines.line_text(line)) == lines.series_text(line.name, line.pairs)
-  } by {
-    series_reads_back(line)
-  }
-
   prove every later in 0..samples.size {
     every earlier in 0..later {
       lines.series_text(samples[earlier].name, samples[earlier].pairs)
@@ -236,14 +176,4 @@ proof fn texts_are_distinct(samples: [Line]) {
       samples[later].pairs,
     )
   }
-}
-
-proof fn series_reads_back(line: Line) {
-  require not line.value.has(' ')
-
-  spec series = lines.series_text(line.name, line.pairs)
-  claim series_in(lines.line_text(line)) == series
-
-  prove lines.line_text(line)[series.size] == ' '
-  prove lines.line_text(line).find_last_where(byte => byte == ' ') == series.size
 }

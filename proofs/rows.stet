@@ -21,40 +21,15 @@ proof fn order_gives_labels(family: Family, order: [Int], labels: [Text]) {
   claim every i in 0..order.size { labels[i] == label_spelling(family.labels[order[i]]) }
 
   sorted = order.map(at => label_spelling(family.labels[at]))
-  permutation_distinct(order, range_list(0, family.labels.size), at => at)
-  permutation_has_same_items(order, range_list(0, family.labels.size))
-  prove every at in 0..family.labels.size { order.has(at) } by {
-    prove range_list(0, family.labels.size)[at] == at
-  }
 
-  prove every at in 0..family.labels.size { sorted.has(label_spelling(family.labels[at])) }
   same_members_sorted(sorted, labels.map(label => label.bytes), (a, b) => a < b)
-}
-
-proof fn values_in_order(sample: Sample, family: Family, order: [Int], labels: [Text]) {
-  require has_distinct_spellings(family),
-    sample.labels.size == family.labels.size,
-    order.size == labels.size
-  require every i in 0..order.size {
-    0 <= order[i] < family.labels.size and labels[i] == label_spelling(family.labels[order[i]])
-  }
-
-  claim every i in 0..order.size {
-    merging.value_under(labels[i], sample, family) == sample.labels[order[i]]
-  }
 }
 
 proof fn merge_ignores_order(family: MergedFamily, a: [Metric], b: [Metric]) {
   require is_permutation(a, b), merging.is_merge_of(family, a)
   claim merging.is_merge_of(family, b)
 
-  permutation_has_same_items(a, b)
   readings_ignore_order(a, b, family.labels)
-  permutation_transitive(
-    merging.readings_in(family.rows),
-    merging.readings_of(a, family.labels),
-    merging.readings_of(b, family.labels),
-  )
 }
 
 proof fn readings_ignore_order(a: [Metric], b: [Metric], labels: [Text]) {
@@ -66,8 +41,6 @@ proof fn readings_ignore_order(a: [Metric], b: [Metric], labels: [Text]) {
       == merging.readings_of(b, labels).count_of(reading)
   } by {
     count_by_metric(a, labels, reading)
-    count_by_metric(b, labels, reading)
-    permutation_sum(a, b, metric => merging.readings_of([metric], labels).count_of(reading))
   }
 }
 
@@ -75,11 +48,7 @@ proof fn count_by_metric(metrics: [Metric], labels: [Text], reading: merging.Rea
   claim merging.readings_of(metrics, labels).count_of(reading)
     == metrics.sum(metric => merging.readings_of([metric], labels).count_of(reading))
 
-  if metrics.size > 0 {
-    count_by_metric(metrics[1..], labels, reading)
-    prove merging.readings_of(metrics, labels)
-      == merging.readings_of([metrics[0]], labels) + merging.readings_of(metrics[1..], labels)
-  }
+  if metrics.size > 0 { count_by_metric(metrics[1..], labels, reading) }
 }
 
 // Each group's family has all the metrics that are written under its name.

@@ -63,6 +63,8 @@ proof fn run_has_its_rows(rows: [Row], sorted: [Row], runs: [[Row]], at: Int, co
   spec before = runs[..at].flat_map(run => run)
   spec after = runs[at + 1..].flat_map(run => run)
   prove identical(sorted, before + runs[at] + after)
+
+  // No run on either side has these label values.
   prove every row in before { row.labels != labels }
   prove every row in after { row.labels != labels }
   filter_none(before, row => row.labels == labels)

@@ -1,8 +1,8 @@
 // Lemmas about putting a page together from its families.
 
-import ../families { has_full_rows }
-import ../metricspage { Fold, Metric, Page, SeriesLimit }
-import ../rules/layout { Layout, Section, total_in }
+import ../families
+import ../metricspage { Metric, SeriesLimit }
+import ../rules/layout { Section, total_in }
 import ../rules/lines { as_text }
 import ../rules/merging { Reading, readings_in }
 import ../series { Row, column_sum, count_columns, is_folding_of }
@@ -49,31 +49,10 @@ proof fn same_series_total(rows: [Row], samples: [Reading], labels: [Str], colum
     samples.filter(sample => sample.values == labels),
     sample => sample.counts.get(column) else 0,
   )
-  filter_rows(rows, labels)
-}
-
-proof fn filter_rows(rows: [Row], labels: [Str]) {
-  claim readings_in(rows).filter(sample => sample.values == labels)
-    == readings_in(rows.filter(row => row.labels == labels))
 }
 
 pub proof fn one_more_section(sections: [Section], section: Section) {
   claim as_text(layout.page_lines(sections + [section]))
     == as_text(layout.page_lines(sections))
       + as_text(lines.family_lines(section.family, section.limited))
-}
-
-pub proof fn layout_exists(page: Page, found: Layout, metrics: [Metric], max_series: SeriesLimit) {
-  require layout.is_layout_of(found.sections, metrics, max_series),
-    layout.shows(page, found.sections, max_series)
-  claim layout.is_page_of(page, metrics, max_series)
-}
-
-pub proof fn kept_are_full(section: Section, limit: Int) {
-  require has_full_rows(section.family),
-    is_folding_of(section.limited, section.family.kind, section.family.rows, limit)
-  claim every series in section.limited.kept { series.labels.size == section.family.labels.size }
-
-  listed = section.limited.kept.map(series => series.labels) + section.limited.folded
-  prove every at, series in section.limited.kept { listed[at] == series.labels }
 }

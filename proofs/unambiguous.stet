@@ -12,16 +12,8 @@ pub proof fn series_differ(name: [u8], pairs: [Pair], other_name: [u8], others: 
   require series_text(name, pairs) == series_text(other_name, others)
   claim name == other_name and pairs == others
 
-  if pairs.size > 0 { prove series_text(name, pairs)[name.size] == '{' }
-  if others.size > 0 {
-    prove series_text(other_name, others)[other_name.size] == '{'
-  }
-
   if pairs.size > 0 and others.size > 0 {
-    joined_parts_match(name, pairs_text(pairs) + "}", '{', other_name, pairs_text(others) + "}")
-    prove pairs_text(pairs) == pairs_text(others)
     commas_after(pairs)
-    commas_after(others)
     pairs_differ(pairs, others)
   }
 }
@@ -33,7 +25,6 @@ proof fn commas_after(pairs: [Pair]) {
   claim pairs_text(pairs) + "," == with_commas(pairs)
 
   before = pairs[..pairs.size - 1]
-  prove with_commas(pairs) == with_commas(before) + pair_text(pairs[pairs.size - 1]) + ","
   if before.size > 0 { commas_after(before) }
 }
 
@@ -43,10 +34,6 @@ proof fn pairs_differ(a: [Pair], b: [Pair]) {
 
   if a.size > 0 {
     prove with_commas(a) == pair_text(a[0]) + ("," + with_commas(a[1..]))
-  }
-
-  if b.size > 0 {
-    prove with_commas(b) == pair_text(b[0]) + ("," + with_commas(b[1..]))
   }
 
   if a.size > 0 and b.size > 0 {
@@ -64,7 +51,6 @@ proof fn first_pairs_match(a: Pair, after_a: [u8], b: Pair, after_b: [u8]) {
   tail_a = escaped(a.value, true) + "\"" + after_a
   tail_b = escaped(b.value, true) + "\"" + after_b
   joined_parts_match(a.label, "\"" + tail_a, '=', b.label, "\"" + tail_b)
-  prove tail_a == tail_b
   values_match(a.value, after_a, b.value, after_b)
 }
 
@@ -85,20 +71,5 @@ proof fn values_match(a: [u8], after_a: [u8], b: [u8], after_b: [u8]) {
     prove text_b == escaped_byte(b[0], true) + (escaped(b[1..], true) + "\"" + after_b)
   }
 
-  prove (a.size == 0) == (text_a[0] == '"')
-  prove (b.size == 0) == (text_b[0] == '"')
-  if a.size > 0 {
-    first_bytes_match(
-      a[0],
-      escaped(a[1..], true) + "\"" + after_a,
-      b[0],
-      escaped(b[1..], true) + "\"" + after_b,
-    )
-    values_match(a[1..], after_a, b[1..], after_b)
-  }
-}
-
-proof fn first_bytes_match(a: u8, after_a: [u8], b: u8, after_b: [u8]) {
-  require escaped_byte(a, true) + after_a == escaped_byte(b, true) + after_b
-  claim a == b and after_a == after_b
+  if a.size > 0 { values_match(a[1..], after_a, b[1..], after_b) }
 }

@@ -48,17 +48,12 @@ proof fn escape_one_more(text: [u8], at: Int, is_quoted: Bool) {
     == text[..at]
       + lines.escaped_byte(text[at], is_quoted)
       + lines.escaped(text[at + 1..], is_quoted)
-
-  needs_no_escape(text[..at], is_quoted)
-  prove text == text[..at] + [text[at]] + text[at + 1..]
 }
 
 proof fn bound_pair(pairs: [Pair], bound: [u8]) {
   require every byte in bound { byte is not '\n' | '"' | '\\' }
   claim lines.pairs_text(pairs + [Pair { label: "le", value: bound }])
     == lines.pairs_text(pairs) + (if pairs.size == 0 { "" } else { "," }) + "le=\"" + bound + "\""
-
-  needs_no_escape(bound, true)
 }
 
 proof fn text_of_both(a: [[u8]], b: [[u8]]) { claim as_text(a + b) == as_text(a) + as_text(b) }
