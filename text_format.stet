@@ -11,7 +11,9 @@ import ./series { Limited, Total, count_columns, has_every_column }
 const special_in_help = ascii_set("\\\n")
 const special_in_label = ascii_set("\\\n\"")
 
-pub fn write_family(edit out: Text, family: MergedFamily, limited: Limited) {
+// This is `internal` since a `proved require` on a `pub` function would have each program that
+// imports the package prove most of it again.
+internal fn write_family(edit out: Text, family: MergedFamily, limited: Limited) {
   proved require has_every_column(limited, family.kind)
   proved require every series in limited.kept { series.labels.size == family.labels.size }
   claim out == old out + as_text(lines.family_lines(family, limited))
