@@ -49,16 +49,23 @@ A histogram's `counts` are for each bucket alone: one for each bound, and one mo
 - **Problems.** `render` fails with a `Problem` that names the component, the family and the first reason found. Names conflict if they clean to one spelling, as `db.queries` and `db_queries` do, or if one takes a histogram's `_bucket`, `_sum` or `_count` name. It also refuses an empty name, a repeated label, the label `series_overflow`, a histogram's label `le`, bounds that aren't finite and rising, a negative count, and a sample that doesn't fit its family. problem.stet lists the reasons.
 
 ## What's proved
-These are about the steps between the samples and the text, for every input on which they return.
-- Given one family's samples, merging and folding keep the exact total of an integer counter and of each bucket, and a series that's kept has just its own samples' counts.
-- Each of those samples' label combinations is either kept or listed as folded, once and in order, and no other is.
-- The family ends up within the limit that it's given, and nothing is folded unless it's over.
-- Running totals are the sums of the buckets up to each one.
-- A clean name has only the characters that the format allows, and doesn't start with a digit.
-- The search for conflicts finds two equal spellings exactly when its list has some.
-- Escaped text adds no line break to the page.
+These follow from the claims on `render`, so they go from the components' samples to the page's text and report. They hold for every call that doesn't panic. The terms that they use are in rules/, names.stet and series.stet, and the lemmas are in proofs/.
+- **No series appears twice.** No two lines of the text have the same name and labels. For a histogram, this supposes that Stet prints different bounds differently, which is only tested.
+- **Each family's lines stay together,** with its `# HELP` and `# TYPE` lines. No name, label value or help text adds a line.
+- **Names that clean to one spelling never give a page.** That covers families, a histogram's `_bucket`, `_sum` and `_count` names, and the labels of one family. If nothing else is wrong, the Problem is a conflict, and a conflict is only reported if there is one.
+- **Input is refused just for the reasons above,** under Merging and Problems. Anything else gets a page.
+- **No count is lost or invented.** For an integer counter and for each bucket, a family's series add up to exactly what its components' samples do. A series that's kept has just its own samples' counts, and each value is under the label that it was given for.
+- **Each bucket line is the running total** up to its bound, and the last one equals `_count`.
+- **A family keeps to its limit,** which is the lowest that's declared, or else the page's. Nothing is folded unless it's over. Each combination of label values is either kept or in the report, once and in order, and no other is.
+- **The page has each declared family once,** in order of clean name, and nothing else. Names are cleaned as described above.
+
+The proofs stop at the text, and take its format from rules/lines.stet. They don't show that a collector reads it that way.
 
 ## What's only tested
-Gathering samples into families, choosing each family's limit, listing the spellings that could conflict, everything about floats, and writing the lines and the report. So "no series appears twice", "each family's lines stay together" and "the order of the input doesn't matter" are tested on the finished page. The tests compare generated pages with a plain model, and read them back with a strict reader of their own. No real collector has read one.
+- The values of gauges, float counters and histograms' sums: how they're combined, that a sum is rounded once, and that a float or a bound reads back exactly.
+- That the order of the input doesn't change the page.
+- How the components' help texts are joined.
+- What a Problem says, beyond whether it's a conflict: its component, family, names and reason, and that it doesn't depend on label values.
+- That `render` doesn't panic. Indexes and sums that aren't proved safe are checked at run time, as is the number of counts in each row that's added up.
 
-Indexes and sums that aren't proved safe are checked at run time. test/large.stet renders a million series, which takes a little over a second.
+The tests compare generated pages with a plain model, and read them back with a strict reader of their own. No real collector has read one. test/large.stet renders a million series, which takes a little over a second.
