@@ -49,7 +49,7 @@ A histogram's `counts` are for each bucket alone: one for each bound, and one mo
 - **Problems.** `render` fails with a `Problem` that names the component, the family and the first reason found. Names conflict if they clean to one spelling, as `db.queries` and `db_queries` do, or if one takes a histogram's `_bucket`, `_sum` or `_count` name. It also refuses an empty name, a repeated label, the label `series_overflow`, a histogram's label `le`, bounds that aren't finite and rising, a negative count, and a sample that doesn't fit its family. problem.stet lists the reasons.
 
 ## What's proved
-These follow from the claims on `render`, so they go from the components' samples to the page's text and report. They hold for every call that doesn't panic. The terms that they use are in rules/, names.stet and series.stet, and the lemmas are in proofs/.
+These follow from the claims on `render`, so they go from the components' samples to the page's text and report, and `Component.add` is proved to keep all that it's given. They hold for every call that doesn't panic. The terms that they use are in rules/, names.stet and series.stet, and the lemmas are in proofs/.
 - **No series appears twice.** No two lines of the text have the same name and labels. For a histogram, this supposes that Stet prints different bounds differently, which is only tested.
 - **Each family's lines stay together,** with its `# HELP` and `# TYPE` lines. No name, label value or help text adds a line.
 - **Names that clean to one spelling never give a page.** That covers families, a histogram's `_bucket`, `_sum` and `_count` names, and the labels of one family. If nothing else is wrong, the Problem is a conflict, and a conflict is only reported if there is one.

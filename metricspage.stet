@@ -62,6 +62,9 @@ pub data Metric { family: Family, samples: List<Sample> }
 pub data Component { name: Text, metrics: List<Metric> = [] }
 
 pub fn Component.add(edit self, take family: Family, take samples: List<Sample>) {
+  // Nothing is dropped or replaced on its way to `render`, even if the family is already there.
+  claim identical(@metrics, old @metrics + [Metric { family, samples }]) and @name == old @name
+
   @metrics.push(Metric { family, samples })
 }
 

@@ -40,6 +40,14 @@ test "components share a family, even if they list its labels in another order" 
   ])
 }
 
+test "a component can add one family twice, and one with no samples" {
+  var web = Component { name: "web" }
+  web.add(counter("hits"), [count([], 1)])
+  web.add(counter("misses"), [])
+  web.add(counter("hits"), [count([], 10)])
+  expect text_of([web]) == lines(["# TYPE hits counter", "hits 11", "# TYPE misses counter"])
+}
+
 test "a total is exact beyond 64 bits" {
   most = count([], Int.max_value())
   expect text_of([component("web", counter("bytes"), [most, most, most])])
