@@ -52,7 +52,7 @@ A histogram's `counts` are for each bucket alone: one for each bound, and one mo
 These follow from the claims on `render`, so they go from the components' samples to the page's text and report, and `Component.add` is proved to keep all that it's given. They hold for every call that doesn't panic. The terms that they use are in rules/, names.stet and series.stet, and the lemmas are in proofs/.
 - **No series appears twice.** No two lines of the text have the same name and labels. For a histogram, this supposes that Stet prints different bounds differently, which is only tested.
 - **Each family's lines stay together,** with its `# HELP` and `# TYPE` lines. No name, label value or help text adds a line.
-- **Names that clean to one spelling never give a page.** That covers families, a histogram's `_bucket`, `_sum` and `_count` names, and the labels of one family. If nothing else is wrong, the Problem is a conflict, and a conflict is only reported if there is one.
+- **Names that clean to one spelling never give a page.** That covers families, a histogram's `_bucket`, `_sum` and `_count` names, and the labels of one family. If nothing else is wrong, the Problem is a conflict, and a conflict that's reported has two different names that were declared, and the spelling that they'd share.
 - **Input is refused just for the reasons above,** under Merging and Problems. Anything else gets a page.
 - **No count is lost or invented.** For an integer counter and for each bucket, a family's series add up to exactly what its components' samples do. A series that's kept has just its own samples' counts, and each value is under the label that it was given for.
 - **Each bucket line is the running total** up to its bound, and the last one equals `_count`.
@@ -65,7 +65,7 @@ The proofs stop at the text, and take its format from rules/lines.stet. They don
 - The values of gauges, float counters and histograms' sums: how they're combined, that a sum is rounded once, and that a float or a bound reads back exactly.
 - That the order of the input doesn't change the page.
 - How the components' help texts are joined.
-- What a Problem says, beyond whether it's a conflict: its component, family, names and reason, and that it doesn't depend on label values.
+- A Problem's component and wording, and that it doesn't depend on label values. Unless it's a conflict, its family and reason too.
 - That `render` doesn't panic. Indexes and sums that aren't proved safe are checked at run time, as is the number of counts in each row that's added up.
 
 The tests compare generated pages with a plain model, and read them back with a strict reader of their own. No real collector has read one. test/large.stet renders a million series, which takes a little over a second.

@@ -44,13 +44,20 @@ pub fn merge(components: [Component]) -> List<MergedFamily> fails Problem {
     }
   }
 
+  claim if fails problem { input.names_the_clash(problem, metrics) }
+
   var sources = sources_of(components)
   spec given = sources
   sources.sort_by(source => source.metric.family.name[..])
   groups = split_by_name(sources)
   proof sorting_groups(given, sources, groups)
   proof faults_by_group(groups, metrics)
-  for group in groups { check_declarations(group) }
+  for group in groups {
+    proof clash_in_whole(group, groups, metrics)
+    check_declarations(group)
+  }
+
+  proof clash_in_whole(groups.map(group => group[0]), groups, metrics)
   check_family_names(groups.map(group => group[0]))
 
   var merged = List<MergedFamily>()
@@ -115,6 +122,8 @@ fn check_declarations(sources: [Source]) fails Problem {
       not are_declared_well(sources)
     }
   }
+
+  claim if fails problem { input.names_the_clash(problem, metrics_in(sources)) }
 
   for source in sources {
     if declaration_fault(source.metric.family) is some(reason) { fail source.problem(reason) }
@@ -190,7 +199,9 @@ fn are_finite_and_rising(bounds: [F64]) -> Bool {
 fn check_label_names(sources: [Source]) fails Problem {
   proved require has_one_name(sources)
   claim fails == has_label_conflict(sources)
-  claim if fails problem { input.is_conflict(problem) }
+  claim if fails problem {
+    input.is_conflict(problem) and input.names_the_clash(problem, metrics_in(sources))
+  }
 
   if find_conflict(label_needs(sources)) is some((source, conflict)) {
     fail source.problem(:label_conflict(conflict))
@@ -201,8 +212,9 @@ fn check_label_names(sources: [Source]) fails Problem {
 fn label_needs(sources: [Source]) -> List<Need> {
   claim result.all_distinct(need => need.given)
   claim every need in result {
-    need.spelling == label_spelling(need.given)
-      and any source in sources { source.metric.family.labels.has(need.given) }
+    need.spelling == label_spelling(need.given) and any source in sources {
+      identical(source, need.source) and source.metric.family.labels.has(need.given)
+    }
   }
 
   claim every source in sources {
@@ -227,17 +239,26 @@ fn label_needs(sources: [Source]) -> List<Need> {
 fn check_family_names(sources: [Source]) fails Problem {
   proved require sources.all_distinct(source => source.metric.family.name)
   claim fails == has_name_conflict(sources)
-  claim if fails problem { input.is_conflict(problem) }
+  claim if fails problem {
+    input.is_conflict(problem) and input.names_the_clash(problem, metrics_in(sources))
+  }
 
   var needs = List<Need>()
   for at, source in sources {
     invariant needs.map(need => need.spelling.bytes)
       == sources[..at].flat_map(each => taken_by(each))
+    invariant every need in needs { is_need_of(need, sources[..at]) }
+    invariant repeats_no_need(needs)
 
     family = source.metric.family
     spec before = needs.map(need => need.spelling.bytes)
     for done, spelling in names.spellings(names.clean_family(family.name), family.kind) {
       invariant needs.map(need => need.spelling.bytes) == before + taken_by(source)[..done]
+      invariant every need in needs { is_need_of(need, sources[..at + 1]) }
+      invariant repeats_no_need(needs)
+      invariant every need in needs {
+        if need.given == family.name { taken_by(source)[..done].has(need.spelling) }
+      }
 
       needs.push(Need { source, given: family.name, spelling })
     }
@@ -252,6 +273,16 @@ fn check_family_names(sources: [Source]) fails Problem {
 // Returns a conflict, and the source of its second name.
 fn find_conflict(needs: [Need]) -> (Source, Conflict)? {
   claim (result is none) == needs.all_distinct(need => need.spelling)
+  claim if result is some((source, conflict)) {
+    any later in 0..needs.size {
+      identical(source, needs[later].source)
+        and conflict.second == needs[later].given
+        and conflict.spelling == needs[later].spelling
+        and any earlier in 0..later {
+          conflict.first == needs[earlier].given and conflict.spelling == needs[earlier].spelling
+        }
+    }
+  }
 
   (earlier, later) = try names.find_clash(needs.map(need => need.spelling[..]))
   first = needs[earlier]

@@ -100,6 +100,9 @@ pub fn render(components: [Component], max_series: SeriesLimit) -> Page fails Pr
     }
   }
 
+  // A conflict is reported with two names that really clash, and the spelling that they share.
+  claim if fails refusal { input.names_the_clash(refusal, metrics) }
+
   // The text and the report come from the components' samples, with no count lost or invented.
   claim if succeeds { layout.is_page_of(result, metrics, max_series) }
 

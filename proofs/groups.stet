@@ -114,6 +114,21 @@ spec fn taken_by(source: Source) -> [[u8]] {
   names.names_taken(family_spelling(source.metric.family.name), source.metric.family.kind)
 }
 
+spec fn is_need_of(need: Need, sources: [Source]) -> Bool {
+  need.given == need.source.metric.family.name and any source in sources {
+    input.takes_name(source.metric.family, need.given, need.spelling)
+  }
+}
+
+// No name asks for one spelling twice, so it can't clash with itself.
+spec fn repeats_no_need(needs: [Need]) -> Bool {
+  every later in 0..needs.size {
+    every earlier in 0..later {
+      needs[earlier].given != needs[later].given or needs[earlier].spelling != needs[later].spelling
+    }
+  }
+}
+
 proof fn taken_twice(sources: [Source]) {
   require sources.all_distinct(source => source.metric.family.name)
   claim sources.flat_map(source => taken_by(source)).all_distinct(name => name)
@@ -170,6 +185,27 @@ proof fn faults_by_group(groups: [[Source]], metrics: [Metric]) {
         }
       }
     }
+  }
+}
+
+// A clash among some of the sources is one in the whole input.
+proof fn clash_in_whole(sources: [Source], groups: [[Source]], metrics: [Metric]) {
+  require are_groups_of(groups, metrics)
+  require every source in sources {
+    any group in groups {
+      any member in group { identical(member, source) }
+    }
+  }
+
+  claim every problem: Problem {
+    if input.names_the_clash(problem, metrics_in(sources)) {
+      input.names_the_clash(problem, metrics)
+    }
+  }
+
+  groups_cover_metrics(groups, metrics)
+  prove every source in sources {
+    any metric in metrics { identical(source.metric, metric) }
   }
 }
 

@@ -36,6 +36,31 @@ pub spec fn is_conflict(problem: Problem) -> Bool {
   problem.reason is :name_conflict(_) | :label_conflict(_)
 }
 
+// If the problem is a conflict, it has two different names that were declared, and that both need
+// its spelling.
+pub spec fn names_the_clash(problem: Problem, metrics: [Metric]) -> Bool {
+  match problem.reason {
+    :name_conflict(clash) => clash.first != clash.second
+      and clash.second == problem.family
+      and (any metric in metrics { takes_name(metric.family, clash.first, clash.spelling) })
+      and (any metric in metrics { takes_name(metric.family, clash.second, clash.spelling) })
+    :label_conflict(clash) => clash.first != clash.second
+      and label_spelling(clash.first) == clash.spelling
+      and label_spelling(clash.second) == clash.spelling
+      and (any metric in metrics { has_label(metric.family, problem.family, clash.first) })
+      and (any metric in metrics { has_label(metric.family, problem.family, clash.second) })
+    else => true
+  }
+}
+
+pub spec fn takes_name(family: Family, given: [u8], spelling: [u8]) -> Bool {
+  family.name == given and names_taken(family_spelling(given), family.kind).has(spelling)
+}
+
+pub spec fn has_label(family: Family, name: [u8], label: [u8]) -> Bool {
+  family.name == name and any given in family.labels { given == label }
+}
+
 // Whether nothing is wrong with the input, unless it's a conflict.
 pub spec fn is_well_formed(metrics: [Metric]) -> Bool {
   are_declared_well(metrics) and every metric in metrics { has_fitting_samples(metric) }

@@ -15,6 +15,22 @@ test "families that clean to one spelling conflict, in either order" {
   }
 }
 
+test "a conflict has the two names that clash, and not their neighbors" {
+  names: List<Text> = ["a", "b-c", "b.a", "b.c", "d"]
+  clash = Conflict { first: "b-c", second: "b.c", spelling: "b_c" }
+  expect text_of(names.map(name => component(name, counter(name)))) fails Problem {
+    component: "b.c",
+    family: "b.c",
+    reason: :name_conflict(clash),
+  }
+
+  expect text_of([component("web", counter("hits", names))]) fails Problem {
+    component: "web",
+    family: "hits",
+    reason: :label_conflict(clash),
+  }
+}
+
 test "a leading digit can cause a conflict" {
   expect refusal([component("a", counter("5xx")), component("b", counter("_5xx"))])
     == `family "_5xx" of component "b": the names "5xx" and "_5xx" would both be written as _5xx`
