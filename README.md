@@ -49,7 +49,7 @@ A histogram's `counts` are for each bucket alone: one for each bound, and one mo
 - **Problems.** `render` fails with a `Problem` that names the component, the family and the first reason found. Names conflict if they clean to one spelling, as `db.queries` and `db_queries` do, or if one takes a histogram's `_bucket`, `_sum` or `_count` name. It also refuses an empty name, a repeated label, the label `series_overflow`, a histogram's label `le`, bounds that aren't finite and rising, a negative count, and a sample that doesn't fit its family. problem.stet lists the reasons.
 
 ## What's proved
-These follow from the claims on `render`, so they go from the components' samples to the page's text and report, and `Component.add` is proved to keep all that it's given. They hold for every call that doesn't panic. The terms that they use are in rules/, names.stet and series.stet, and the lemmas are in proofs/.
+These follow from the claims on `render`, so they go from the components' samples to the page's text and report, and `Component.add` is proved to keep all that it's given. The terms that they use are in rules/, names.stet and series.stet, and the lemmas are in proofs/.
 - **No series appears twice.** No two lines of the text have the same name and labels. For a histogram, this supposes that Stet prints different bounds differently, which is only tested.
 - **Each family's lines stay together,** with its `# HELP` and `# TYPE` lines. No name, label value or help text adds a line.
 - **Names that clean to one spelling never give a page.** That covers families, a histogram's `_bucket`, `_sum` and `_count` names, and the labels of one family. If nothing else is wrong, the Problem is a conflict, and a conflict that's reported has two different names that were declared, and the spelling that they'd share.
@@ -58,6 +58,7 @@ These follow from the claims on `render`, so they go from the components' sample
 - **Each bucket line is the running total** up to its bound, and the last one equals `_count`.
 - **A family keeps to its limit,** which is the lowest that's declared, or else the page's. Nothing is folded unless it's over. Each combination of label values is either kept or in the report, once and in order, and no other is.
 - **The page has each declared family once,** in order of clean name, and nothing else. Names are cleaned as described above.
+- **No input makes `render` panic,** as long as memory lasts and Stet's own libraries work as they say. One overflow is left as a run-time check: a histogram's running total, which would take 2^64 counts in one series. A limit below 1 isn't a `SeriesLimit`, so check one that comes from a setting with `SeriesLimit.of`.
 
 The proofs stop at the text, and take its format from rules/lines.stet. They don't show that a collector reads it that way.
 
@@ -66,6 +67,5 @@ The proofs stop at the text, and take its format from rules/lines.stet. They don
 - That the order of the input doesn't change the page.
 - How the components' help texts are joined.
 - A Problem's component and wording, and that it doesn't depend on label values. Unless it's a conflict, its family and reason too.
-- That `render` doesn't panic. Indexes and sums that aren't proved safe are checked at run time, as is the number of counts in each row that's added up.
 
 The tests compare generated pages with a plain model, and read them back with a strict reader of their own. No real collector has read one. test/large.stet renders a million series, which takes a little over a second.

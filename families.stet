@@ -8,7 +8,7 @@ import ./problem { Conflict, Problem, Reason }
 import ./proofs/distinct
 import ./rules/input
 import ./rules/merging
-import ./series { Row }
+import ./series { Row, count_columns }
 
 // A family with all its components' samples. Its names are clean, its labels are in order of name,
 // and each row has its label values in that same order.
@@ -304,7 +304,7 @@ fn merge_one(sources: [Source]) -> MergedFamily fails Problem {
   var rows = List<Row>()
   for at, source in sources {
     invariant have_fitting_samples(sources[..at])
-    invariant every row in rows { row.labels.size == labels.size }
+    invariant are_full(rows, labels, family.kind)
     invariant merging.readings_in(rows) == merging.readings_of(metrics_in(sources)[..at], labels)
 
     source.add_rows(edit rows, proof_only(labels))
@@ -346,8 +346,8 @@ fn Source.add_rows(self, edit rows: List<Row>, labels: ProofOnly<List<Text>>) fa
   from self
   proved require has_distinct_spellings(@metric.family),
     merging.are_labels_of(labels, @metric.family)
-  claim if every row in old rows { row.labels.size == labels.size } {
-    every row in rows { row.labels.size == labels.size }
+  claim if are_full(old rows, labels, @metric.family.kind) {
+    are_full(rows, labels, @metric.family.kind)
   }
 
   claim succeeds == input.has_fitting_samples(@metric)
@@ -409,5 +409,12 @@ fn Source.problem(self, take reason: Reason) -> Problem {
 }
 
 pub spec fn has_full_rows(family: MergedFamily) -> Bool {
-  every row in family.rows { row.labels.size == family.labels.size }
+  are_full(family.rows, family.labels, family.kind)
+}
+
+// Whether each row has a value for each label, and as many counts as its kind has.
+spec fn are_full(rows: [Row], labels: [Text], kind: Kind) -> Bool {
+  every row in rows {
+    row.labels.size == labels.size and row.counts.size == count_columns(kind)
+  }
 }

@@ -88,6 +88,9 @@ pub data Fold {
 pub fn render(components: [Component], max_series: SeriesLimit) -> Page fails Problem {
   spec metrics = input.metrics_of(components)
 
+  // The exception is for an i128 overflow, which would take 2^64 counts in one series.
+  claim never panics except [text_format.running_totals]
+
   // Different names never share a spelling on a page, and sound input always gets one.
   claim succeeds == (input.is_well_formed(metrics) and not input.has_conflict(metrics))
 
