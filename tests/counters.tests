@@ -3,6 +3,9 @@ import ./helpers { component, count, counter, lines, refusal, text_of }
 
 expect text_of([]) == ""
 
+// A collector picks its parser by this header, and its OpenMetrics parser would refuse these pages.
+expect metricspage.content_type == "text/plain; version=0.0.4; charset=utf-8"
+
 test "families, labels and series are in order, under clean names" {
   var web = Component { name: "web" }
   web.add(counter("http.requests", ["url.path", "method"]), [
@@ -55,12 +58,21 @@ test "a total is exact beyond 64 bits" {
 }
 
 test "each wording of a family's help is kept once" {
-  components = ["Jobs run.", "", "Finished jobs.", " Jobs run.\n"].map(help => {
-    component("worker", Family { name: "jobs", kind: :counter, help })
-  })
+  kinds: List<(Kind, Text)> = [
+    (:counter, "counter"),
+    (:float_counter, "counter"),
+    (:gauge(:sum), "gauge"),
+    (:histogram([1.0]), "histogram"),
+  ]
 
-  expect text_of(components)
-    == lines(["# HELP jobs Finished jobs. / Jobs run.", "# TYPE jobs counter"])
+  for (kind, type_name) in kinds {
+    components = ["Jobs run.", "", "Finished jobs.", " Jobs run.\n"].map(help => {
+      component("worker", Family { name: "jobs", kind, help })
+    })
+
+    expect text_of(components)
+      == lines(["# HELP jobs Finished jobs. / Jobs run.", "# TYPE jobs {type_name}"])
+  }
 }
 
 test "help and label values can't forge a line" {

@@ -88,6 +88,17 @@ test "a NaN is never hidden" {
   expect combined(:gauge(each(:sum, :min, :max)), numbers) == "NaN"
 }
 
+test "a sum that isn't finite says so, whether it's merged or folded" {
+  kind: Kind = each(:gauge(:sum), :histogram([]))
+  is_folded = each(false, true)
+  most = F64.max_value()
+  expect summed(kind, [1.0, F64.nan()], is_folded) == "NaN"
+  expect summed(kind, [infinity, -infinity], is_folded) == "NaN"
+  expect summed(kind, [-most, -most], is_folded) == "-Inf"
+  expect summed(each(kind, :float_counter), [1.0, infinity], is_folded) == "+Inf"
+  expect summed(each(kind, :float_counter), [most, most], is_folded) == "+Inf"
+}
+
 test "a float counter can't be negative or NaN" {
   sample = number([], each(-0.5, -infinity, F64.nan()))
   expect refusal([component("a", Family { name: "x", kind: :float_counter }, [sample])])
