@@ -44,9 +44,9 @@ A histogram's `counts` are for each bucket alone: one for each bound, and one mo
 
 - **Merging.** Families with the same name are one family. They have to agree on kind, bounds and label names, though each may list the labels in its own order.
 - **Order.** Families and labels are sorted by clean name, and series by their label values, all byte by byte. The overflow series comes last.
-- **Limits.** A family has at most `max_series` series, counting the overflow series. If it would have more, the first `max_series - 1` are kept, and `page.folds` lists the rest. A Family's own `max_series` replaces the page's, and if components give several, the lowest applies.
+- **Limits.** A family has at most `max_series` series, counting the overflow series. If it would have more, the first `max_series - 1` are kept, and `page.folds` lists the rest. A Family's own `max_series` replaces the page's, and if components give several, the lowest applies. Each page is folded afresh, so the overflow series can jump or fall as combinations come and go. Use it as a sign that the limit was passed, and don't rely on its rate.
 - **Cleaning.** Each character other than an ASCII letter, a digit or `_` becomes `_`, though a family's name may have `:`. A leading digit gets a `_` before it, and a label starts with at most one `_`. Label values and help are escaped.
-- **Problems.** `render` fails with a `Problem` that names the component, the family and the first reason found. Names conflict if they clean to one spelling, as `db.queries` and `db_queries` do, or if one takes a histogram's `_bucket`, `_sum` or `_count` name. It also refuses an empty name, a repeated label, the label `series_overflow`, a histogram's label `le`, bounds that aren't finite and rising, a negative count, and a sample that doesn't fit its family. problem.stet lists the reasons.
+- **Problems.** `render` fails with a `Problem` that names the component, the family and the first reason found. Names conflict if they clean to one spelling, as `db.queries` and `db_queries` do, or if one takes a histogram's `_bucket`, `_sum` or `_count` name. It also refuses an empty name, a repeated label, the label `series_overflow`, a histogram's label `le`, bounds that aren't finite and rising, a negative count, a float counter that's negative or NaN, and a sample that doesn't fit its family. problem.stet lists the reasons.
 
 ## What's proved
 These follow from the claims on `render`, so they go from the components' samples to the page's text and report, and `Component.add` is proved to keep all that it's given. The terms that they use are in rules/, names.stet and series.stet, and the lemmas are in proofs/.
@@ -65,7 +65,7 @@ The proofs stop at the text, and take its format from rules/lines.stet. They don
 ## What's only tested
 - The values of gauges, float counters and histograms' sums: how they're combined, that a sum is rounded once, and that a float or a bound reads back exactly.
 - That the order of the input doesn't change the page.
-- How the components' help texts are joined.
+- That a family's help comes from its components, and how their texts are joined.
 - A Problem's component and wording, and that it doesn't depend on label values. Unless it's a conflict, its family and reason too.
 
 The tests compare generated pages with a plain model, and read them back with a strict reader of their own. No real collector has read one. test/large.stet renders a million series, which takes a little over a second.

@@ -37,7 +37,7 @@ pub type SeriesLimit = Int where it >= 1
 
 pub type Kind =
   | counter  // Takes `:count` values, and its totals are exact.
-  | float_counter  // Takes `:number` values that aren't negative, such as seconds of CPU time.
+  | float_counter  // Takes `:number` values that aren't negative or NaN, such as CPU seconds.
   | gauge(Combine)  // Takes any `:number` values.
   | histogram(List<F64>)  // Takes `:buckets`. Holds their upper bounds, finite and rising.
 
