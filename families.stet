@@ -254,8 +254,6 @@ fn check_family_names(sources: [Source]) fails Problem {
     spec before = needs.map(need => need.spelling.bytes)
     for done, spelling in names.spellings(names.clean_family(family.name), family.kind) {
       invariant needs.map(need => need.spelling.bytes) == before + taken_by(source)[..done]
-      invariant every need in needs { is_need_of(need, sources[..at + 1]) }
-      invariant repeats_no_need(needs)
       invariant every need in needs {
         if need.given == family.name { taken_by(source)[..done].has(need.spelling) }
       }

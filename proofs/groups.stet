@@ -53,8 +53,6 @@ proof fn sorting_groups(given: [Source], sorted: [Source], groups: [[Source]]) {
     filter_by_name(sorted, name)
     permutation_filter(metrics_in(sorted), metrics_in(given), metric => metric.family.name == name)
   }
-
-  permutation_has_same_items(sorted, given)
 }
 
 proof fn group_has_its_sources(groups: [[Source]], at: Int) {
@@ -204,9 +202,6 @@ proof fn clash_in_whole(sources: [Source], groups: [[Source]], metrics: [Metric]
   }
 
   groups_cover_metrics(groups, metrics)
-  prove every source in sources {
-    any metric in metrics { identical(source.metric, metric) }
-  }
 }
 
 proof fn conflict_between_groups(groups: [[Source]], a: Metric, b: Metric) {
