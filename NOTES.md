@@ -1,27 +1,36 @@
 # Notes
 
 ## Open questions
-- **Should a series that's on one page keep its line on the next?** The spec doesn't say which series are kept. Here it's the first ones in the order of their label values, and nothing is remembered between pages. Each page's totals are exact, but a collector's rates across pages aren't. With a limit of 3, and counters b=1000, c=500 and d=700:
-  - When e=1 appears, d is folded to make room, and the overflow series starts at 701.
-  - When a=1 appears, c is folded too, and it jumps to 1201, which looks like 500 new events. So whoever chooses label values, such as a request's path, can push every other series off the page.
-  - When a goes away, it falls to 701, which a collector takes for a restart and 701 new events.
-
-  The alternative is for `render` to take the series that the last page kept, and prefer them. The page would then depend on its history, against rule 6.
-- **Should a conflict or a bad sample cost the whole page?** The spec says only that a conflict is "reported". Here the call fails and names the first culprit, since a page that quietly lacks a family looks healthy. So one component's bad sample hides every other's measurements, and a conflict can wait behind another problem. The alternative is a second call that leaves out the bad families, and lists every Problem.
-- **Do labels of different families conflict?** The spec says that "different names that would clean to the same spelling" do. Here `a.b` in one family and `a-b` in another are both written as `a_b`, with no report, since no series can collide. A query that joins those families would take them for one label. The alternative is to refuse the page.
-- **Which "line-based monitoring text"?** This writes the Prometheus text format, version 0.0.4, whose lines end only at a line feed. It has no escape for a carriage return, so one in a label value or in help is written as it is, and a reader that also splits there would see a forged line. The alternative is to replace it, which could merge two label values, or to refuse it.
+- **Which limit applies to a family that's missing from a page?** Its own `max_series` is missing with it, and the memory has only holders and folded combinations. Here none applies, so its holders are forgotten only by the wait, and the limit counts again when it's back. The alternative is the page's limit, which would cost a family with a higher limit of its own some places whenever it missed a page.
+- **If a family's labels change and then change back, are its old places still saved?** Here they aren't, since each change starts it afresh. The alternative is to treat the old labels as a missing family, whose holders wait.
 
 ## Rules that must always hold
+These cover pages with and without a memory.
 1. No series appears twice on a page.
 2. Each family's lines stay together, and no name, label value or help text can forge a line.
 3. No count is lost or invented: merging and folding keep the exact total of each integer counter and each bucket.
 4. A family never has more series than its limit, and the report names exactly what was folded.
 5. Different names that would clean to the same spelling are reported as a conflict, and never merged.
-6. The same measurements give the same page, in whatever order they arrive.
+6. The same measurements, settings and memory give the same page, report and next memory, in whatever order they arrive.
 7. Each bucket line is the running total up to its bound, and the last one equals the histogram's count.
+8. With each page given the last one's memory, while a family's samples all stay and their counts only grow, none of its integer counter or bucket lines ever falls, even if its limit changes.
 
 ## Other rules
 - A Problem names a bad sample by its position, and never quotes label values, which may be private.
 - Help text is trimmed. If components word it differently, the page has each wording, sorted and joined by ` / `.
 - A family with no samples still gets its `# HELP` and `# TYPE` lines.
 - A gauge or a histogram's sum may be NaN or infinite, and one NaN makes its whole series NaN. A float counter may be `+Inf`, as is any sum that's too large for a float. Negative zero is written as `0`.
+- One bad sample or conflict costs the whole page, and only the first Problem is reported.
+- Labels of different families never conflict, so `a.b` in one and `a-b` in another are both written as `a_b`.
+- The format is Prometheus text 0.0.4, whose lines end only at a line feed. A carriage return in a label value or in help is written as it is.
+
+With a memory:
+- A combination has its own line when it holds a place. Places go to present holders, then to absent holders, each in the order in which they got their places, and then to newcomers. An absent holder writes no line.
+- Newcomers go largest first, by a counter's value or a histogram's count, after merging. Ties, and all gauges, go in label order. Those of one page count as getting their places in that order.
+- A holder is forgotten when it has been absent for more than `wait` pages in a row, counting this one, or is absent and gets no place. The holders of a missing family are absent.
+- A family has as many places as its limit, or one fewer if anything present would then be folded. Whatever is present and gets no place is folded.
+- A folded combination stays folded while it's present, even under the limit. Once absent it's forgotten, and its counts leave the overflow series.
+- The report also lists the holders that this page folded, in label order.
+- The memory knows a family by its clean name and clean label names, in any order. A change of labels starts it afresh, and a change of kind or bounds doesn't.
+- The memory has only the holders and the last page's folded combinations, and using it doesn't change it.
+- The same input is refused, with the same Problem, whatever the memory.
