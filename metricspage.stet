@@ -35,6 +35,9 @@ pub data Family {
 // histogram's lines for one combination of label values count as one series.
 pub type SeriesLimit = Int where it >= 1
 
+// How many pages in a row an absent combination's place is saved for.
+pub type Wait = Int where it >= 0
+
 pub type Kind =
   | counter  // Takes `:count` values, and its totals are exact.
   | float_counter  // Takes `:number` values that aren't negative or NaN, such as CPU seconds.

@@ -1,0 +1,84 @@
+// Decides which of a family's combinations of label values have their own lines, given which had
+// them on the last page.
+
+import ./metricspage { SeriesLimit, Wait }
+
+pub type Combination = List<Text>
+
+// What one page leaves for the next. The holders are in the order in which they got their places.
+pub data Places { holders: List<Holder> = [], folded: Set<Combination> = Set() }
+
+// `absences` is how many pages in a row have had no sample for it.
+pub data Holder { values: Combination, absences: Int = 0 }
+
+// A combination that's present. The larger `size` goes first among newcomers.
+pub data Contender { values: Combination, size: (i128, F64) }
+
+// `lost` is for a holder that this page folds.
+pub type Outcome = kept | folded | lost
+
+// Has an outcome for each contender.
+pub data Deal { outcomes: List<Outcome>, next: Places }
+
+// A holder or a newcomer, in the queue for places. `at` is its position among the contenders, if
+// it's present, and `seniority` is its position among the last page's holders, if it's one.
+data Applicant { values: read Combination, at: Size?, seniority: Size?, absences: Int = 0 }
+
+// Takes the contenders in label order, which settles ties.
+pub fn deal(last: Places, present: [Contender], limit: SeriesLimit, wait: Wait) -> Deal {
+  queue = queue_for_places(last, present, wait)
+  var places: Int = limit, outcomes = outcomes_of(queue, places, present.size)
+  if outcomes.any(outcome => outcome != :kept) {
+    places = limit - 1  // The overflow series takes one.
+    outcomes = outcomes_of(queue, places, present.size)
+  }
+
+  // An absence doesn't cost a holder its seniority. The sort is stable, so newcomers stay in order.
+  winners = queue.first_items(places).sorted_by(winner => winner.seniority else last.holders.size)
+  holders = winners.map(winner => Holder { values: winner.values, absences: winner.absences })
+  var folded = Set<Combination>()
+  for at, contender in present {
+    if outcomes[at] != :kept { folded.add(contender.values) }
+  }
+
+  Deal { outcomes, next: Places { holders, folded } }
+}
+
+// What was folded on the last page doesn't queue, since its leaving would make the overflow series
+// fall.
+fn queue_for_places(last: Places, present: [Contender], wait: Wait) -> List<Applicant> {
+  var unplaced = Map<Combination, Size>()
+  for at, contender in present {
+    if not last.folded.has(contender.values) { unplaced[contender.values] = at }
+  }
+
+  var queue = List<Applicant>(), absent = List<Applicant>()
+  for seniority, holder in last.holders {
+    if unplaced.swap_remove(holder.values) is some(at) {
+      queue.push(Applicant { values: holder.values, at, seniority })
+    } else if holder.absences < wait {
+      absences = holder.absences + 1
+      absent.push(Applicant { values: holder.values, at: none, seniority, absences })
+    }
+  }
+
+  var newcomers = unplaced.values()
+  newcomers.sort_with((a, b) => (present[b].size, a) < (present[a].size, b))
+  queue.append(absent)
+  queue.append(newcomers.map(at => Applicant { values: present[at].values, at, seniority: none }))
+  queue
+}
+
+fn outcomes_of(queue: [Applicant], places: Int, contenders: Size) -> List<Outcome> {
+  var outcomes = List.filled(contenders, Outcome.folded)
+  for turn, applicant in queue {
+    at = applicant.at else continue
+    if turn < places {
+      outcomes[at] = :kept
+    } else if applicant.seniority is not none {
+      outcomes[at] = :lost
+    }
+  }
+
+  outcomes
+}
