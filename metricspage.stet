@@ -2,7 +2,8 @@
 
 pub module
 
-import ./families
+import ./families { MergedFamily }
+import ./memory as memories
 import ./problem
 import ./proofs/reading_back
 import ./proofs/repeats
@@ -11,12 +12,15 @@ import ./rules/input
 import ./rules/layout { Section }
 import ./rules/lines
 import ./rules/reading
-import ./series
+import ./series { Limited }
 import ./text_format
 
 pub type Problem = problem.Problem
 pub type Reason = problem.Reason
 pub type Conflict = problem.Conflict
+
+// What `render_with_memory` needs to know of the last page. `Memory()` is an empty one.
+pub type Memory = memories.Memory
 
 // The Content-Type header to serve a page with.
 pub const content_type = "text/plain; version=0.0.4; charset=utf-8"
@@ -71,16 +75,18 @@ pub fn Component.add(edit self, take family: Family, take samples: List<Sample>)
   @metrics.push(Metric { family, samples })
 }
 
-// `folds` has an entry for each family that was over its limit, in the page's order.
+// `folds` has an entry for each family that has an overflow series, in the page's order.
 pub data Page { text: Text, folds: List<Fold> }
 
 // What went into one family's overflow series, in the page's spelling and order. Each of the
-// `combinations` has a value for each of the `labels`.
+// `combinations` has a value for each of the `labels`. `lost` has those that held a place until
+// this page, and so make the overflow series jump. It's always empty for a page with no memory.
 pub data Fold {
   family: Text,
   max_series: SeriesLimit,
   labels: List<Text>,
   combinations: List<List<Text>>,
+  lost: List<List<Text>> = [],
 }
 
 // Writes one page for all the components. Families that have the same name are merged, and so are
@@ -136,17 +142,45 @@ pub fn render(components: [Component], max_series: SeriesLimit) -> Page fails Pr
     proof lemmas.one_more_section(sections, section)
     spec sections = sections + [section]
 
-    text_format.write_family(edit page.text, family, limited)
-    if limited.folded.is_empty() { continue }
-    page.folds.push(Fold {
-      family: family.name,
-      max_series: limit,
-      labels: family.labels,
-      combinations: limited.folded.map(values => values.map(value => copy value)),
-    })
+    page.add_family(family, limited, limit)
   }
 
   proof reading_back.families_stay_together(sections, metrics, max_series)
   proof repeats.no_series_repeats(sections, metrics, max_series)
   page
+}
+
+// Writes a page as `render` does, except that a series keeps its line from one page to the next.
+// Pass the memory that the last page returned, or `Memory()` for the first. An absent series' place
+// is saved for `wait` pages. README.md says how places are dealt.
+pub fn render_with_memory(
+  components: [Component],
+  max_series: SeriesLimit,
+  memory: Memory,
+  wait: Wait,
+) -> (Page, Memory) fails Problem {
+  var page = Page { text: "", folds: [] }
+  merged = families.merge(components)
+  var next = memory.of_missing(merged, wait)
+  for family in merged {
+    limit = family.max_series else max_series
+    last = memory.places_of(family)
+    (limited, places) = series.merge_and_deal(family.kind, family.rows, limit, last, wait)
+    page.add_family(family, limited, limit)
+    next.remember(family.name, family.labels, places)
+  }
+
+  (page, next)
+}
+
+fn Page.add_family(edit self, family: MergedFamily, limited: Limited, limit: SeriesLimit) {
+  text_format.write_family(edit @text, family, limited)
+  if limited.folded.is_empty() { return }
+  @folds.push(Fold {
+    family: family.name,
+    max_series: limit,
+    labels: family.labels,
+    combinations: limited.folded.map(values => values.map(value => copy value)),
+    lost: limited.lost.map(values => values.map(value => copy value)),
+  })
 }

@@ -3,7 +3,8 @@
 part proofs/runs
 
 import math
-import ./metricspage { Combine, Kind, SeriesLimit, Value }
+import ./metricspage { Combine, Kind, SeriesLimit, Value, Wait }
+import ./places { Contender, Outcome, Places }
 
 // A sample, with its label values in the page's order. An integer counter has one count. A
 // histogram has one for each bucket, with its sum in `number`. The other kinds use only `number`.
@@ -23,7 +24,13 @@ pub data Series { labels: List<Str>, total: Total }
 pub data Total { counts: List<i128> = [], number: F64 = 0.0 }
 
 // A family's series. `overflow` is the total for the label values in `folded`, if there are any.
-pub data Limited { kept: List<Series>, folded: List<List<Str>>, overflow: Total? }
+// `lost` has those of them that held a place until this page.
+pub data Limited {
+  kept: List<Series>,
+  folded: List<List<Str>>,
+  overflow: Total?,
+  lost: List<List<Str>> = [],
+}
 
 // Makes a series for each distinct combination of label values, in order of those values, and
 // folds the last ones if there are too many. Choosing by labels, and not by size, keeps a counter
@@ -66,6 +73,66 @@ pub fn merge_and_fold(kind: Kind, rows: [Row], limit: SeriesLimit) -> Limited {
   }
 
   prove every at in 0..kept_count { limited.kept[at].labels == runs[at][0].labels }
+  limited
+}
+
+// Merges as `merge_and_fold` does, but folds the combinations that get no place. Also returns the
+// places for the next page.
+pub fn merge_and_deal(
+  kind: Kind,
+  rows: [Row],
+  limit: SeriesLimit,
+  last: Places,
+  wait: Wait,
+) -> (Limited, Places) {
+  require rows.all(row => row.counts.size == count_columns(kind))
+
+  sorted = rows.sorted_by(row => row.labels[..])
+  runs = split_by_labels(sorted)
+  contenders = runs.map(run => Contender {
+    values: run[0].labels.map(value => copy value),
+    size: size_of(kind, run),
+  })
+
+  dealt = places.deal(last, contenders, limit, wait)
+  (fold_runs(kind, runs, dealt.outcomes), dealt.next)
+}
+
+// A gauge has no size, since its value says nothing of how busy it is.
+fn size_of(kind: Kind, run: [Row]) -> (i128, F64) {
+  match kind {
+    :counter | :histogram(_) => (count_in_all_columns(run), 0.0)
+    :float_counter => (0, combine_numbers(run, :sum))
+    :gauge(_) => (0, 0.0)
+  }
+}
+
+pub fn count_in_all_columns(rows: [Row]) -> i128 {
+  var total: i128 = 0
+  for row in rows {
+    for count in row.counts { total += count }
+  }
+
+  total
+}
+
+fn fold_runs(kind: Kind, runs: [[Row]], outcomes: [Outcome]) -> Limited {
+  var limited = Limited { kept: [], folded: [], overflow: none }
+
+  // The overflow series is made from the rows, and not their series, so a sum is rounded only once.
+  var folded_rows = List<Row>()
+  for at, run in runs {
+    if outcomes[at] == :kept {
+      limited.kept.push(Series { labels: run[0].labels, total: total_of(kind, run) })
+      continue
+    }
+
+    limited.folded.push(run[0].labels)
+    if outcomes[at] == :lost { limited.lost.push(run[0].labels) }
+    folded_rows.extend(run)
+  }
+
+  if not folded_rows.is_empty() { limited.overflow = total_of(kind, folded_rows) }
   limited
 }
 

@@ -1,0 +1,47 @@
+import metricspage { Component, Family, Memory, Page, Sample, SeriesLimit, Wait }
+import ./collector { collect }
+import ./helpers { component, count, counter }
+
+pub const hits = counter("hits", ["path"])
+
+// Renders a run of pages, and gives each the memory of the one before.
+pub data Scraper { limit: SeriesLimit = 3, wait: Wait = 1, memory: Memory = Memory() }
+
+pub fn Scraper.page(edit self, components: [Component]) -> Page {
+  (page, next) = metricspage.render_with_memory(components, @limit, @memory, @wait)
+  @memory = next
+  page
+}
+
+// Takes a counter's samples as "a=9 b=8", and returns the page's summary.
+pub fn Scraper.scrape(edit self, samples: Str, family: Family = hits) -> Text {
+  summary(@page([component("web", family, counts(samples))]))
+}
+
+pub fn counts(samples: Str) -> List<Sample> {
+  samples.words().map(word => {
+    (values, number) = word.cut('=')
+    count(values.split(',').map(value => copy value), number?.to_int() else panic("no count"))
+  })
+}
+
+// Gives a page's lines and its report, as in "a=9 overflow=3 | folded c d | lost c".
+pub fn summary(page: Page) -> Text {
+  var text = collect(page.text)
+    .map(line => {
+      is_overflow = line.labels.has("series_overflow")
+      "{if is_overflow { "overflow" } else { line.labels.values().join(",") }}={line.value}"
+    })
+    .join(" ")
+
+  for fold in page.folds {
+    text.add(" | folded {listed(fold.combinations)}")
+    if not fold.lost.is_empty() { text.add(" | lost {listed(fold.lost)}") }
+  }
+
+  text
+}
+
+fn listed(combinations: [List<Text>]) -> Text {
+  combinations.map(values => values.join(",")).join(" ")
+}
