@@ -1,9 +1,10 @@
 // Compares whole pages with a slow model, and tries hostile input on a strict reader.
 
-import metricspage { Component, Family, Problem, Sample, render }
+import metricspage { Component, Family, Fold, Problem, Sample, render }
 import random
 import ./collector { Line, collect }
 import ./helpers { buckets, component, count, counter, histogram, number }
+import ./scraper { Scraper }
 
 // With so few values, samples often share a series.
 type Digit = Int where 0 <= it <= 2
@@ -80,11 +81,11 @@ fn model_lines(groups: [(Map<Text, Text>, List<Event>)]) -> List<Line> {
   lines
 }
 
-test "the page and its report agree with a plain model" (events: List<Event>, page_limit: Limit) {
-  limit = events.filter_map(event => event.max_series).sorted().first() else page_limit
-  var kept = Set.of(events.map(event => event.key())).keys().sorted(), folded = List<List<Text>>()
-  if kept.size > limit { folded = kept.split_off(limit - 1) }
-
+fn grouped(
+  events: [Event],
+  kept: [List<Text>],
+  folded: [List<Text>],
+) -> List<(Map<Text, Text>, List<Event>)> {
   var groups = kept.map(key => {
     (
       Map<Text, Text>.of_pairs([("host", key[0]), ("path", key[1])]),
@@ -97,8 +98,16 @@ test "the page and its report agree with a plain model" (events: List<Event>, pa
     groups.push((overflow, events.filter(event => folded.has(event.key()))))
   }
 
+  groups
+}
+
+test "the page and its report agree with a plain model" (events: List<Event>, page_limit: Limit) {
+  limit = events.filter_map(event => event.max_series).sorted().first() else page_limit
+  var kept = Set.of(events.map(event => event.key())).keys().sorted(), folded = List<List<Text>>()
+  if kept.size > limit { folded = kept.split_off(limit - 1) }
+
   page = render(events.map(event => event.component()), page_limit)
-  expect collect(page.text) == model_lines(groups)
+  expect collect(page.text) == model_lines(grouped(events, kept, folded))
   if folded.is_empty() {
     expect page.folds.is_empty()
   } else {
@@ -106,6 +115,109 @@ test "the page and its report agree with a plain model" (events: List<Event>, pa
     expect page.folds.all(fold => fold.max_series == limit)
     expect page.folds.all(fold => fold.labels == ["host", "path"] and fold.combinations == folded)
   }
+}
+
+// One family's memory, kept by the rules as README.md words them.
+data ModelPlaces {
+  holders: List<List<Text>> = [],
+  last_seen: Map<List<Text>, Int> = Map(),
+  folded: List<List<Text>> = [],
+}
+
+// Deals the places of page number `now`, and returns the holders that it folds.
+fn ModelPlaces.deal(
+  edit self,
+  family: Str,
+  events: [Event],
+  limit: Int,
+  wait: Int,
+  now: Int,
+) -> List<List<Text>> {
+  present = Set.of(events.map(event => event.key())).keys().sorted()
+  for key in present { @last_seen[key] = now }
+  holders = @holders.filter(key => now - @last_seen[key] <= wait)
+  newcomers = present
+    .filter(key => not holders.has(key) and not @folded.has(key))
+    .sorted_by(key => -model_size(family, events.filter(event => event.key() == key)))
+
+  var placed = holders.filter(key => present.has(key))
+    + holders.filter(key => not present.has(key))
+    + newcomers
+  placed.truncate(limit)
+  if present.any(key => not placed.has(key)) { placed.truncate(limit - 1) }
+
+  @holders = (holders + newcomers).filter(key => placed.has(key))
+  @folded = present.filter(key => not placed.has(key))
+  @folded.filter(key => holders.has(key))
+}
+
+fn model_size(family: Str, events: [Event]) -> i128 {
+  events.sum(event => match family {
+    "hits" => i128(event.counts[0])
+    "used" => i128(Int(event.level).abs())
+    "wait" => i128(event.counts[0]) + event.counts[1] + event.counts[2]
+    else => 0
+  })
+}
+
+data Scrape { events: List<Event>, limit: Limit, wait: Digit }
+
+// Also renders each page from shuffled input, and checks that nothing depends on the order.
+fn agrees_with_model(scrapes: [Scrape], seed: Int) -> Bool {
+  var run = Scraper {}, rng = random.new(seed), models = Map<Text, ModelPlaces>()
+  for now, scrape in scrapes {
+    events = scrape.events
+    declared = events.filter_map(event => event.max_series).sorted().first()
+
+    // With no events the families are missing, and no limit applies.
+    limit = if events.is_empty() { 99 } else { declared else scrape.limit }
+    var lines = List<Line>(), folds = List<Fold>()
+    for family in ["hits", "level", "low", "net", "used", "wait"] {
+      edit model = models.get_or_insert(family, ModelPlaces {})
+      lost = model.deal(family, events, limit, scrape.wait, now)
+      kept = model.holders.filter(key => events.any(event => event.key() == key)).sorted()
+      all_lines = model_lines(grouped(events, kept, model.folded))
+      lines.append(all_lines.filter(line => line.name.starts_with(family)))
+      if model.folded.is_empty() { continue }
+      labels: List<Text> = ["host", "path"]
+      folds.push(Fold { family, max_series: limit, labels, combinations: model.folded, lost })
+    }
+
+    run = Scraper { ..run, limit: scrape.limit, wait: scrape.wait }
+    var shuffled_run = copy run, components = events.map(event => event.component())
+    page = run.page(components)
+    if collect(page.text) != lines or page.folds != folds { return false }
+
+    rng.shuffle(edit components)
+    for edit part in components { rng.shuffle(edit part.metrics) }
+    if shuffled_run.page(components) != page or shuffled_run.memory != run.memory { return false }
+  }
+
+  true
+}
+
+test "a run of pages agrees with a plain model, in any order" (scrapes: List<Scrape>, seed: Int) {
+  expect agrees_with_model(scrapes, seed)
+}
+
+// Generated runs are short and their limits leap about, so holders seldom last in them.
+test "so does a long run, in which combinations come and go" {
+  seed = each(0..12)
+  var rng = random.new(seed)
+  scrapes = List.filled_by(60, _ => Scrape {
+    events: List.filled_by(rng.below(9), _ => Event {
+      host: rng.below(3),
+      path: rng.below(3),
+      is_flipped: rng.below(2) == 0,
+      counts: [rng.below(3), rng.below(3), rng.below(3)],
+      level: i16(rng.below(7) - 3),
+      max_series: none,
+    }),
+    limit: 2 + seed % 6 + rng.below(2),
+    wait: max(seed % 3, rng.below(2)),
+  })
+
+  expect agrees_with_model(scrapes, seed)
 }
 
 test "the order of the input doesn't matter" (

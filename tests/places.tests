@@ -1,7 +1,8 @@
 // Runs of pages, in which each takes the memory of the one before.
 
-import metricspage { Family, Fold, Problem }
-import ./helpers { buckets, component, counter, histogram, lines, number }
+import metricspage { Component, Family, Fold, Problem }
+import ./collector { collect }
+import ./helpers { buckets, component, count, counter, histogram, lines, number }
 import ./scraper { Scraper, counts, hits, summary }
 
 test "the overflow series takes the last place, once" {
@@ -109,4 +110,29 @@ test "a histogram's newcomers go by their counts" {
       `wait_sum{series_overflow="true"} 45.5`,
       `wait_count{series_overflow="true"} 13`,
     ])
+}
+
+type Path = Int where 0 <= it <= 7
+type Limit = Int where 1 <= it <= 9
+
+data Growth { added: List<(Path, u8, u8)>, limit: Limit, wait: u8 }
+
+// A collector takes a fall for a restart. A line is compared with the last page that had it.
+test "no counter or bucket line falls while the samples only grow" (steps: List<Growth>) {
+  var run = Scraper {}, web = Component { name: "web" }, latest = Map<Text, Int>()
+  for step in steps {
+    web.add(hits, step.added.map(((path, low, _)) => count(["{path}"], low)))
+    web.add(
+      histogram("wait", [1.0], ["path"]),
+      step.added.map(((path, low, high)) => buckets(["{path}"], [low, high], 0.0)),
+    )
+
+    run = Scraper { ..run, limit: step.limit, wait: step.wait }
+    for line in collect(run.page([web]).text) {
+      series = "{line.name} {line.labels}"
+      value = line.value.to_int() else panic("not a count")
+      expect value >= (latest.get(series) else 0)
+      latest[series] = value
+    }
+  }
 }
