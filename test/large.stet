@@ -1,9 +1,26 @@
 // Renders inputs that are large in each direction, checks their last lines and prints their times.
-import metricspage { Buckets, Component, Family, Sample, SeriesLimit }
+import metricspage { Buckets, Component, Family, Memory, Sample, SeriesLimit }
 
 fn check(title: Str, components: [Component], limit: SeriesLimit, lines: Int, last_line: Str) {
   start = Clock.monotonic()
-  text = metricspage.render(components, limit).text
+  check_text(title, start, metricspage.render(components, limit).text, lines, last_line)
+}
+
+fn check_next(
+  title: Str,
+  edit memory: Memory,
+  components: [Component],
+  limit: SeriesLimit,
+  lines: Int,
+  last_line: Str,
+) {
+  start = Clock.monotonic()
+  (page, next) = metricspage.render_with_memory(components, limit, memory, wait: 1)
+  memory = next
+  check_text("  with a memory, {title}", start, page.text, lines, last_line)
+}
+
+fn check_text(title: Str, start: MonotonicTime, text: Str, lines: Int, last_line: Str) {
   Console.print("{title}: {text.size} bytes in {Clock.monotonic() - start}")
   if text.count("\n") != lines or not text.ends_with("\n{last_line}\n") {
     panic("wrong page for {title}")
@@ -32,6 +49,29 @@ fn many_series() {
   check("a million series, folded", hits, 1000, 1001, `hits{series_overflow="true"} 2997003`)
 }
 
+// The counts are the numbers below a million, in neither the samples' order nor the labels'.
+fn million_sizes(method: Str) -> List<Component> {
+  one_family(
+    Family { name: "hits", kind: :counter, labels: ["method", "path"] },
+    List.filled_by(1_000_000, at => Sample {
+      labels: [method, "/users/{scrambled(at, 1_000_000)}"],
+      value: :count(at * 104_729 % 1_000_000),
+    }),
+  )
+}
+
+fn many_places() {
+  gets = million_sizes("GET")
+  last_line = `hits{method="GET",path="/users/999999"} 496009`
+  all_folded = `hits{series_overflow="true"} 499999500000`
+  var memory = Memory()
+  check_next("a million newcomers", edit memory, gets, 1_000_000, 1_000_001, last_line)
+  check_next("a million holders", edit memory, gets, 1_000_000, 1_000_001, last_line)
+  check_next("a million absent", edit memory, million_sizes("PUT"), 1_000_001, 2, all_folded)
+  check_next("a million lost", edit memory, gets, 1, 2, all_folded)
+  check_next("a million still folded", edit memory, gets, 1_000_000, 2, all_folded)
+}
+
 fn many_histograms() {
   value = Buckets { counts: List.filled(20, 1), sum: 0.5 }
   waits = one_family(
@@ -44,6 +84,10 @@ fn many_histograms() {
 
   check("100,000 histograms", waits, 100_000, 2_200_001, `wait_count{user="099999"} 20`)
   check("100,000 histograms, folded", waits, 1, 23, `wait_count{series_overflow="true"} 2000000`)
+  var memory = Memory()
+  for title in ["new", "known"] {
+    check_next(title, edit memory, waits, 100_000, 2_200_001, `wait_count{user="099999"} 20`)
+  }
 }
 
 fn many_families() {
@@ -53,6 +97,12 @@ fn many_families() {
   })
 
   check("100,000 families", components, 1, 200_000, "level_099999 0.5")
+  var memory = Memory()
+  for title in ["new", "known"] {
+    check_next(title, edit memory, components, 1, 200_000, "level_099999 0.5")
+  }
+
+  check_next("all but one missing", edit memory, components[..1], 1, 2, "level_000000 0.25")
 }
 
 fn many_labels() {
@@ -63,10 +113,15 @@ fn many_labels() {
   )
 
   check("100,000 labels", wide, 5, 6, `wide{series_overflow="true"} 6`)
+  var memory = Memory()
+  for title in ["new", "known"] {
+    check_next(title, edit memory, wide, 5, 6, `wide{series_overflow="true"} 6`)
+  }
 }
 
 fn main() {
   many_series()
+  many_places()
   many_histograms()
   many_families()
   many_labels()
