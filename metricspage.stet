@@ -134,6 +134,9 @@ pub fn render(components: [Component], max_series: SeriesLimit) -> Page fails Pr
   for at, family in merged {
     invariant identical(sections.map(section => section.family), merged[..at])
     invariant layout.shows(page, sections, max_series)
+    invariant every section in sections {
+      series.folds_the_last(section.limited, section.family.max_series else max_series)
+    }
 
     limit = family.max_series else max_series
     limited = series.merge_and_fold(family.kind, family.rows, limit)
@@ -159,21 +162,62 @@ pub fn render_with_memory(
   memory: Memory,
   wait: Wait,
 ) -> (Page, Memory) fails Problem {
+  spec metrics = input.metrics_of(components)
+
+  // The exceptions are for i128 overflows, which would take 2^64 counts in one series.
+  claim never panics except [text_format.running_totals, series.count_in_all_columns]
+
+  // The same input is refused as by `render`, whatever the memory.
+  claim succeeds == (input.is_well_formed(metrics) and not input.has_conflict(metrics))
+  claim if fails refusal {
+    input.names_the_clash(refusal, metrics)
+      and if input.is_conflict(refusal) {
+        input.has_conflict(metrics)
+      } else {
+        not input.is_well_formed(metrics)
+      }
+  }
+
+  claim if succeeds { layout.is_page_with_memory(result.0, metrics, max_series) }
+
+  claim if succeeds and lines.bounds_print_apart(metrics) {
+    reading.has_no_series_twice(result.0.text)
+  }
+
+  claim if succeeds {
+    every metric in metrics { reading.keeps_together(result.0.text, metric.family) }
+  }
+
   var page = Page { text: "", folds: [] }
   merged = families.merge(components)
   var next = memory.of_missing(merged, wait)
-  for family in merged {
+  spec var sections = List<Section>()
+  for at, family in merged {
+    invariant identical(sections.map(section => section.family), merged[..at])
+    invariant layout.shows(page, sections, max_series)
+    invariant every section in sections { layout.is_section_of(section, metrics, max_series) }
+
     limit = family.max_series else max_series
     last = memory.places_of(family)
     (limited, places) = series.merge_and_deal(family.kind, family.rows, limit, last, wait)
+    spec section = Section { family, limited }
+    proof lemmas.totals_reach_samples(section, metrics, max_series)
+    proof lemmas.one_more_section(sections, section)
+    spec sections = sections + [section]
+
     page.add_family(family, limited, limit)
     next.remember(family.name, family.labels, places)
   }
 
+  proof reading_back.families_stay_together(sections, metrics, max_series)
+  proof repeats.no_series_repeats(sections, metrics, max_series)
   (page, next)
 }
 
 fn Page.add_family(edit self, family: MergedFamily, limited: Limited, limit: SeriesLimit) {
+  proved require series.has_every_column(limited, family.kind)
+  proved require every kept in limited.kept { kept.labels.size == family.labels.size }
+
   text_format.write_family(edit @text, family, limited)
   if limited.folded.is_empty() { return }
   @folds.push(Fold {

@@ -26,6 +26,8 @@ data Applicant { values: read Combination, at: Size?, seniority: Size?, absences
 
 // Takes the contenders in label order, which settles ties.
 pub fn deal(last: Places, present: [Contender], limit: SeriesLimit, wait: Wait) -> Deal {
+  claim result.outcomes.size == present.size and keeps_limit(result.outcomes, limit)
+
   queue = queue_for_places(last, present, wait)
   var places: Int = limit, outcomes = outcomes_of(queue, places, present.size)
   if outcomes.any(outcome => outcome != :kept) {
@@ -47,13 +49,26 @@ pub fn deal(last: Places, present: [Contender], limit: SeriesLimit, wait: Wait) 
 // What was folded on the last page doesn't queue, since its leaving would make the overflow series
 // fall.
 fn queue_for_places(last: Places, present: [Contender], wait: Wait) -> List<Applicant> {
+  claim every applicant in result {
+    if applicant.at is some(at) { at < present.size }
+  }
+
   var unplaced = Map<Combination, Size>()
   for at, contender in present {
+    invariant every _, position in unplaced { position < present.size }
+
     if not last.folded.has(contender.values) { unplaced[contender.values] = at }
   }
 
   var queue = List<Applicant>(), absent = List<Applicant>()
   for seniority, holder in last.holders {
+    invariant every _, position in unplaced { position < present.size }
+    invariant every applicant in queue {
+      if applicant.at is some(at) { at < present.size }
+    }
+
+    invariant every applicant in absent { applicant.at is none }
+
     if unplaced.swap_remove(holder.values) is some(at) {
       queue.push(Applicant { values: holder.values, at, seniority })
     } else if holder.absences < wait {
@@ -63,6 +78,7 @@ fn queue_for_places(last: Places, present: [Contender], wait: Wait) -> List<Appl
   }
 
   var newcomers = unplaced.values()
+  prove every at in newcomers { at < present.size }
   newcomers.sort_with((a, b) => (present[b].size, a) < (present[a].size, b))
   queue.append(absent)
   queue.append(newcomers.map(at => Applicant { values: present[at].values, at, seniority: none }))
@@ -70,8 +86,17 @@ fn queue_for_places(last: Places, present: [Contender], wait: Wait) -> List<Appl
 }
 
 fn outcomes_of(queue: [Applicant], places: Int, contenders: Size) -> List<Outcome> {
+  proved require places >= 0
+  proved require every applicant in queue {
+    if applicant.at is some(at) { at < contenders }
+  }
+
+  claim result.size == contenders and result.count_of(:kept) <= places
+
   var outcomes = List.filled(contenders, Outcome.folded)
   for turn, applicant in queue {
+    invariant outcomes.count_of(:kept) <= min(turn, places)
+
     at = applicant.at else continue
     if turn < places {
       outcomes[at] = :kept
@@ -81,4 +106,10 @@ fn outcomes_of(queue: [Applicant], places: Int, contenders: Size) -> List<Outcom
   }
 
   outcomes
+}
+
+// The overflow series counts toward the limit, if there is one.
+pub spec fn keeps_limit(outcomes: [Outcome], limit: Int) -> Bool {
+  outcomes.count_of(:kept)
+    <= if outcomes.all(outcome => outcome == :kept) { limit } else { limit - 1 }
 }

@@ -38,6 +38,7 @@ pub data Limited {
 pub fn merge_and_fold(kind: Kind, rows: [Row], limit: SeriesLimit) -> Limited {
   require rows.all(row => row.counts.size == count_columns(kind))
   claim is_folding_of(result, kind, rows, limit)
+  claim folds_the_last(result, limit)
 
   sorted = rows.sorted_by(row => row.labels[..])
   runs = split_by_labels(sorted)
@@ -63,16 +64,11 @@ pub fn merge_and_fold(kind: Kind, rows: [Row], limit: SeriesLimit) -> Limited {
     runs_add_up(rows, sorted, runs, kept_count, column)
   }
 
-  prove every at in 0..kept_count {
-    every column in 0..count_columns(kind) {
-      column_sum(runs[at], column)
-        == column_sum(rows.filter(row => row.labels == runs[at][0].labels), column)
-    }
-  } by {
-    run_has_its_rows(rows, sorted, runs, at, column)
+  prove every at in 0..kept_count { has_own_counts(limited.kept[at], kind, rows) } by {
+    series_has_its_rows(limited.kept[at], kind, rows, sorted, runs, at)
   }
 
-  prove every at in 0..kept_count { limited.kept[at].labels == runs[at][0].labels }
+  proof rising_in_parts(limited.kept.map(series => series.labels), limited.folded)
   limited
 }
 
@@ -86,20 +82,26 @@ pub fn merge_and_deal(
   wait: Wait,
 ) -> (Limited, Places) {
   require rows.all(row => row.counts.size == count_columns(kind))
+  claim is_folding_of(result.0, kind, rows, limit)
 
   sorted = rows.sorted_by(row => row.labels[..])
   runs = split_by_labels(sorted)
+  prove are_full_runs(runs, kind) and are_rising(runs)
   contenders = runs.map(run => Contender {
     values: run[0].labels.map(value => copy value),
     size: size_of(kind, run),
   })
 
   dealt = places.deal(last, contenders, limit, wait)
-  (fold_runs(kind, runs, dealt.outcomes), dealt.next)
+  limited = fold_runs(kind, runs, dealt.outcomes)
+  proof split_is_folding(limited, kind, rows, sorted, runs, dealt.outcomes, limit)
+  (limited, dealt.next)
 }
 
 // A gauge has no size, since its value says nothing of how busy it is.
 fn size_of(kind: Kind, run: [Row]) -> (i128, F64) {
+  proved require run.size > 0
+
   match kind {
     :counter | :histogram(_) => (count_in_all_columns(run), 0.0)
     :float_counter => (0, combine_numbers(run, :sum))
@@ -117,11 +119,23 @@ pub fn count_in_all_columns(rows: [Row]) -> i128 {
 }
 
 fn fold_runs(kind: Kind, runs: [[Row]], outcomes: [Outcome]) -> Limited {
+  proved require outcomes.size == runs.size, are_full_runs(runs, kind), are_rising(runs)
+  claim is_split_of(result, kind, runs, outcomes) and adds_up(result, kind, runs)
+
   var limited = Limited { kept: [], folded: [], overflow: none }
 
   // The overflow series is made from the rows, and not their series, so a sum is rounded only once.
   var folded_rows = List<Row>()
   for at, run in runs {
+    invariant is_split_of(limited, kind, runs[..at], outcomes[..at])
+    invariant limited.overflow is none and has_every_column(limited, kind)
+    invariant folded_rows.is_empty() == limited.folded.is_empty()
+    invariant every row in folded_rows { row.counts.size == count_columns(kind) }
+    invariant every column in 0..count_columns(kind) {
+      limited.kept.sum(series => count_in(series.total, column)) + column_sum(folded_rows, column)
+        == runs[..at].sum(done => column_sum(done, column))
+    }
+
     if outcomes[at] == :kept {
       limited.kept.push(Series { labels: run[0].labels, total: total_of(kind, run) })
       continue
@@ -136,18 +150,34 @@ fn fold_runs(kind: Kind, runs: [[Row]], outcomes: [Outcome]) -> Limited {
   limited
 }
 
-// What `merge_and_fold` promises, named so that `render` can promise it too.
-pub spec fn is_folding_of(limited: Limited, kind: Kind, rows: [Row], limit: Int) -> Bool {
+// What `merge_and_fold` promises of which series it keeps: nothing is folded unless it has to be,
+// and then it's the last ones.
+pub spec fn folds_the_last(limited: Limited, limit: Int) -> Bool {
   listed = limited.kept.map(series => series.labels) + limited.folded
+  limited.kept.size == (if listed.size <= limit { listed.size } else { limit - 1 })
+    and is_rising(listed)
+    and limited.lost.is_empty()
+}
 
-  // The limit is kept, and nothing is folded unless it has to be.
+pub spec fn is_rising(combinations: [[[u8]]]) -> Bool {
+  every later in 0..combinations.size {
+    every earlier in 0..later { combinations[earlier] < combinations[later] }
+  }
+}
+
+// What holds whichever series are kept, named so that both ways to render can promise it too.
+pub spec fn is_folding_of(limited: Limited, kind: Kind, rows: [Row], limit: Int) -> Bool {
+  kept = limited.kept.map(series => series.labels)
+  listed = kept + limited.folded
+
+  // The limit is kept, counting the overflow series.
   keeps_limit = (limited.overflow is none) == limited.folded.is_empty()
-    and limited.kept.size == if listed.size <= limit { listed.size } else { limit - 1 }
+    and limited.kept.size <= if limited.folded.is_empty() { limit } else { limit - 1 }
 
   // Each combination is either kept or reported as folded, just once and in order.
-  is_in_order = every later in 0..listed.size {
-    every earlier in 0..later { listed[earlier] < listed[later] }
-  }
+  is_in_order = is_rising(kept)
+    and is_rising(limited.folded)
+    and every labels in kept { not limited.folded.has(labels) }
 
   lists_each = every row in rows { listed.has(row.labels) }
   lists_no_other = every labels in listed {
@@ -156,18 +186,11 @@ pub spec fn is_folding_of(limited: Limited, kind: Kind, rows: [Row], limit: Int)
 
   // No count is lost or invented.
   keeps_totals = every column in 0..count_columns(kind) {
-    limited.kept.sum(series => count_in(series.total, column))
-        + (if limited.overflow is some(total) { count_in(total, column) } else { 0 })
+    limited.kept.sum(series => count_in(series.total, column)) + overflow_count(limited, column)
       == column_sum(rows, column)
   }
 
-  // A series that's kept has exactly its own rows' counts.
-  keeps_own_counts = every series in limited.kept {
-    every column in 0..count_columns(kind) {
-      count_in(series.total, column)
-        == column_sum(rows.filter(row => row.labels == series.labels), column)
-    }
-  }
+  keeps_own_counts = every series in limited.kept { has_own_counts(series, kind, rows) }
 
   keeps_limit
     and is_in_order
@@ -176,6 +199,14 @@ pub spec fn is_folding_of(limited: Limited, kind: Kind, rows: [Row], limit: Int)
     and keeps_totals
     and keeps_own_counts
     and has_every_column(limited, kind)
+}
+
+// A series that's kept has exactly its own rows' counts.
+pub spec fn has_own_counts(series: Series, kind: Kind, rows: [Row]) -> Bool {
+  every column in 0..count_columns(kind) {
+    count_in(series.total, column)
+      == column_sum(rows.filter(row => row.labels == series.labels), column)
+  }
 }
 
 // Returns the runs of rows that have the same label values.
@@ -244,6 +275,10 @@ pub spec fn column_sum(rows: [Row], column: Int) -> Int {
 }
 
 pub spec fn count_in(total: Total, column: Int) -> Int { total.counts.get(column) else 0 }
+
+pub spec fn overflow_count(limited: Limited, column: Int) -> Int {
+  if limited.overflow is some(total) { count_in(total, column) } else { 0 }
+}
 
 spec fn are_runs_of(runs: [[Row]], sorted: [Row]) -> Bool {
   identical(runs.flat_map(run => run), sorted)

@@ -71,3 +71,112 @@ proof fn run_has_its_rows(rows: [Row], sorted: [Row], runs: [[Row]], at: Int, co
   filter_none(after, row => row.labels == labels)
   prove identical(sorted.filter(row => row.labels == labels), runs[at])
 }
+
+spec fn are_full_runs(runs: [[Row]], kind: Kind) -> Bool {
+  every run in runs {
+    run.size > 0 and every row in run { row.counts.size == count_columns(kind) }
+  }
+}
+
+// Each run is where its outcome says, in order.
+spec fn is_split_of(limited: Limited, kind: Kind, runs: [[Row]], outcomes: [Outcome]) -> Bool {
+  kept = limited.kept.map(series => series.labels)
+  runs.size == outcomes.size
+    and (every run in runs { run.size > 0 })
+    and kept.size == outcomes.count_of(:kept)
+    and is_rising(kept)
+    and is_rising(limited.folded)
+    and (every labels in kept { not limited.folded.has(labels) })
+    and (every at, run in runs {
+      if outcomes[at] == :kept {
+        kept.has(run[0].labels)
+      } else {
+        limited.folded.has(run[0].labels)
+      }
+    })
+    and (every series in limited.kept {
+      any at, run in runs { outcomes[at] == :kept and is_series_of(series, kind, run) }
+    })
+    and every labels in limited.folded {
+      any at, run in runs { outcomes[at] != :kept and run[0].labels == labels }
+    }
+}
+
+spec fn is_series_of(series: Series, kind: Kind, run: [Row]) -> Bool {
+  run.size > 0 and series.labels == run[0].labels and every column in 0..count_columns(kind) {
+    count_in(series.total, column) == column_sum(run, column)
+  }
+}
+
+proof fn split_is_folding(
+  limited: Limited,
+  kind: Kind,
+  rows: [Row],
+  sorted: [Row],
+  runs: [[Row]],
+  outcomes: [Outcome],
+  limit: Int,
+) {
+  require is_permutation(sorted, rows), are_runs_of(runs, sorted)
+  require is_split_of(limited, kind, runs, outcomes), adds_up(limited, kind, runs)
+  require places.keeps_limit(outcomes, limit)
+  claim is_folding_of(limited, kind, rows, limit)
+
+  runs_cover_rows(rows, sorted, runs)
+  prove every column in 0..count_columns(kind) {
+    runs.sum(run => column_sum(run, column)) == column_sum(rows, column)
+  } by {
+    runs_add_up(rows, sorted, runs, runs.size, column)
+  }
+
+  prove every series in limited.kept {
+    every at, run in runs {
+      if is_series_of(series, kind, run) { has_own_counts(series, kind, rows) }
+    }
+  } by {
+    series_has_its_rows(series, kind, rows, sorted, runs, at)
+  }
+
+  prove every series in limited.kept { has_own_counts(series, kind, rows) }
+}
+
+proof fn series_has_its_rows(
+  series: Series,
+  kind: Kind,
+  rows: [Row],
+  sorted: [Row],
+  runs: [[Row]],
+  at: Int,
+) {
+  require is_permutation(sorted, rows), are_runs_of(runs, sorted), 0 <= at < runs.size
+  require is_series_of(series, kind, runs[at])
+  claim has_own_counts(series, kind, rows)
+
+  filter_same(rows, row => row.labels == series.labels, row => row.labels == runs[at][0].labels)
+  prove every column in 0..count_columns(kind) {
+    column_sum(runs[at], column)
+      == column_sum(rows.filter(row => row.labels == series.labels), column)
+  } by {
+    run_has_its_rows(rows, sorted, runs, at, column)
+  }
+}
+
+proof fn rising_in_parts(first: [[[u8]]], second: [[[u8]]]) {
+  require is_rising(first + second)
+  claim is_rising(first) and is_rising(second) and every labels in first { not second.has(labels) }
+}
+
+spec fn adds_up(limited: Limited, kind: Kind, runs: [[Row]]) -> Bool {
+  (limited.overflow is none) == limited.folded.is_empty()
+    and has_every_column(limited, kind)
+    and every column in 0..count_columns(kind) {
+      limited.kept.sum(series => count_in(series.total, column)) + overflow_count(limited, column)
+        == runs.sum(run => column_sum(run, column))
+    }
+}
+
+spec fn are_rising(runs: [[Row]]) -> Bool {
+  (every run in runs { run.size > 0 }) and every later in 0..runs.size {
+    every earlier in 0..later { runs[earlier][0].labels < runs[later][0].labels }
+  }
+}

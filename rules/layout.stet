@@ -2,7 +2,7 @@
 
 import ../families { MergedFamily }
 import ../metricspage { Fold, Metric, Page, SeriesLimit }
-import ../series { Limited, count_columns, count_in, is_folding_of }
+import ../series { Limited, count_columns, count_in, folds_the_last, is_folding_of }
 import ./lines { as_text, family_lines }
 import ./merging { Reading, are_merged_from, readings_of, written_as }
 
@@ -11,8 +11,19 @@ pub spec data Section { family: MergedFamily, limited: Limited }
 
 pub spec data Layout { sections: [Section] }
 
-// Whether the page has these metrics' families, merged and folded, and nothing else.
+// Whether the page has these metrics' families, merged and folded by label order, and nothing else.
 pub spec fn is_page_of(page: Page, metrics: [Metric], max_series: SeriesLimit) -> Bool {
+  any layout: Layout {
+    is_layout_of(layout.sections, metrics, max_series)
+      and shows(page, layout.sections, max_series)
+      and every section in layout.sections {
+        folds_the_last(section.limited, section.family.max_series else max_series)
+      }
+  }
+}
+
+// The same, whichever series are folded.
+pub spec fn is_page_with_memory(page: Page, metrics: [Metric], max_series: SeriesLimit) -> Bool {
   any layout: Layout {
     is_layout_of(layout.sections, metrics, max_series) and shows(page, layout.sections, max_series)
   }
@@ -66,4 +77,5 @@ pub spec fn is_fold_of(fold: Fold, section: Section, max_series: SeriesLimit) ->
     and fold.max_series == (section.family.max_series else max_series)
     and fold.labels == section.family.labels
     and fold.combinations == section.limited.folded
+    and fold.lost == section.limited.lost
 }
