@@ -45,3 +45,7 @@ internal fn Memory.of_missing(self, on_page: [MergedFamily], wait: Wait) -> Memo
 
   next
 }
+
+internal spec fn Memory.has_folded(self, name: Str, labels: [Text], values: [[u8]]) -> Bool {
+  @families.get(name) is some(last) and last.labels == labels and last.places.has_folded(values)
+}

@@ -8,6 +8,7 @@ import ./problem
 import ./proofs/reading_back
 import ./proofs/repeats
 import ./proofs/sections as lemmas
+import ./rules/history
 import ./rules/input
 import ./rules/layout { Section }
 import ./rules/lines
@@ -178,7 +179,11 @@ pub fn render_with_memory(
       }
   }
 
-  claim if succeeds { layout.is_page_with_memory(result.0, metrics, max_series) }
+  // No count is lost or invented, and what was folded stays folded. proofs/growth.stet goes on from
+  // here to show that no line falls.
+  claim if succeeds {
+    history.is_page_between(result.0, memory, result.1, metrics, max_series)
+  }
 
   claim if succeeds and lines.bounds_print_apart(metrics) {
     reading.has_no_series_twice(result.0.text)
@@ -196,6 +201,8 @@ pub fn render_with_memory(
     invariant identical(sections.map(section => section.family), merged[..at])
     invariant layout.shows(page, sections, max_series)
     invariant every section in sections { layout.is_section_of(section, metrics, max_series) }
+    invariant every section in sections { history.follows(section, memory) }
+    invariant every section in sections { history.is_noted(section, next) }
 
     limit = family.max_series else max_series
     last = memory.places_of(family)
@@ -203,10 +210,14 @@ pub fn render_with_memory(
     spec section = Section { family, limited }
     proof lemmas.totals_reach_samples(section, metrics, max_series)
     proof lemmas.one_more_section(sections, section)
-    spec sections = sections + [section]
+    prove history.follows(section, memory)
+    prove every earlier in sections { earlier.family.name != family.name }
 
     page.add_family(family, limited, limit)
     next.remember(family.name, family.labels, places)
+    prove history.is_noted(section, next)
+    prove every earlier in sections { history.is_noted(earlier, next) }
+    spec sections = sections + [section]
   }
 
   proof reading_back.families_stay_together(sections, metrics, max_series)

@@ -28,6 +28,15 @@ data Applicant { values: read Combination, at: Size?, seniority: Size?, absences
 pub fn deal(last: Places, present: [Contender], limit: SeriesLimit, wait: Wait) -> Deal {
   claim result.outcomes.size == present.size and keeps_limit(result.outcomes, limit)
 
+  // What was folded stays folded, and the next page is told of all that this one folds.
+  claim every at, contender in present {
+    if result.outcomes[at] == :kept {
+      not last.has_folded(contender.values)
+    } else {
+      result.next.has_folded(contender.values)
+    }
+  }
+
   queue = queue_for_places(last, present, wait)
   var places: Int = limit, outcomes = outcomes_of(queue, places, present.size)
   if outcomes.any(outcome => outcome != :kept) {
@@ -40,6 +49,8 @@ pub fn deal(last: Places, present: [Contender], limit: SeriesLimit, wait: Wait) 
   holders = winners.map(winner => Holder { values: winner.values, absences: winner.absences })
   var folded = Set<Combination>()
   for at, contender in present {
+    invariant every done in 0..at { outcomes[done] == :kept or folded.has(present[done].values) }
+
     if outcomes[at] != :kept { folded.add(contender.values) }
   }
 
@@ -50,21 +61,21 @@ pub fn deal(last: Places, present: [Contender], limit: SeriesLimit, wait: Wait) 
 // fall.
 fn queue_for_places(last: Places, present: [Contender], wait: Wait) -> List<Applicant> {
   claim every applicant in result {
-    if applicant.at is some(at) { at < present.size }
+    if applicant.at is some(at) { may_apply(at, last, present) }
   }
 
   var unplaced = Map<Combination, Size>()
   for at, contender in present {
-    invariant every _, position in unplaced { position < present.size }
+    invariant every _, position in unplaced { may_apply(position, last, present) }
 
     if not last.folded.has(contender.values) { unplaced[contender.values] = at }
   }
 
   var queue = List<Applicant>(), absent = List<Applicant>()
   for seniority, holder in last.holders {
-    invariant every _, position in unplaced { position < present.size }
+    invariant every _, position in unplaced { may_apply(position, last, present) }
     invariant every applicant in queue {
-      if applicant.at is some(at) { at < present.size }
+      if applicant.at is some(at) { may_apply(at, last, present) }
     }
 
     invariant every applicant in absent { applicant.at is none }
@@ -78,7 +89,7 @@ fn queue_for_places(last: Places, present: [Contender], wait: Wait) -> List<Appl
   }
 
   var newcomers = unplaced.values()
-  prove every at in newcomers { at < present.size }
+  prove every at in newcomers { may_apply(at, last, present) }
   newcomers.sort_with((a, b) => (present[b].size, a) < (present[a].size, b))
   queue.append(absent)
   queue.append(newcomers.map(at => Applicant { values: present[at].values, at, seniority: none }))
@@ -92,6 +103,11 @@ fn outcomes_of(queue: [Applicant], places: Int, contenders: Size) -> List<Outcom
   }
 
   claim result.size == contenders and result.count_of(:kept) <= places
+  claim every at, outcome in result {
+    if outcome == :kept {
+      any applicant in queue { applicant.at == at }
+    }
+  }
 
   var outcomes = List.filled(contenders, Outcome.folded)
   for turn, applicant in queue {
@@ -112,4 +128,12 @@ fn outcomes_of(queue: [Applicant], places: Int, contenders: Size) -> List<Outcom
 pub spec fn keeps_limit(outcomes: [Outcome], limit: Int) -> Bool {
   outcomes.count_of(:kept)
     <= if outcomes.all(outcome => outcome == :kept) { limit } else { limit - 1 }
+}
+
+pub spec fn Places.has_folded(self, values: [[u8]]) -> Bool {
+  any folded in @folded { folded == values }
+}
+
+spec fn may_apply(at: Size, last: Places, present: [Contender]) -> Bool {
+  at < present.size and not last.folded.has(present[at].values)
 }

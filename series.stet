@@ -83,6 +83,8 @@ pub fn merge_and_deal(
 ) -> (Limited, Places) {
   require rows.all(row => row.counts.size == count_columns(kind))
   claim is_folding_of(result.0, kind, rows, limit)
+  claim every series in result.0.kept { not last.has_folded(series.labels) }
+  claim every labels in result.0.folded { result.1.has_folded(labels) }
 
   sorted = rows.sorted_by(row => row.labels[..])
   runs = split_by_labels(sorted)
@@ -92,6 +94,7 @@ pub fn merge_and_deal(
     size: size_of(kind, run),
   })
 
+  prove every at, run in runs { contenders[at].values == run[0].labels }
   dealt = places.deal(last, contenders, limit, wait)
   limited = fold_runs(kind, runs, dealt.outcomes)
   proof split_is_folding(limited, kind, rows, sorted, runs, dealt.outcomes, limit)

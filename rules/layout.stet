@@ -22,13 +22,6 @@ pub spec fn is_page_of(page: Page, metrics: [Metric], max_series: SeriesLimit) -
   }
 }
 
-// The same, whichever series are folded.
-pub spec fn is_page_with_memory(page: Page, metrics: [Metric], max_series: SeriesLimit) -> Bool {
-  any layout: Layout {
-    is_layout_of(layout.sections, metrics, max_series) and shows(page, layout.sections, max_series)
-  }
-}
-
 pub spec fn is_layout_of(sections: [Section], metrics: [Metric], max_series: SeriesLimit) -> Bool {
   are_merged_from(sections.map(section => section.family), metrics)
     and every section in sections { is_section_of(section, metrics, max_series) }
