@@ -2,7 +2,9 @@
 
 import ../memory { Memory }
 import ../metricspage { Metric, Page, SeriesLimit }
-import ./layout { Layout, Section, is_layout_of, shows }
+import ../series { Limited, Total, count_columns }
+import ./layout { Layout, Section, is_layout_of, shows, total_in }
+import ./merging { Reading, readings_of, written_as }
 
 // Whether the page has these metrics' families and nothing else, and comes between these memories.
 pub spec fn is_page_between(
@@ -29,5 +31,79 @@ pub spec fn follows(section: Section, last: Memory) -> Bool {
 pub spec fn is_noted(section: Section, next: Memory) -> Bool {
   every values in section.limited.folded {
     next.has_folded(section.family.name, section.family.labels, values)
+  }
+}
+
+// A page, and what it was rendered from.
+pub spec data Scrape { page: Page, metrics: [Metric], max_series: SeriesLimit }
+
+pub spec fn is_shown_in(sections: [Section], scrape: Scrape) -> Bool {
+  is_layout_of(sections, scrape.metrics, scrape.max_series)
+    and shows(scrape.page, sections, scrape.max_series)
+}
+
+// In each family whose samples only grow from the first page to the second, no line falls.
+pub spec fn has_no_fall(first: Scrape, second: Scrape) -> Bool {
+  any before: Layout {
+    any after: Layout {
+      is_shown_in(before.sections, first)
+        and is_shown_in(after.sections, second)
+        and every earlier in before.sections {
+          every later in after.sections {
+            if only_grows(earlier, first.metrics, later, second.metrics) {
+              is_no_lower(earlier.limited, later.limited)
+            }
+          }
+        }
+    }
+  }
+}
+
+// It's the same family, each of its combinations stays, and none of their counts falls.
+pub spec fn only_grows(
+  earlier: Section,
+  first: [Metric],
+  later: Section,
+  second: [Metric],
+) -> Bool {
+  columns = count_columns(earlier.family.kind)
+  earlier.family.name == later.family.name
+    and earlier.family.labels == later.family.labels
+    and columns == count_columns(later.family.kind)
+    and samples_grow(samples_of(earlier, first), samples_of(later, second), columns)
+}
+
+pub spec fn samples_grow(before: [Reading], after: [Reading], columns: Int) -> Bool {
+  every sample in before {
+    (any later in after { later.values == sample.values }) and every column in 0..columns {
+      total_for(sample.values, before, column) <= total_for(sample.values, after, column)
+    }
+  }
+}
+
+pub spec fn samples_of(section: Section, metrics: [Metric]) -> [Reading] {
+  readings_of(written_as(section.family.name, metrics), section.family.labels)
+}
+
+pub spec fn total_for(values: [[u8]], samples: [Reading], column: Int) -> Int {
+  total_in(samples.filter(sample => sample.values == values), column)
+}
+
+// The overflow series stays and is no lower, and so is any other series that's on both pages.
+pub spec fn is_no_lower(before: Limited, after: Limited) -> Bool {
+  (if before.overflow is some(earlier) {
+    after.overflow is some(later) and has_no_lower_line(earlier, later)
+  })
+    and every earlier in before.kept {
+      every later in after.kept {
+        if earlier.labels == later.labels { has_no_lower_line(earlier.total, later.total) }
+      }
+    }
+}
+
+// A counter's line, each bucket's and a histogram's `_count` all show one of these running totals.
+pub spec fn has_no_lower_line(earlier: Total, later: Total) -> Bool {
+  earlier.counts.size == later.counts.size and every end in 0..=earlier.counts.size {
+    earlier.counts[..end].sum() <= later.counts[..end].sum()
   }
 }

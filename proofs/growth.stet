@@ -1,0 +1,254 @@
+// Lemmas that show that no line falls while a family's samples only grow.
+
+import ../memory { Memory }
+import ../metricspage { Metric, SeriesLimit }
+import ../rules/history { Scrape, is_no_lower, only_grows, samples_of, total_for }
+import ../rules/input
+import ../rules/layout { Layout, Section, total_in }
+import ../rules/merging { Reading, readings_in }
+import ../series { Limited, Total, count_columns, count_in, is_rising, overflow_count }
+
+pub proof fn pages_have_no_fall(
+  first: Scrape,
+  second: Scrape,
+  start: Memory,
+  middle: Memory,
+  end: Memory,
+) {
+  require history.is_page_between(first.page, start, middle, first.metrics, first.max_series)
+  require history.is_page_between(second.page, middle, end, second.metrics, second.max_series)
+  require input.is_well_formed(second.metrics)
+  claim history.has_no_fall(first, second)
+
+  prove every before: Layout {
+    every after: Layout {
+      if history.is_shown_in(before.sections, first)
+          and history.is_shown_in(after.sections, second)
+          and (every section in before.sections { history.is_noted(section, middle) })
+          and (every section in after.sections { history.follows(section, middle) }) {
+        history.has_no_fall(first, second)
+      }
+    }
+  } by {
+    layouts_have_no_fall(before, first, after, second, middle)
+  }
+}
+
+proof fn layouts_have_no_fall(
+  before: Layout,
+  first: Scrape,
+  after: Layout,
+  second: Scrape,
+  middle: Memory,
+) {
+  require history.is_shown_in(before.sections, first), history.is_shown_in(after.sections, second)
+  require every section in before.sections { history.is_noted(section, middle) }
+  require every section in after.sections { history.follows(section, middle) }
+  require input.is_well_formed(second.metrics)
+  claim history.has_no_fall(first, second)
+
+  prove every at in 0..before.sections.size { splits(before.sections[at], first.metrics) } by {
+    section_splits(before.sections[at], first.metrics, first.max_series)
+  }
+
+  prove every at in 0..after.sections.size { splits(after.sections[at], second.metrics) } by {
+    section_splits(after.sections[at], second.metrics, second.max_series)
+  }
+
+  prove every earlier in before.sections {
+    every later in after.sections {
+      if only_grows(earlier, first.metrics, later, second.metrics) {
+        is_no_lower(earlier.limited, later.limited)
+      }
+    }
+  } by {
+    counts_are_not_negative(later, second.metrics)
+    prove every series in later.limited.kept { not earlier.limited.folded.has(series.labels) }
+    family_has_no_fall(
+      earlier.limited,
+      samples_of(earlier, first.metrics),
+      later.limited,
+      samples_of(later, second.metrics),
+      count_columns(earlier.family.kind),
+    )
+  }
+}
+
+spec fn splits(section: Section, metrics: [Metric]) -> Bool {
+  is_split_of(section.limited, samples_of(section, metrics), count_columns(section.family.kind))
+}
+
+// What these lemmas need to know of a section, in terms of its samples alone.
+spec fn is_split_of(limited: Limited, samples: [Reading], columns: Int) -> Bool {
+  kept = limited.kept.map(series => series.labels)
+  is_rising(kept)
+    and is_rising(limited.folded)
+    and (limited.overflow is none) == limited.folded.is_empty()
+    and (every sample in samples {
+      is_among(sample.values, kept) != is_among(sample.values, limited.folded)
+    })
+    and (every series in limited.kept {
+      series.total.counts.size == columns
+        and any sample in samples { sample.values == series.labels }
+    })
+    and (every values in limited.folded {
+      any sample in samples { sample.values == values }
+    })
+    and (if limited.overflow is some(total) { total.counts.size == columns })
+    and every column in 0..columns { layout.keeps_totals(limited, samples, column) }
+}
+
+spec fn is_among(values: [[u8]], combinations: [[[u8]]]) -> Bool { combinations.has(values) }
+
+proof fn section_splits(section: Section, metrics: [Metric], max_series: SeriesLimit) {
+  spec family = section.family
+
+  require layout.is_section_of(section, metrics, max_series)
+  require merging.is_merge_of(family, merging.written_as(family.name, metrics))
+
+  claim splits(section, metrics)
+
+  samples = samples_of(section, metrics)
+  permutation_has_same_items(readings_in(family.rows), samples)
+  prove every sample in samples {
+    any row in family.rows { row.labels == sample.values }
+  }
+
+  prove every at in 0..family.rows.size { samples.has(readings_in(family.rows)[at]) }
+  prove every row in family.rows {
+    any sample in samples { sample.values == row.labels }
+  }
+}
+
+spec fn has_no_negative(samples: [Reading]) -> Bool {
+  every sample in samples {
+    every count in sample.counts { count >= 0 }
+  }
+}
+
+proof fn counts_are_not_negative(section: Section, metrics: [Metric]) {
+  require input.is_well_formed(metrics)
+  claim has_no_negative(samples_of(section, metrics))
+}
+
+proof fn family_has_no_fall(
+  before: Limited,
+  first: [Reading],
+  after: Limited,
+  second: [Reading],
+  columns: Int,
+) {
+  require is_split_of(before, first, columns), is_split_of(after, second, columns)
+  require history.samples_grow(first, second, columns), has_no_negative(second)
+  require every series in after.kept { not before.folded.has(series.labels) }
+  claim is_no_lower(before, after)
+
+  prove every column in 0..columns {
+    overflow_count(before, column) <= overflow_count(after, column)
+  } by {
+    overflow_has_no_fall(before, first, after, second, columns, column)
+  }
+
+  if before.overflow is some(earlier) {
+    prove any sample in second { sample.values == before.folded[0] }
+    prove after.overflow is not none
+    if after.overflow is some(later) { lines_follow_counts(earlier, later) }
+  }
+
+  prove every earlier in before.kept {
+    every later in after.kept {
+      if earlier.labels == later.labels { history.has_no_lower_line(earlier.total, later.total) }
+    }
+  } by {
+    prove every column in 0..columns {
+      count_in(earlier.total, column) == total_for(earlier.labels, first, column)
+        and count_in(later.total, column) == total_for(later.labels, second, column)
+        and total_for(earlier.labels, first, column) <= total_for(later.labels, second, column)
+    }
+
+    lines_follow_counts(earlier.total, later.total)
+  }
+}
+
+// What was folded has only grown, and it's all still in the overflow series.
+proof fn overflow_has_no_fall(
+  before: Limited,
+  first: [Reading],
+  after: Limited,
+  second: [Reading],
+  columns: Int,
+  column: Int,
+) {
+  require is_split_of(before, first, columns), is_split_of(after, second, columns)
+  require history.samples_grow(first, second, columns), has_no_negative(second)
+  require every series in after.kept { not before.folded.has(series.labels) }
+  require 0 <= column < columns
+  claim overflow_count(before, column) <= overflow_count(after, column)
+
+  overflow_is_folded(before, first, columns, column)
+  overflow_is_folded(after, second, columns, column)
+  total_by_combination(before.folded, first, column)
+  total_by_combination(before.folded, second, column)
+  sum_le(
+    before.folded,
+    values => total_for(values, first, column),
+    values => total_for(values, second, column),
+  )
+  sum_le(
+    second,
+    sample => count_among(sample, before.folded, column),
+    sample => count_among(sample, after.folded, column),
+  )
+}
+
+spec fn count_among(sample: Reading, combinations: [[[u8]]], column: Int) -> Int {
+  if is_among(sample.values, combinations) { sample.counts.get(column) else 0 } else { 0 }
+}
+
+proof fn overflow_is_folded(limited: Limited, samples: [Reading], columns: Int, column: Int) {
+  require is_split_of(limited, samples, columns), 0 <= column < columns
+  claim overflow_count(limited, column)
+    == samples.sum(sample => count_among(sample, limited.folded, column))
+
+  kept = limited.kept.map(series => series.labels)
+  total_by_combination(kept, samples, column)
+  prove layout.keeps_totals(limited, samples, column)
+  prove limited.kept.sum(series => count_in(series.total, column))
+    == kept.sum(values => total_for(values, samples, column))
+  prove total_in(samples, column)
+    == samples.sum(sample => count_among(sample, kept, column))
+      + samples.sum(sample => count_among(sample, limited.folded, column))
+}
+
+proof fn total_by_combination(combinations: [[[u8]]], samples: [Reading], column: Int) {
+  require is_rising(combinations)
+  claim combinations.sum(values => total_for(values, samples, column))
+    == samples.sum(sample => count_among(sample, combinations, column))
+
+  last = combinations.last() else return
+  rest = combinations[..combinations.size - 1]
+  total_by_combination(rest, samples, column)
+  prove combinations == rest + [last] and not is_among(last, rest)
+  prove every sample in samples {
+    count_among(sample, combinations, column)
+      == count_among(sample, rest, column) + count_among(sample, [last], column)
+  }
+
+  prove total_for(last, samples, column)
+    == samples.sum(sample => count_among(sample, [last], column))
+  prove samples.sum(sample => count_among(sample, combinations, column))
+    == samples.sum(sample => count_among(sample, rest, column))
+      + samples.sum(sample => count_among(sample, [last], column))
+  filter_sum(samples, sample => sample.values == last, sample => sample.counts.get(column) else 0)
+  prove samples.sum(sample => count_among(sample, combinations, column))
+    == samples.sum(sample => count_among(sample, rest, column)) + total_for(last, samples, column)
+}
+
+proof fn lines_follow_counts(earlier: Total, later: Total) {
+  require earlier.counts.size == later.counts.size
+  require every column in 0..earlier.counts.size {
+    count_in(earlier, column) <= count_in(later, column)
+  }
+
+  claim history.has_no_lower_line(earlier, later)
+}
