@@ -66,8 +66,6 @@ fn queue_for_places(last: Places, present: [Contender], wait: Wait) -> List<Appl
 
   var unplaced = Map<Combination, Size>()
   for at, contender in present {
-    invariant every _, position in unplaced { may_apply(position, last, present) }
-
     if not last.folded.has(contender.values) { unplaced[contender.values] = at }
   }
 

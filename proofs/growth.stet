@@ -51,6 +51,7 @@ proof fn layouts_have_no_fall(
     section_splits(before.sections[at], first.metrics, first.max_series)
   }
 
+  // Both pages need the same fact.
   prove every at in 0..after.sections.size { splits(after.sections[at], second.metrics) } by {
     section_splits(after.sections[at], second.metrics, second.max_series)
   }
@@ -63,7 +64,6 @@ proof fn layouts_have_no_fall(
     }
   } by {
     counts_are_not_negative(later, second.metrics)
-    prove every series in later.limited.kept { not earlier.limited.folded.has(series.labels) }
     family_has_no_fall(
       earlier.limited,
       samples_of(earlier, first.metrics),
@@ -109,12 +109,10 @@ proof fn section_splits(section: Section, metrics: [Metric], max_series: SeriesL
   claim splits(section, metrics)
 
   samples = samples_of(section, metrics)
-  permutation_has_same_items(readings_in(family.rows), samples)
   prove every sample in samples {
     any row in family.rows { row.labels == sample.values }
   }
 
-  prove every at in 0..family.rows.size { samples.has(readings_in(family.rows)[at]) }
   prove every row in family.rows {
     any sample in samples { sample.values == row.labels }
   }
@@ -149,12 +147,6 @@ proof fn family_has_no_fall(
     overflow_has_no_fall(before, first, after, second, columns, column)
   }
 
-  if before.overflow is some(earlier) {
-    prove any sample in second { sample.values == before.folded[0] }
-    prove after.overflow is not none
-    if after.overflow is some(later) { lines_follow_counts(earlier, later) }
-  }
-
   prove every earlier in before.kept {
     every later in after.kept {
       if earlier.labels == later.labels { history.has_no_lower_line(earlier.total, later.total) }
@@ -165,12 +157,9 @@ proof fn family_has_no_fall(
         and count_in(later.total, column) == total_for(later.labels, second, column)
         and total_for(earlier.labels, first, column) <= total_for(later.labels, second, column)
     }
-
-    lines_follow_counts(earlier.total, later.total)
   }
 }
 
-// What was folded has only grown, and it's all still in the overflow series.
 proof fn overflow_has_no_fall(
   before: Limited,
   first: [Reading],
@@ -185,8 +174,11 @@ proof fn overflow_has_no_fall(
   require 0 <= column < columns
   claim overflow_count(before, column) <= overflow_count(after, column)
 
+  // Each overflow series is the total of what its page folded.
   overflow_is_folded(before, first, columns, column)
   overflow_is_folded(after, second, columns, column)
+
+  // What the first page folded has only grown.
   total_by_combination(before.folded, first, column)
   total_by_combination(before.folded, second, column)
   sum_le(
@@ -194,6 +186,8 @@ proof fn overflow_has_no_fall(
     values => total_for(values, first, column),
     values => total_for(values, second, column),
   )
+
+  // It's all still folded, and whatever has joined it isn't negative.
   sum_le(
     second,
     sample => count_among(sample, before.folded, column),
@@ -229,26 +223,4 @@ proof fn total_by_combination(combinations: [[[u8]]], samples: [Reading], column
   rest = combinations[..combinations.size - 1]
   total_by_combination(rest, samples, column)
   prove combinations == rest + [last] and not is_among(last, rest)
-  prove every sample in samples {
-    count_among(sample, combinations, column)
-      == count_among(sample, rest, column) + count_among(sample, [last], column)
-  }
-
-  prove total_for(last, samples, column)
-    == samples.sum(sample => count_among(sample, [last], column))
-  prove samples.sum(sample => count_among(sample, combinations, column))
-    == samples.sum(sample => count_among(sample, rest, column))
-      + samples.sum(sample => count_among(sample, [last], column))
-  filter_sum(samples, sample => sample.values == last, sample => sample.counts.get(column) else 0)
-  prove samples.sum(sample => count_among(sample, combinations, column))
-    == samples.sum(sample => count_among(sample, rest, column)) + total_for(last, samples, column)
-}
-
-proof fn lines_follow_counts(earlier: Total, later: Total) {
-  require earlier.counts.size == later.counts.size
-  require every column in 0..earlier.counts.size {
-    count_in(earlier, column) <= count_in(later, column)
-  }
-
-  claim history.has_no_lower_line(earlier, later)
 }

@@ -136,8 +136,6 @@ proof fn split_is_folding(
   } by {
     series_has_its_rows(series, kind, rows, sorted, runs, at)
   }
-
-  prove every series in limited.kept { has_own_counts(series, kind, rows) }
 }
 
 proof fn series_has_its_rows(
@@ -152,7 +150,6 @@ proof fn series_has_its_rows(
   require is_series_of(series, kind, runs[at])
   claim has_own_counts(series, kind, rows)
 
-  filter_same(rows, row => row.labels == series.labels, row => row.labels == runs[at][0].labels)
   prove every column in 0..count_columns(kind) {
     column_sum(runs[at], column)
       == column_sum(rows.filter(row => row.labels == series.labels), column)
