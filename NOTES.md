@@ -23,14 +23,5 @@ These cover pages with and without a memory.
 - One bad sample or conflict costs the whole page, and only the first Problem is reported.
 - Labels of different families never conflict, so `a.b` in one and `a-b` in another are both written as `a_b`.
 - The format is Prometheus text 0.0.4, whose lines end only at a line feed. A carriage return in a label value or in help is written as it is.
-
-With a memory:
-- A combination has its own line when it holds a place. Places go to present holders, then to absent holders, each in the order in which they got their places, and then to newcomers. An absent holder writes no line.
-- Newcomers go largest first, by a counter's value or a histogram's count, after merging. Ties, and all gauges, go in label order. Those of one page count as getting their places in that order.
-- A holder is forgotten when it has been absent for more than `wait` pages in a row, counting this one, or is absent and gets no place. The holders of a missing family are absent.
-- A family has as many places as its limit, or one fewer if anything present would then be folded. Whatever is present and gets no place is folded.
-- A folded combination stays folded while it's present, even under the limit. Once absent it's forgotten, and its counts leave the overflow series.
-- The report also lists the holders that this page folded, in label order.
-- The memory knows a family by its clean name and clean label names, in any order. A change of labels starts it afresh, and a change of kind or bounds doesn't.
-- The memory has only the holders and the last page's folded combinations, and using it doesn't change it.
-- The same input is refused, with the same Problem, whatever the memory.
+- The newcomers of one page count as getting their places in the order in which they were dealt, so the smallest is the first to lose its place.
+- A family that changes its kind or its bounds keeps its places, since the memory knows it by its names alone.
