@@ -1,8 +1,8 @@
 # Notes
 
 ## Open questions
-- **Which limit applies to a family that's missing from a page?** Its own `max_series` is missing with it, and the memory has only holders and folded combinations. Here none applies, so its holders are forgotten only by the wait, and the limit counts again when it's back. The alternative is the page's limit, which would cost a family with a higher limit of its own some places whenever it missed a page.
-- **If a family's labels change and then change back, are its old places still saved?** Here they aren't, since each change starts it afresh. The alternative is to treat the old labels as a missing family, whose holders wait.
+- **Should a pin free a folded combination even if that makes the overflow series fall?** The ticket gives a line to every pinned combination that's present, but one that's already folded takes its counts out of the overflow series, and rule 8 forbids a fall. Rule 8 wins here, on just the pages where the line would fall (see the other rules). So a busy path that's pinned late may need an empty memory to get its line. The alternative is to give rule 8 an exception for pins, at the cost of one false restart.
+- **Should a float counter's overflow series be kept from falling, too?** Rule 8 doesn't cover it, so here a pin frees its combination at once, and a collector may see one false restart. The alternative is to treat it as an integer counter.
 
 ## Rules that must always hold
 These cover pages with and without a memory.
@@ -25,3 +25,9 @@ These cover pages with and without a memory.
 - The format is Prometheus text 0.0.4, whose lines end only at a line feed. A carriage return in a label value or in help is written as it is.
 - The newcomers of one page count as getting their places in the order in which they were dealt, so the smallest is the first to lose its place.
 - A family that changes its kind or its bounds keeps its places, since the memory knows it by its names alone.
+- No limit applies to a missing family's saved places, so only the wait forgets them.
+- Each change of a family's labels starts it afresh, even a change back.
+- Pins don't raise a limit. If more are present than there are places, the last in label order are folded.
+- A pinned combination that was folded on the last page is freed, and goes with the other pins. But if that would take an integer counter's or a bucket's overflow line below its last value, none of that family's is freed on that page. An overflow series that would vanish counts as zero. If what was folded has itself shrunk below that value, rule 8 doesn't apply, and they're freed anyway.
+- Pinning a holder doesn't change when it got its place, and a pinned holder that's absent ranks as any absent holder does.
+- A Problem names a bad pin by its position in its own declaration, counted from 0 as samples are.
