@@ -181,6 +181,10 @@ fn declaration_fault(family: Family) -> Reason? {
     seen.add(label)
   }
 
+  if family.pins.find_where(pin => pin.size != family.labels.size) is some(at) {
+    return :wrong_pin_size(at)
+  }
+
   none
 }
 

@@ -34,6 +34,9 @@ pub data Family {
   labels: List<Text> = [],
   // Replaces the page's limit. If several components give one, the lowest applies.
   max_series: SeriesLimit? = none,
+  // Combinations that get their own lines before any others do. Each has a value for each of
+  // `labels`, in that order. A family has the pins of all its declarations.
+  pins: List<List<Text>> = [],
 }
 
 // The most series that a family may have on the page, including its overflow series. All of a

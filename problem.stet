@@ -20,6 +20,8 @@ pub type Reason =
   | wrong_value_kind(Int)
   | wrong_bucket_count(Int)
   | invalid_count(Int)
+  // Holds the pin's position in its Family, for the same reason.
+  | wrong_pin_size(Int)
 
 // Two different names that would have the same spelling on the page. A histogram's spellings
 // include those that end in `_bucket`, `_sum` and `_count`.
@@ -53,5 +55,6 @@ fn explain(reason: Reason) -> Text {
     :wrong_value_kind(at) => "samples[{at}] has a value for another kind of family"
     :wrong_bucket_count(at) => "samples[{at}] needs a count for each bound, and one more"
     :invalid_count(at) => "samples[{at}] has a count that's negative or NaN"
+    :wrong_pin_size(at) => "pins[{at}] doesn't have one value for each label"
   }
 }

@@ -77,6 +77,7 @@ pub spec fn are_declared_well(metrics: [Metric]) -> Bool {
 pub spec fn is_sound(family: Family) -> Bool {
   family.name.size > 0
     and (if family.kind is :histogram(bounds) { are_sound_bounds(bounds) })
+    and (every pin in family.pins { pin.size == family.labels.size })
     and every at, label in family.labels {
       label.size > 0
         and is_free(label_spelling(label), family.kind)

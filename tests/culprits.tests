@@ -61,6 +61,7 @@ test "a bad declaration's Problem has its component and family" (seed: Int) {
     (Family { ..wait, labels: ["queue", "x", "x"] }, :repeated_label("x")),
     (Family { ..wait, labels: ["queue", "le"] }, :reserved_label("le")),
     (Family { ..wait, kind: :histogram([1.0, 1.0]) }, :invalid_bounds),
+    (Family { ..wait, pins: [["mail"], ["mail"], [], ["a", "b"]] }, :wrong_pin_size(2)),
     (Family { ..wait, name: "job_wait" }, :name_conflict(names)),
     (Family { ..wait, labels: ["queue", "a-b", "a.b"] }, :label_conflict(labels)),
     (Family { ..wait, kind: :counter }, :different_kind("first")),
