@@ -11,7 +11,7 @@ import ./rules/merging
 import ./series { Row, count_columns }
 
 // A family with all its components' samples. Its names are clean, its labels are in order of name,
-// and each row has its label values in that same order.
+// and each row and pin has its label values in that same order. A pin may be there several times.
 pub data MergedFamily {
   name: Text,
   kind: Kind,
@@ -19,6 +19,7 @@ pub data MergedFamily {
   labels: List<Text>,
   max_series: SeriesLimit?,
   rows: List<Row>,
+  pins: List<List<Str>>,
 }
 
 // A metric, and the component that it came from.
@@ -319,7 +320,18 @@ fn merge_one(sources: [Source]) -> MergedFamily fails Problem {
     labels,
     max_series: lowest_limit(sources),
     rows,
+    pins: sources.flat_map(source => pins_in_order(source.metric.family, labels)),
   }
+}
+
+fn pins_in_order(family: Family, labels: List<Text>) -> List<List<Str>> {
+  from family
+  proved require has_distinct_spellings(family), merging.are_labels_of(labels, family)
+  proved require input.is_sound(family)
+
+  if family.pins.is_empty() { return [] }
+  order = label_order(family, proof_only(labels))
+  family.pins.map(pin => order.map(at => pin[at][..]))
 }
 
 fn sorted_labels(family: Family) -> List<Text> {

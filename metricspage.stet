@@ -96,8 +96,8 @@ pub data Fold {
 // Writes one page for all the components. Families that have the same name are merged, and so are
 // samples that have the same label values. `max_series` is for families with no limit of their own.
 //
-// In a family that's over its limit, the first series keep their lines, and the rest are folded
-// into one that's labeled `series_overflow="true"`.
+// In a family that's over its limit, the pinned series and then the first ones keep their lines,
+// and the rest are folded into one that's labeled `series_overflow="true"`.
 pub fn render(components: [Component], max_series: SeriesLimit) -> Page fails Problem {
   spec metrics = input.metrics_of(components)
 
@@ -138,12 +138,10 @@ pub fn render(components: [Component], max_series: SeriesLimit) -> Page fails Pr
   for at, family in merged {
     invariant identical(sections.map(section => section.family), merged[..at])
     invariant layout.shows(page, sections, max_series)
-    invariant every section in sections {
-      series.folds_the_last(section.limited, section.family.max_series else max_series)
-    }
+    invariant every section in sections { layout.is_folded_in_order(section, max_series) }
 
     limit = family.max_series else max_series
-    limited = series.merge_and_fold(family.kind, family.rows, limit)
+    limited = series.merge_and_fold(family.kind, family.rows, family.pins, limit)
     spec section = Section { family, limited }
     proof lemmas.totals_reach_samples(section, metrics, max_series)
     proof lemmas.one_more_section(sections, section)

@@ -24,6 +24,25 @@ pub data Deal { outcomes: List<Outcome>, next: Places }
 // it's present, and `seniority` is its position among the last page's holders, if it's one.
 data Applicant { values: read Combination, at: Size?, seniority: Size?, absences: Int = 0 }
 
+// Deals the places of a page with no memory. Takes whether each combination is pinned, in label
+// order.
+pub fn deal_in_order(is_pinned: [Bool], limit: SeriesLimit) -> List<Outcome> {
+  claim result.size == is_pinned.size and keeps_limit(result, limit)
+
+  var outcomes = List.filled(is_pinned.size, Outcome.folded)
+  var places: Int = if is_pinned.size <= limit { is_pinned.size } else { limit - 1 }
+  for is_turn_of_pins in [true, false] {
+    for at, pinned in is_pinned {
+      if places > 0 and pinned == is_turn_of_pins {
+        outcomes[at] = :kept
+        places -= 1
+      }
+    }
+  }
+
+  outcomes
+}
+
 // Takes the contenders in label order, which settles ties.
 pub fn deal(last: Places, present: [Contender], limit: SeriesLimit, wait: Wait) -> Deal {
   claim result.outcomes.size == present.size and keeps_limit(result.outcomes, limit)

@@ -32,16 +32,25 @@ pub data Limited {
   lost: List<List<Str>> = [],
 }
 
-// Makes a series for each distinct combination of label values, in order of those values, and
-// folds the last ones if there are too many. Choosing by labels, and not by size, keeps a counter
-// from moving out of the overflow series as it grows, which a collector would take for a reset.
-pub fn merge_and_fold(kind: Kind, rows: [Row], limit: SeriesLimit) -> Limited {
+// Makes a series for each distinct combination of label values, in order of those values. If there
+// are too many, it keeps the pinned ones and then the first ones. Choosing by labels, and not by
+// size, keeps a counter from moving out of the overflow series as it grows, which a collector would
+// take for a reset.
+pub fn merge_and_fold(kind: Kind, rows: [Row], pins: [List<Str>], limit: SeriesLimit) -> Limited {
   require rows.all(row => row.counts.size == count_columns(kind))
   claim is_folding_of(result, kind, rows, limit)
-  claim folds_the_last(result, limit)
+  claim folds_the_last(result, pins, limit)
 
   sorted = rows.sorted_by(row => row.labels[..])
   runs = split_by_labels(sorted)
+  if not pins.is_empty() {
+    outcomes = places.deal_in_order(mark_pinned(runs, pins), limit)
+    around_pins = fold_runs(kind, runs, outcomes)
+    proof split_is_folding(around_pins, kind, rows, sorted, runs, outcomes, limit)
+    return around_pins
+  }
+
+  // With no pins, the folded rows are all together at the end, so they needn't be copied.
   kept_count = if runs.size <= limit { runs.size } else { limit - 1 }
   folded_rows = sorted[runs[..kept_count].sum(run => run.size)..]
   proof rest_is_later_runs(sorted, runs, kept_count)
@@ -70,6 +79,21 @@ pub fn merge_and_fold(kind: Kind, rows: [Row], limit: SeriesLimit) -> Limited {
 
   proof rising_in_parts(limited.kept.map(series => series.labels), limited.folded)
   limited
+}
+
+// Says whether each run is pinned. It searches for each pin, as the runs may far outnumber them.
+fn mark_pinned(runs: [[Row]], pins: [List<Str>]) -> List<Bool> {
+  proved require are_rising(runs)
+  claim result.size == runs.size
+  claim every at, run in runs { result[at] == pins.has(run[0].labels) }
+
+  var marks = List.filled(runs.size, false)
+  for pin in pins {
+    at = runs.partition_point(run => run[0].labels < pin)
+    if at < runs.size and runs[at][0].labels == pin { marks[at] = true }
+  }
+
+  marks
 }
 
 // Merges as `merge_and_fold` does, but folds the combinations that get no place. Also returns the
@@ -154,12 +178,18 @@ fn fold_runs(kind: Kind, runs: [[Row]], outcomes: [Outcome]) -> Limited {
 }
 
 // What `merge_and_fold` promises of which series it keeps: nothing is folded unless it has to be,
-// and then it's the last ones.
-pub spec fn folds_the_last(limited: Limited, limit: Int) -> Bool {
-  listed = limited.kept.map(series => series.labels) + limited.folded
-  limited.kept.size == (if listed.size <= limit { listed.size } else { limit - 1 })
-    and is_rising(listed)
+// and then it's the last ones, where the pinned ones count as coming first.
+pub spec fn folds_the_last(limited: Limited, pins: [[[u8]]], limit: Int) -> Bool {
+  present = limited.kept.size + limited.folded.size
+  limited.kept.size == (if present <= limit { present } else { limit - 1 })
     and limited.lost.is_empty()
+    and every series in limited.kept {
+      every labels in limited.folded { goes_before(series.labels, labels, pins) }
+    }
+}
+
+pub spec fn goes_before(first: [[u8]], second: [[u8]], pins: [[[u8]]]) -> Bool {
+  if pins.has(first) == pins.has(second) { first < second } else { pins.has(first) }
 }
 
 pub spec fn is_rising(combinations: [[[u8]]]) -> Bool {

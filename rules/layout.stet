@@ -11,15 +11,17 @@ pub spec data Section { family: MergedFamily, limited: Limited }
 
 pub spec data Layout { sections: [Section] }
 
-// Whether the page has these metrics' families, merged and folded by label order, and nothing else.
+// Whether the page has just these metrics' families, merged, and folded by pins and label order.
 pub spec fn is_page_of(page: Page, metrics: [Metric], max_series: SeriesLimit) -> Bool {
   any layout: Layout {
     is_layout_of(layout.sections, metrics, max_series)
       and shows(page, layout.sections, max_series)
-      and every section in layout.sections {
-        folds_the_last(section.limited, section.family.max_series else max_series)
-      }
+      and every section in layout.sections { is_folded_in_order(section, max_series) }
   }
+}
+
+pub spec fn is_folded_in_order(section: Section, max_series: SeriesLimit) -> Bool {
+  folds_the_last(section.limited, section.family.pins, section.family.max_series else max_series)
 }
 
 pub spec fn is_layout_of(sections: [Section], metrics: [Metric], max_series: SeriesLimit) -> Bool {

@@ -1,8 +1,17 @@
 // Pinned combinations, with and without a memory.
 
 import metricspage { Component, Family, Page, Problem, SeriesLimit, render }
-import ./helpers { component }
-import ./scraper { Scraper, counts, hits }
+import ./helpers { buckets, component, counter, histogram, lines }
+import ./scraper { Scraper, counts, hits, summary }
+
+// Takes the pins as "a b", or as "x,a y,b" for two labels.
+fn pinned(pins: Str, family: Family = hits) -> Family {
+  Family { ..family, pins: pins.words().map(pin => pin.split(',').map(value => copy value)) }
+}
+
+fn plain_scrape(samples: Str, family: Family, limit: SeriesLimit = 3) -> Text {
+  summary(render([component("web", family, counts(samples))], limit))
+}
 
 // Renders one page in each way, starting from an empty memory.
 fn either_page(components: [Component], limit: SeriesLimit = 3) -> Page {
@@ -21,4 +30,60 @@ test "a pin with the wrong number of values is refused, and isn't quoted" {
   }
 
   panic("not refused")
+}
+
+test "a pinned combination gets its line first, and keeps its order among the lines" {
+  expect plain_scrape("a=1 b=2 c=3 z=4", pinned("z")) == "a=1 z=4 overflow=5 | folded b c"
+  expect plain_scrape("a=1 b=2 z=4", pinned("z")) == "a=1 b=2 z=4"
+}
+
+test "a pin with no sample writes no line and reserves nothing" {
+  expect summary(either_page([component("web", pinned("z"), counts("a=1 b=2 c=3"))]))
+    == "a=1 b=2 c=3"
+  expect either_page([component("web", pinned("z"))]).text == lines(["# TYPE hits counter"])
+}
+
+test "pins don't raise the limit, and go in label order" {
+  expect plain_scrape("a=1 x=2 y=3 z=4", pinned("z y x")) == "x=2 y=3 overflow=5 | folded a z"
+  expect plain_scrape("a=1 z=4", pinned("z"), limit: 1) == "overflow=5 | folded a z"
+  expect plain_scrape("z=4", pinned("z"), limit: 1) == "z=4"
+}
+
+test "a family has the pins of all its declarations, each in its own order of labels" {
+  first = pinned("PUT,/z", counter("hits", ["method", "path"]))
+  second = pinned("/pay,POST /z,PUT", counter("hits", ["path", "method"]))
+  components = [
+    component("web", first, counts("GET,/a=1 GET,/b=2 GET,/c=3 POST,/pay=4")),
+    component("api", second, counts("/pay,POST=5 /z,PUT=6")),
+  ]
+
+  expect summary(render(components, max_series: 4))
+    == "GET,/a=1 POST,/pay=9 PUT,/z=6 overflow=5 | folded GET,/b GET,/c"
+}
+
+test "a declaration with no samples can pin, whatever cleaning does to its labels' order" {
+  components = [
+    component("web", counter("hits", ["a0", "b", "a.z"]), counts("1,2,3=1 2,3,1=2 3,1,2=4")),
+    component("alerts", pinned("2,3,1", counter("hits", ["a.z", "a0", "b"]))),
+  ]
+
+  expect summary(render(components, max_series: 2)) == "3,2,1=4 overflow=3 | folded 1,3,2 2,1,3"
+}
+
+test "a pinned histogram keeps its lines" {
+  wait = pinned("c", histogram("wait", [1.0], ["queue"]))
+  samples = [buckets(["a"], [1, 0], 0.5), buckets(["b"], [1, 2], 6.0), buckets(["c"], [0, 2], 40.0)]
+  page = render([component("web", wait, samples)], max_series: 2)
+  expect page.folds.map(fold => (fold.combinations, fold.lost)) == [([["a"], ["b"]], [])]
+  expect page.text == lines([
+    "# TYPE wait histogram",
+    `wait_bucket{queue="c",le="1"} 0`,
+    `wait_bucket{queue="c",le="+Inf"} 2`,
+    `wait_sum{queue="c"} 40`,
+    `wait_count{queue="c"} 2`,
+    `wait_bucket{series_overflow="true",le="1"} 2`,
+    `wait_bucket{series_overflow="true",le="+Inf"} 4`,
+    `wait_sum{series_overflow="true"} 6.5`,
+    `wait_count{series_overflow="true"} 4`,
+  ])
 }
