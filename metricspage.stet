@@ -207,7 +207,8 @@ pub fn render_with_memory(
 
     limit = family.max_series else max_series
     last = memory.places_of(family)
-    (limited, places) = series.merge_and_deal(family.kind, family.rows, limit, last, wait)
+    (limited, places) =
+      series.merge_and_deal(family.kind, family.rows, family.pins, limit, last, wait)
     spec section = Section { family, limited }
     proof lemmas.totals_reach_samples(section, metrics, max_series)
     proof lemmas.one_more_section(sections, section)

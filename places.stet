@@ -12,7 +12,7 @@ pub data Places { holders: List<Holder> = [], folded: Set<Combination> = Set() }
 pub data Holder { values: Combination, absences: Int = 0 }
 
 // A combination that's present. The larger `size` goes first among newcomers.
-pub data Contender { values: Combination, size: (i128, F64) }
+pub data Contender { values: Combination, size: (i128, F64), is_pinned: Bool = false }
 
 // `lost` is for a holder that this page folds.
 pub type Outcome = kept | folded | lost
@@ -83,12 +83,20 @@ fn queue_for_places(last: Places, present: [Contender], wait: Wait) -> List<Appl
     if applicant.at is some(at) { may_apply(at, last, present) }
   }
 
-  var unplaced = Map<Combination, Size>()
+  // The pinned ones go first, and `pinned` has their turns.
+  var queue = List<Applicant>()
+  var pinned = Map<Combination, Size>(), unplaced = Map<Combination, Size>()
   for at, contender in present {
-    if not last.folded.has(contender.values) { unplaced[contender.values] = at }
+    if last.folded.has(contender.values) { continue }
+    if contender.is_pinned {
+      pinned[contender.values] = queue.size
+      queue.push(Applicant { values: contender.values, at, seniority: none })
+    } else {
+      unplaced[contender.values] = at
+    }
   }
 
-  var queue = List<Applicant>(), absent = List<Applicant>()
+  var absent = List<Applicant>()
   for seniority, holder in last.holders {
     invariant every _, position in unplaced { may_apply(position, last, present) }
     invariant every applicant in queue {
@@ -99,6 +107,8 @@ fn queue_for_places(last: Places, present: [Contender], wait: Wait) -> List<Appl
 
     if unplaced.swap_remove(holder.values) is some(at) {
       queue.push(Applicant { values: holder.values, at, seniority })
+    } else if pinned.get(holder.values) is some(turn) {
+      queue[turn].seniority = seniority
     } else if holder.absences < wait {
       absences = holder.absences + 1
       absent.push(Applicant { values: holder.values, at: none, seniority, absences })

@@ -101,6 +101,7 @@ fn mark_pinned(runs: [[Row]], pins: [List<Str>]) -> List<Bool> {
 pub fn merge_and_deal(
   kind: Kind,
   rows: [Row],
+  pins: [List<Str>],
   limit: SeriesLimit,
   last: Places,
   wait: Wait,
@@ -113,9 +114,11 @@ pub fn merge_and_deal(
   sorted = rows.sorted_by(row => row.labels[..])
   runs = split_by_labels(sorted)
   prove are_full_runs(runs, kind) and are_rising(runs)
-  contenders = runs.map(run => Contender {
-    values: run[0].labels.map(value => copy value),
-    size: size_of(kind, run),
+  is_pinned = mark_pinned(runs, pins)
+  contenders = List.filled_by(runs.size, at => Contender {
+    values: runs[at][0].labels.map(value => copy value),
+    size: size_of(kind, runs[at]),
+    is_pinned: is_pinned[at],
   })
 
   prove every at, run in runs { contenders[at].values == run[0].labels }

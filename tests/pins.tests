@@ -9,8 +9,8 @@ fn pinned(pins: Str, family: Family = hits) -> Family {
   Family { ..family, pins: pins.words().map(pin => pin.split(',').map(value => copy value)) }
 }
 
-fn plain_scrape(samples: Str, family: Family, limit: SeriesLimit = 3) -> Text {
-  summary(render([component("web", family, counts(samples))], limit))
+fn plain_scrape(samples: Str, family: Family) -> Text {
+  summary(render([component("web", family, counts(samples))], max_series: 3))
 }
 
 // Renders one page in each way, starting from an empty memory.
@@ -38,15 +38,19 @@ test "a pinned combination gets its line first, and keeps its order among the li
 }
 
 test "a pin with no sample writes no line and reserves nothing" {
-  expect summary(either_page([component("web", pinned("z"), counts("a=1 b=2 c=3"))]))
-    == "a=1 b=2 c=3"
-  expect either_page([component("web", pinned("z"))]).text == lines(["# TYPE hits counter"])
+  samples = each("a=1 b=2 c=3", "")
+  expect summary(either_page([component("web", pinned("z"), counts(samples))])) == samples
 }
 
 test "pins don't raise the limit, and go in label order" {
-  expect plain_scrape("a=1 x=2 y=3 z=4", pinned("z y x")) == "x=2 y=3 overflow=5 | folded a z"
-  expect plain_scrape("a=1 z=4", pinned("z"), limit: 1) == "overflow=5 | folded a z"
-  expect plain_scrape("z=4", pinned("z"), limit: 1) == "z=4"
+  expect summary(either_page([component("web", pinned("z y x"), counts("a=1 x=2 y=3 z=4"))]))
+    == "x=2 y=3 overflow=5 | folded a z"
+}
+
+test "the overflow series takes the only place, even from a pin" {
+  (samples, expected) = each(("a=1 z=4", "overflow=5 | folded a z"), ("z=4", "z=4"))
+  expect summary(either_page([component("web", pinned("z"), counts(samples))], limit: 1))
+    == expected
 }
 
 test "a family has the pins of all its declarations, each in its own order of labels" {
@@ -67,13 +71,13 @@ test "a declaration with no samples can pin, whatever cleaning does to its label
     component("alerts", pinned("2,3,1", counter("hits", ["a.z", "a0", "b"]))),
   ]
 
-  expect summary(render(components, max_series: 2)) == "3,2,1=4 overflow=3 | folded 1,3,2 2,1,3"
+  expect summary(either_page(components, limit: 2)) == "3,2,1=4 overflow=3 | folded 1,3,2 2,1,3"
 }
 
 test "a pinned histogram keeps its lines" {
   wait = pinned("c", histogram("wait", [1.0], ["queue"]))
   samples = [buckets(["a"], [1, 0], 0.5), buckets(["b"], [1, 2], 6.0), buckets(["c"], [0, 2], 40.0)]
-  page = render([component("web", wait, samples)], max_series: 2)
+  page = either_page([component("web", wait, samples)], limit: 2)
   expect page.folds.map(fold => (fold.combinations, fold.lost)) == [([["a"], ["b"]], [])]
   expect page.text == lines([
     "# TYPE wait histogram",
@@ -86,4 +90,47 @@ test "a pinned histogram keeps its lines" {
     `wait_sum{series_overflow="true"} 6.5`,
     `wait_count{series_overflow="true"} 4`,
   ])
+}
+
+test "a pin takes a holder's place, and keeps it once it's unpinned" {
+  var run = Scraper {}
+  expect run.scrape("a=9 b=8 c=2 d=1", pinned("z")) == "a=9 b=8 overflow=3 | folded c d"
+  samples = "a=9 b=8 c=2 d=1 z=1"
+  expect run.scrape(samples, pinned("z")) == "a=9 z=1 overflow=11 | folded b c d | lost b"
+  expect run.scrape(samples) == "a=9 z=1 overflow=11 | folded b c d"
+  run.limit = 2
+  expect run.scrape(samples) == "a=9 overflow=12 | folded b c d z | lost z"
+}
+
+test "a holder that's pinned outranks older holders, but only while it's pinned" {
+  var run = Scraper {}
+  expect run.scrape("a=9 b=8 c=7") == "a=9 b=8 c=7"
+  expect run.scrape("a=9 b=8 c=7 d=1", pinned("c")) == "a=9 c=7 overflow=9 | folded b d | lost b"
+  run.limit = 2
+  expect run.scrape("a=9 b=8 c=7 d=1") == "a=9 overflow=16 | folded b c d | lost c"
+}
+
+test "an absent pin's place is saved only for the wait" {
+  var run = Scraper {}
+  family = pinned("z")
+  expect run.scrape("a=9 b=8 c=2 z=1", family) == "a=9 z=1 overflow=10 | folded b c"
+  expect run.scrape("a=9 b=8 c=2 e=5", family) == "a=9 overflow=15 | folded b c e"
+  expect run.scrape("a=9 b=8 c=2 e=5 f=1", family) == "a=9 f=1 overflow=15 | folded b c e"
+  expect run.scrape("a=9 b=8 c=2 e=5 f=1 z=2", family)
+    == "a=9 z=2 overflow=16 | folded b c e f | lost f"
+}
+
+test "a pinned holder loses its place to an earlier pin" {
+  var run = Scraper { limit: 2 }
+  expect run.scrape("a=1 b=1 z=5", pinned("y z")) == "z=5 overflow=2 | folded a b"
+  expect run.scrape("a=1 b=1 y=1 z=5", pinned("y z")) == "y=1 overflow=7 | folded a b z | lost z"
+}
+
+test "a late pin stays folded if the overflow series would fall, until the memory is emptied" {
+  var run = Scraper {}
+  expect run.scrape("a=1 b=1") == "a=1 b=1"
+  expect run.scrape("a=1 b=1 c=1 pay=500") == "a=1 b=1 overflow=501 | folded c pay"
+  expect run.scrape("a=1 b=1 c=1 pay=600", pinned("pay")) == "a=1 b=1 overflow=601 | folded c pay"
+  run = Scraper {}
+  expect run.scrape("a=1 b=1 c=1 pay=700", pinned("pay")) == "a=1 pay=700 overflow=2 | folded b c"
 }
