@@ -39,7 +39,7 @@ internal fn Memory.of_missing(self, on_page: [MergedFamily], wait: Wait) -> Memo
     if names.has(name) { continue }
 
     // The family's limit is missing too, and the page's could be lower, so none applies.
-    dealt = places.deal(last.places, [], limit: Int.max_value(), wait)
+    dealt = places.deal(last.places, [], limit: Int.max_value(), wait, may_free: _ => false)
     next.remember(name, last.labels, dealt.next)
   }
 

@@ -6,7 +6,12 @@ import ./metricspage { SeriesLimit, Wait }
 pub type Combination = List<Text>
 
 // What one page leaves for the next. The holders are in the order in which they got their places.
-pub data Places { holders: List<Holder> = [], folded: Set<Combination> = Set() }
+// `overflow` has the counts of the overflow series, if there was one.
+pub data Places {
+  holders: List<Holder> = [],
+  folded: Set<Combination> = Set(),
+  overflow: List<i128> = [],
+}
 
 // `absences` is how many pages in a row have had no sample for it.
 pub data Holder { values: Combination, absences: Int = 0 }
@@ -20,9 +25,15 @@ pub type Outcome = kept | folded | lost
 // Has an outcome for each contender.
 pub data Deal { outcomes: List<Outcome>, next: Places }
 
-// A holder or a newcomer, in the queue for places. `at` is its position among the contenders, if
-// it's present, and `seniority` is its position among the last page's holders, if it's one.
-data Applicant { values: read Combination, at: Size?, seniority: Size?, absences: Int = 0 }
+// A combination that's in the queue for places. `at` is its position among the contenders, if it's
+// present, and `seniority` is its position among the last page's holders, if it's one.
+data Applicant {
+  values: read Combination,
+  at: Size?,
+  seniority: Size?,
+  absences: Int = 0,
+  was_folded: Bool = false,
+}
 
 // Deals the places of a page with no memory. Takes whether each combination is pinned, in label
 // order.
@@ -43,24 +54,31 @@ pub fn deal_in_order(is_pinned: [Bool], limit: SeriesLimit) -> List<Outcome> {
   outcomes
 }
 
-// Takes the contenders in label order, which settles ties.
-pub fn deal(last: Places, present: [Contender], limit: SeriesLimit, wait: Wait) -> Deal {
+// Takes the contenders in label order, which settles ties. If some are pinned but were folded on
+// the last page, `may_free` is shown the outcomes of letting them queue, and can turn that down.
+pub fn deal(
+  last: Places,
+  present: [Contender],
+  limit: SeriesLimit,
+  wait: Wait,
+  may_free: pure fn([Outcome]) -> Bool,
+) -> Deal {
   claim result.outcomes.size == present.size and keeps_limit(result.outcomes, limit)
 
-  // What was folded stays folded, and the next page is told of all that this one folds.
+  // Only a pin frees what was folded, and the next page is told of all that this one folds.
   claim every at, contender in present {
     if result.outcomes[at] == :kept {
-      not last.has_folded(contender.values)
+      if last.has_folded(contender.values) { contender.is_pinned and may_free(result.outcomes) }
     } else {
       result.next.has_folded(contender.values)
     }
   }
 
-  queue = queue_for_places(last, present, wait)
-  var places: Int = limit, outcomes = outcomes_of(queue, places, present.size)
-  if outcomes.any(outcome => outcome != :kept) {
-    places = limit - 1  // The overflow series takes one.
-    outcomes = outcomes_of(queue, places, present.size)
+  var queue = queue_for_places(last, present, wait)
+  var (places, outcomes) = settle(queue, limit, present.size)
+  if queue.any(applicant => applicant.was_folded) and not may_free(outcomes) {
+    queue.retain(applicant => not applicant.was_folded)
+    (places, outcomes) = settle(queue, limit, present.size)
   }
 
   // An absence doesn't cost a holder its seniority. The sort is stable, so newcomers stay in order.
@@ -76,8 +94,8 @@ pub fn deal(last: Places, present: [Contender], limit: SeriesLimit, wait: Wait) 
   Deal { outcomes, next: Places { holders, folded } }
 }
 
-// What was folded on the last page doesn't queue, since its leaving would make the overflow series
-// fall.
+// What was folded on the last page doesn't queue unless it's pinned, since its leaving would make
+// the overflow series fall.
 fn queue_for_places(last: Places, present: [Contender], wait: Wait) -> List<Applicant> {
   claim every applicant in result {
     if applicant.at is some(at) { may_apply(at, last, present) }
@@ -87,11 +105,11 @@ fn queue_for_places(last: Places, present: [Contender], wait: Wait) -> List<Appl
   var queue = List<Applicant>()
   var pinned = Map<Combination, Size>(), unplaced = Map<Combination, Size>()
   for at, contender in present {
-    if last.folded.has(contender.values) { continue }
+    was_folded = last.folded.has(contender.values)
     if contender.is_pinned {
       pinned[contender.values] = queue.size
-      queue.push(Applicant { values: contender.values, at, seniority: none })
-    } else {
+      queue.push(Applicant { values: contender.values, at, seniority: none, was_folded })
+    } else if not was_folded {
       unplaced[contender.values] = at
     }
   }
@@ -121,6 +139,19 @@ fn queue_for_places(last: Places, present: [Contender], wait: Wait) -> List<Appl
   queue.append(absent)
   queue.append(newcomers.map(at => Applicant { values: present[at].values, at, seniority: none }))
   queue
+}
+
+// Returns how many places there are, and each contender's outcome.
+fn settle(queue: [Applicant], limit: SeriesLimit, contenders: Size) -> (Int, List<Outcome>) {
+  proved require every applicant in queue {
+    if applicant.at is some(at) { at < contenders }
+  }
+
+  outcomes = outcomes_of(queue, limit, contenders)
+  if outcomes.all(outcome => outcome == :kept) { return (limit, outcomes) }
+
+  // The overflow series takes one.
+  (limit - 1, outcomes_of(queue, limit - 1, contenders))
 }
 
 fn outcomes_of(queue: [Applicant], places: Int, contenders: Size) -> List<Outcome> {

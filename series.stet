@@ -5,6 +5,7 @@ part proofs/runs
 import math
 import ./metricspage { Combine, Kind, SeriesLimit, Value, Wait }
 import ./places { Contender, Outcome, Places }
+import ./text_format { running_totals }
 
 // A sample, with its label values in the page's order. An integer counter has one count. A
 // histogram has one for each bucket, with its sum in `number`. The other kinds use only `number`.
@@ -122,10 +123,57 @@ pub fn merge_and_deal(
   })
 
   prove every at, run in runs { contenders[at].values == run[0].labels }
-  dealt = places.deal(last, contenders, limit, wait)
+  var dealt = places.deal(
+    last,
+    contenders,
+    limit,
+    wait,
+    may_free: outcomes => may_free(kind, runs, contenders, outcomes, last),
+  )
+
   limited = fold_runs(kind, runs, dealt.outcomes)
   proof split_is_folding(limited, kind, rows, sorted, runs, dealt.outcomes, limit)
+  if limited.overflow is some(total) { dealt.next.overflow = total.counts }
   (limited, dealt.next)
+}
+
+// Whether pins may take combinations out of the overflow series, with these outcomes. None of its
+// integer lines may fall while the samples only grow, as a collector would take that for a restart.
+fn may_free(
+  kind: Kind,
+  runs: [[Row]],
+  contenders: [Contender],
+  outcomes: [Outcome],
+  last: Places,
+) -> Bool {
+  // After a change of kind or bounds, there's no telling which lines would fall.
+  if last.overflow.size != count_columns(kind) { return false }
+
+  overflow = add_runs(kind, runs, outcomes.map(outcome => outcome != :kept))
+  if not has_lower(running_totals(overflow), running_totals(last.overflow)) { return true }
+
+  // If what was folded has shrunk, the samples aren't only growing.
+  were_folded = contenders.map(contender => last.folded.has(contender.values))
+  has_lower(add_runs(kind, runs, were_folded), last.overflow)
+}
+
+fn add_runs(kind: Kind, runs: [[Row]], is_chosen: [Bool]) -> List<i128> {
+  List.filled_by(count_columns(kind), column => {
+    var total: i128 = 0
+    for at, run in runs {
+      if is_chosen[at] { total += add_column(run, column) }
+    }
+
+    total
+  })
+}
+
+fn has_lower(counts: [i128], before: [i128]) -> Bool {
+  for at, count in counts {
+    if count < before[at] { return true }
+  }
+
+  false
 }
 
 // A gauge has no size, since its value says nothing of how busy it is.

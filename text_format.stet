@@ -124,7 +124,7 @@ fn write_histogram(
     == lines.texts(buckets) + [lines.line_text(last_lines[0]), lines.line_text(last_lines[1])]
 }
 
-fn running_totals(counts: [i128]) -> List<i128> {
+internal fn running_totals(counts: [i128]) -> List<i128> {
   claim result.size == counts.size
   claim every at, total in result { total == counts[..at + 1].sum() }
 
