@@ -18,11 +18,20 @@ data Event {
   counts: [Count; 3],
   level: i16,
   max_series: Limit?,
+  pin: (Digit, Digit)?,
 }
 
 const words: [Str; _] = ["", "a", "a\""]
 
 fn Event.key(self) -> List<Text> { [words[@host], words[@path]] }
+
+fn pins_of(events: [Event]) -> List<List<Text>> {
+  events.filter_map(event => event.pin).map(((host, path)) => [words[host], words[path]])
+}
+
+fn without_pins(events: [Event]) -> List<Event> {
+  events.map(event => Event { ..event, pin: none })
+}
 
 // A component that reports the event in a family of each kind.
 fn Event.component(self) -> Component {
@@ -37,7 +46,11 @@ fn Event.component(self) -> Component {
   part.add(histogram("wait", [1.0, 2.0], labels), [
     buckets(values, @counts.map(n => Int(n)), level),
   ])
-  for edit metric in part.metrics { metric.family.max_series = @max_series }
+  for edit metric in part.metrics {
+    metric.family.max_series = @max_series
+    metric.family.pins = pins_of([self]).map(pin => if @is_flipped { pin.reversed() } else { pin })
+  }
+
   part
 }
 
@@ -101,10 +114,14 @@ fn grouped(
   groups
 }
 
-test "the page and its report agree with a plain model" (events: List<Event>, page_limit: Limit) {
+test "the page and its report agree with a plain model" (drawn: List<Event>, page_limit: Limit) {
+  events = if each(false, true) { drawn } else { without_pins(drawn) }
   limit = events.filter_map(event => event.max_series).sorted().first() else page_limit
-  var kept = Set.of(events.map(event => event.key())).keys().sorted(), folded = List<List<Text>>()
-  if kept.size > limit { folded = kept.split_off(limit - 1) }
+  present = Set.of(events.map(event => event.key())).keys().sorted()
+  pins = pins_of(events)
+  ranked = present.filter(key => pins.has(key)) + present.filter(key => not pins.has(key))
+  folded = if ranked.size > limit { ranked[limit - 1..].sorted() } else { [] }
+  kept = present.filter(key => not folded.has(key))
 
   page = render(events.map(event => event.component()), page_limit)
   expect collect(page.text) == model_lines(grouped(events, kept, folded))
@@ -122,6 +139,7 @@ data ModelPlaces {
   holders: List<List<Text>> = [],
   last_seen: Map<List<Text>, Int> = Map(),
   folded: List<List<Text>> = [],
+  events: List<Event> = [],
 }
 
 // Deals the places of page number `now`, and returns the holders that it folds.
@@ -136,19 +154,51 @@ fn ModelPlaces.deal(
   present = Set.of(events.map(event => event.key())).keys().sorted()
   for key in present { @last_seen[key] = now }
   holders = @holders.filter(key => now - @last_seen[key] <= wait)
+  pins = pins_of(events)
+  var pinned = present.filter(key => pins.has(key))
   newcomers = present
-    .filter(key => not holders.has(key) and not @folded.has(key))
+    .filter(key => not holders.has(key) and not @folded.has(key) and not pins.has(key))
     .sorted_by(key => -model_size(family, events.filter(event => event.key() == key)))
 
-  var placed = holders.filter(key => present.has(key))
+  others = holders.filter(key => present.has(key) and not pins.has(key))
     + holders.filter(key => not present.has(key))
     + newcomers
-  placed.truncate(limit)
-  if present.any(key => not placed.has(key)) { placed.truncate(limit - 1) }
+  var placed = model_places(pinned + others, present, limit)
+  if @would_fall(family, events, present.filter(key => not placed.has(key))) {
+    pinned.retain(key => not @folded.has(key))
+    placed = model_places(pinned + others, present, limit)
+  }
 
-  @holders = (holders + newcomers).filter(key => placed.has(key))
+  @holders = holders.filter(key => placed.has(key)) + placed.filter(key => not holders.has(key))
   @folded = present.filter(key => not placed.has(key))
+  @events = events
   @folded.filter(key => holders.has(key))
+}
+
+fn model_places(queue: [List<Text>], present: [List<Text>], limit: Int) -> List<List<Text>> {
+  placed = queue.first_items(limit)
+  if present.all(key => placed.has(key)) { placed } else { queue.first_items(limit - 1) }
+}
+
+// Whether folding just these would lower an overflow line, though what was folded hasn't shrunk.
+fn ModelPlaces.would_fall(self, family: Str, events: [Event], folded: [List<Text>]) -> Bool {
+  before = model_counts(family, @events, @folded)
+  same = model_counts(family, events, @folded)
+  after = model_counts(family, events, folded)
+  columns = List.filled_by(before.size, at => at)
+  columns.all(at => same[at] >= before[at])
+    and columns.any(at => after[..at + 1].sum() < before[..at + 1].sum())
+}
+
+fn model_counts(family: Str, events: [Event], keys: [List<Text>]) -> List<i128> {
+  columns = match family {
+    "hits" => 1
+    "wait" => 3
+    else => 0
+  }
+
+  chosen = events.filter(event => keys.has(event.key()))
+  List.filled_by(columns, at => chosen.sum(event => i128(event.counts[at])))
 }
 
 fn model_size(family: Str, events: [Event]) -> i128 {
@@ -198,11 +248,14 @@ fn agrees_with_model(scrapes: [Scrape], seed: Int) -> Bool {
 
 test "a run of pages agrees with a plain model, in any order" (scrapes: List<Scrape>, seed: Int) {
   expect agrees_with_model(scrapes, seed)
+  unpinned = scrapes.map(scrape => Scrape { ..scrape, events: without_pins(scrape.events) })
+  expect agrees_with_model(unpinned, seed)
 }
 
 // Generated runs are short and their limits leap about, so holders seldom last in them.
 test "so does a long run, in which combinations come and go" {
   seed = each(0..12)
+  has_pins = each(false, true)
   var rng = random.new(seed)
   scrapes = List.filled_by(60, _ => Scrape {
     events: List.filled_by(rng.below(9), _ => Event {
@@ -212,6 +265,7 @@ test "so does a long run, in which combinations come and go" {
       counts: [rng.below(3), rng.below(3), rng.below(3)],
       level: i16(rng.below(7) - 3),
       max_series: none,
+      pin: if has_pins and rng.below(3) == 0 { (rng.below(3), rng.below(3)) } else { none },
     }),
     limit: 2 + seed % 6 + rng.below(2),
     wait: max(seed % 3, rng.below(2)),

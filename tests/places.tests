@@ -115,11 +115,12 @@ test "a histogram's newcomers go by their counts" {
 type Path = Int where 0 <= it <= 7
 type Limit = Int where 1 <= it <= 9
 
-data Growth { added: List<(Path, u8, u8)>, limit: Limit, wait: u8 }
+data Growth { added: List<(Path, u8, u8)>, pins: List<Path>, limit: Limit, wait: u8 }
 
 // A collector takes a fall for a restart. A line is compared with the last page that had it.
 test "no counter or bucket line falls while the samples only grow" (steps: List<Growth>) {
   var run = Scraper {}, web = Component { name: "web" }, latest = Map<Text, Int>()
+  has_pins = each(false, true)
   for step in steps {
     web.add(hits, step.added.map(((path, low, _)) => count(["{path}"], low)))
     web.add(
@@ -127,8 +128,13 @@ test "no counter or bucket line falls while the samples only grow" (steps: List<
       step.added.map(((path, low, high)) => buckets(["{path}"], [low, high], 0.0)),
     )
 
+    // The pins come from a component of their own, so that they can change from page to page.
+    pins = if has_pins { step.pins.map(path => List<Text>.filled(1, "{path}")) } else { [] }
+    var alerts = component("alerts", Family { ..hits, pins })
+    alerts.add(Family { ..histogram("wait", [1.0], ["path"]), pins }, [])
+
     run = Scraper { ..run, limit: step.limit, wait: step.wait }
-    for line in collect(run.page([web]).text) {
+    for line in collect(run.page([web, alerts]).text) {
       series = "{line.name} {line.labels}"
       value = line.value.to_int() else panic("not a count")
       expect value >= (latest.get(series) else 0)
