@@ -72,6 +72,26 @@ fn many_places() {
   check_next("a million still folded", edit memory, gets, 1_000_000, 2, all_folded)
 }
 
+// The last thousand paths are pinned, and a limit of 1001 leaves a place for each and no more.
+fn many_pins() {
+  var gets = million_sizes("GET")
+  var rest = 499_999_500_000
+  for sample in gets[0].metrics[0].samples {
+    if sample.labels[1] >= "/users/999000" and sample.value is :count(count) { rest -= count }
+  }
+
+  var late = Memory()
+  all_folded = `hits{series_overflow="true"} 499999500000`
+  check_next("not yet pinned", edit late, gets, 1, 2, all_folded)
+
+  gets[0].metrics[0].family.pins = List.filled_by(1000, at => ["GET", "/users/{999_999 - at}"])
+  last_line = "hits\{series_overflow=\"true\"} {rest}"
+  check("a thousand pins among a million series", gets, 1001, 1002, last_line)
+  var memory = Memory()
+  for title in ["new", "known"] { check_next(title, edit memory, gets, 1001, 1002, last_line) }
+  check_next("pinned too late", edit late, gets, 1001, 2, all_folded)
+}
+
 fn many_histograms() {
   value = Buckets { counts: List.filled(20, 1), sum: 0.5 }
   waits = one_family(
@@ -122,6 +142,7 @@ fn many_labels() {
 fn main() {
   many_series()
   many_places()
+  many_pins()
   many_histograms()
   many_families()
   many_labels()
