@@ -320,14 +320,35 @@ fn merge_one(sources: [Source]) -> MergedFamily fails Problem {
     labels,
     max_series: lowest_limit(sources),
     rows,
-    pins: sources.flat_map(source => pins_in_order(source.metric.family, labels)),
+    pins: pins_of(sources, labels),
   }
+}
+
+fn pins_of(sources: [Source], labels: List<Text>) -> List<List<Str>> {
+  from sources
+  proved require every source in sources {
+    input.is_sound(source.metric.family)
+      and has_distinct_spellings(source.metric.family)
+      and merging.are_labels_of(labels, source.metric.family)
+  }
+
+  claim merging.are_pins_of(result, metrics_in(sources), labels)
+
+  var pins = List<List<Str>>()
+  for at, source in sources {
+    invariant merging.are_pins_of(pins, metrics_in(sources)[..at], labels)
+
+    pins.append(pins_in_order(source.metric.family, labels))
+  }
+
+  pins
 }
 
 fn pins_in_order(family: Family, labels: List<Text>) -> List<List<Str>> {
   from family
   proved require has_distinct_spellings(family), merging.are_labels_of(labels, family)
   proved require input.is_sound(family)
+  claim result == family.pins.map(pin => merging.values_under(labels, pin, family))
 
   if family.pins.is_empty() { return [] }
   order = label_order(family, proof_only(labels))

@@ -39,7 +39,8 @@ internal fn Memory.of_missing(self, on_page: [MergedFamily], wait: Wait) -> Memo
     if names.has(name) { continue }
 
     // The family's limit is missing too, and the page's could be lower, so none applies.
-    dealt = places.deal(last.places, [], limit: Int.max_value(), wait, may_free: _ => false)
+    queue = places.queue_for_places(last.places, [], wait)
+    dealt = places.deal(last.places, [], queue, limit: Int.max_value())
     next.remember(name, last.labels, dealt.next)
   }
 
@@ -48,4 +49,8 @@ internal fn Memory.of_missing(self, on_page: [MergedFamily], wait: Wait) -> Memo
 
 internal spec fn Memory.has_folded(self, name: Str, labels: [Text], values: [[u8]]) -> Bool {
   @families.get(name) is some(last) and last.labels == labels and last.places.has_folded(values)
+}
+
+internal spec fn Memory.has_overflow(self, name: Str, counts: [i128]) -> Bool {
+  @families.get(name) is some(last) and last.places.overflow == counts
 }

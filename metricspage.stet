@@ -180,8 +180,8 @@ pub fn render_with_memory(
       }
   }
 
-  // No count is lost or invented, and what was folded stays folded. proofs/growth.stet goes on from
-  // here to show that no line falls.
+  // No count is lost or invented, and only a pin frees what was folded. proofs/growth.stet goes on
+  // from here to show that no line falls.
   claim if succeeds {
     history.is_page_between(result.0, memory, result.1, metrics, max_series)
   }

@@ -27,7 +27,7 @@ pub data Deal { outcomes: List<Outcome>, next: Places }
 
 // A combination that's in the queue for places. `at` is its position among the contenders, if it's
 // present, and `seniority` is its position among the last page's holders, if it's one.
-data Applicant {
+pub data Applicant {
   values: read Combination,
   at: Size?,
   seniority: Size?,
@@ -39,47 +39,57 @@ data Applicant {
 // order.
 pub fn deal_in_order(is_pinned: [Bool], limit: SeriesLimit) -> List<Outcome> {
   claim result.size == is_pinned.size and keeps_limit(result, limit)
+  claim result.count_of(:kept) == if is_pinned.size <= limit { is_pinned.size } else { limit - 1 }
+  claim not result.has(:lost)
+  claim are_in_order(result, is_pinned)
 
-  var outcomes = List.filled(is_pinned.size, Outcome.folded)
-  var places: Int = if is_pinned.size <= limit { is_pinned.size } else { limit - 1 }
-  for is_turn_of_pins in [true, false] {
-    for at, pinned in is_pinned {
-      if places > 0 and pinned == is_turn_of_pins {
-        outcomes[at] = :kept
-        places -= 1
+  places: Int = if is_pinned.size <= limit { is_pinned.size } else { limit - 1 }
+  for_pins = min(is_pinned.count(pinned => pinned), places)
+  for_others = places - for_pins
+  var outcomes = List<Outcome>(), pins = 0
+  for at, pinned in is_pinned {
+    invariant pins == is_pinned[..at].count(each => each) and outcomes.size == at
+    invariant outcomes.count_of(:kept) == min(pins, for_pins) + min(at - pins, for_others)
+    invariant every done, outcome in outcomes {
+      if outcome == :kept {
+        is_pinned[done] or for_others > 0
+      } else {
+        outcome == :folded
+          and if is_pinned[done] {
+            pins > for_pins and for_others == 0
+          } else {
+            at - pins > for_others
+          }
       }
     }
+
+    invariant are_in_order(outcomes, is_pinned)
+
+    has_place = if pinned { pins < for_pins } else { at - pins < for_others }
+    outcomes.push(if has_place { :kept } else { :folded })
+    if pinned { pins += 1 }
   }
 
   outcomes
 }
 
-// Takes the contenders in label order, which settles ties. If some are pinned but were folded on
-// the last page, `may_free` is shown the outcomes of letting them queue, and can turn that down.
-pub fn deal(
+// Gives the places to those at the front of the queue.
+internal fn deal(
   last: Places,
   present: [Contender],
+  queue: [Applicant],
   limit: SeriesLimit,
-  wait: Wait,
-  may_free: pure fn([Outcome]) -> Bool,
 ) -> Deal {
-  claim result.outcomes.size == present.size and keeps_limit(result.outcomes, limit)
+  proved require is_queue_for(queue, present.size)
+  claim result.outcomes == settle(queue, limit, present.size)
 
-  // Only a pin frees what was folded, and the next page is told of all that this one folds.
+  // The next page is told of all that this one folds.
   claim every at, contender in present {
-    if result.outcomes[at] == :kept {
-      if last.has_folded(contender.values) { contender.is_pinned and may_free(result.outcomes) }
-    } else {
-      result.next.has_folded(contender.values)
-    }
+    result.outcomes[at] == :kept or result.next.has_folded(contender.values)
   }
 
-  var queue = queue_for_places(last, present, wait)
-  var (places, outcomes) = settle(queue, limit, present.size)
-  if queue.any(applicant => applicant.was_folded) and not may_free(outcomes) {
-    queue.retain(applicant => not applicant.was_folded)
-    (places, outcomes) = settle(queue, limit, present.size)
-  }
+  outcomes = settle(queue, limit, present.size)
+  places = if outcomes.all(outcome => outcome == :kept) { Int(limit) } else { limit - 1 }
 
   // An absence doesn't cost a holder its seniority. The sort is stable, so newcomers stay in order.
   winners = queue.first_items(places).sorted_by(winner => winner.seniority else last.holders.size)
@@ -94,17 +104,17 @@ pub fn deal(
   Deal { outcomes, next: Places { holders, folded } }
 }
 
-// What was folded on the last page doesn't queue unless it's pinned, since its leaving would make
-// the overflow series fall.
-fn queue_for_places(last: Places, present: [Contender], wait: Wait) -> List<Applicant> {
-  claim every applicant in result {
-    if applicant.at is some(at) { may_apply(at, last, present) }
-  }
+// Takes the contenders in label order, which settles ties. What was folded on the last page doesn't
+// queue unless it's pinned, since its leaving would make the overflow series fall.
+internal fn queue_for_places(last: Places, present: [Contender], wait: Wait) -> List<Applicant> {
+  claim every applicant in result { may_queue(applicant, last, present) }
 
   // The pinned ones go first, and `pinned` has their turns.
   var queue = List<Applicant>()
   var pinned = Map<Combination, Size>(), unplaced = Map<Combination, Size>()
   for at, contender in present {
+    invariant every _, turn in pinned { turn < queue.size }
+
     was_folded = last.folded.has(contender.values)
     if contender.is_pinned {
       pinned[contender.values] = queue.size
@@ -117,10 +127,8 @@ fn queue_for_places(last: Places, present: [Contender], wait: Wait) -> List<Appl
   var absent = List<Applicant>()
   for seniority, holder in last.holders {
     invariant every _, position in unplaced { may_apply(position, last, present) }
-    invariant every applicant in queue {
-      if applicant.at is some(at) { may_apply(at, last, present) }
-    }
-
+    invariant every _, turn in pinned { turn < queue.size }
+    invariant every applicant in queue { may_queue(applicant, last, present) }
     invariant every applicant in absent { applicant.at is none }
 
     if unplaced.swap_remove(holder.values) is some(at) {
@@ -136,30 +144,29 @@ fn queue_for_places(last: Places, present: [Contender], wait: Wait) -> List<Appl
   var newcomers = unplaced.values()
   prove every at in newcomers { may_apply(at, last, present) }
   newcomers.sort_with((a, b) => (present[b].size, a) < (present[a].size, b))
+  prove every at in newcomers { may_apply(at, last, present) }
   queue.append(absent)
   queue.append(newcomers.map(at => Applicant { values: present[at].values, at, seniority: none }))
   queue
 }
 
-// Returns how many places there are, and each contender's outcome.
-fn settle(queue: [Applicant], limit: SeriesLimit, contenders: Size) -> (Int, List<Outcome>) {
-  proved require every applicant in queue {
-    if applicant.at is some(at) { at < contenders }
+// Returns each contender's outcome.
+internal fn settle(queue: [Applicant], limit: SeriesLimit, contenders: Size) -> List<Outcome> {
+  proved require is_queue_for(queue, contenders)
+  claim result.size == contenders and keeps_limit(result, limit)
+  claim every at, outcome in result {
+    if outcome == :kept {
+      any applicant in queue { applicant.at == at }
+    }
   }
 
   outcomes = outcomes_of(queue, limit, contenders)
-  if outcomes.all(outcome => outcome == :kept) { return (limit, outcomes) }
-
-  // The overflow series takes one.
-  (limit - 1, outcomes_of(queue, limit - 1, contenders))
+  if outcomes.all(outcome => outcome == :kept) { return outcomes }
+  outcomes_of(queue, limit - 1, contenders)  // The overflow series takes a place.
 }
 
 fn outcomes_of(queue: [Applicant], places: Int, contenders: Size) -> List<Outcome> {
-  proved require places >= 0
-  proved require every applicant in queue {
-    if applicant.at is some(at) { at < contenders }
-  }
-
+  proved require places >= 0, is_queue_for(queue, contenders)
   claim result.size == contenders and result.count_of(:kept) <= places
   claim every at, outcome in result {
     if outcome == :kept {
@@ -188,8 +195,32 @@ pub spec fn keeps_limit(outcomes: [Outcome], limit: Int) -> Bool {
     <= if outcomes.all(outcome => outcome == :kept) { limit } else { limit - 1 }
 }
 
+// Whatever is kept is pinned where the folded one isn't, or else is the earlier.
+pub spec fn are_in_order(outcomes: [Outcome], is_pinned: [Bool]) -> Bool {
+  outcomes.size <= is_pinned.size and every winner in 0..outcomes.size {
+    every loser in 0..outcomes.size {
+      if outcomes[winner] == :kept and outcomes[loser] != :kept {
+        if is_pinned[winner] == is_pinned[loser] { winner < loser } else { is_pinned[winner] }
+      }
+    }
+  }
+}
+
 pub spec fn Places.has_folded(self, values: [[u8]]) -> Bool {
   any folded in @folded { folded == values }
+}
+
+pub spec fn is_queue_for(queue: [Applicant], contenders: Int) -> Bool {
+  every applicant in queue {
+    if applicant.at is some(at) { at < contenders }
+  }
+}
+
+pub spec fn may_queue(applicant: Applicant, last: Places, present: [Contender]) -> Bool {
+  if applicant.at is some(at) {
+    at < present.size
+      and if last.folded.has(present[at].values) { present[at].is_pinned and applicant.was_folded }
+  }
 }
 
 spec fn may_apply(at: Size, last: Places, present: [Contender]) -> Bool {

@@ -4,12 +4,12 @@ fn contenders(sizes: [(Str, Int)]) -> List<Contender> {
 
 fn holder(value: Str, absences: Int = 0) -> Holder { Holder { values: [value], absences } }
 
-fn deal_unpinned(last: Places, present: [Contender], limit: SeriesLimit, wait: Wait) -> Deal {
-  deal(last, present, limit, wait, may_free: _ => panic("nothing is pinned"))
+fn queue_and_deal(last: Places, present: [Contender], limit: SeriesLimit, wait: Wait) -> Deal {
+  deal(last, present, queue_for_places(last, present, wait), limit)
 }
 
 test "the largest newcomers get the places, and the overflow series takes one" {
-  dealt = deal_unpinned(
+  dealt = queue_and_deal(
     Places {},
     contenders([("a", 1), ("b", 5), ("c", 5), ("d", 9)]),
     limit: 3,
@@ -22,7 +22,7 @@ test "the largest newcomers get the places, and the overflow series takes one" {
 
 test "the latest holder is the first to lose its place" {
   last = Places { holders: [holder("b"), holder("a")] }
-  expect deal_unpinned(
+  expect queue_and_deal(
     last,
     contenders([("a", 9), ("b", 1), ("c", 99)]),
     limit: 2,
@@ -32,19 +32,19 @@ test "the latest holder is the first to lose its place" {
 
 test "an absent holder keeps its seniority until its wait is over" {
   last = Places { holders: [holder("a", absences: 1), holder("b", absences: 2), holder("c", 7)] }
-  expect deal_unpinned(last, contenders([("c", 1), ("d", 1)]), limit: 3, wait: 2).next.holders
+  expect queue_and_deal(last, contenders([("c", 1), ("d", 1)]), limit: 3, wait: 2).next.holders
     == [holder("a", absences: 2), holder("c"), holder("d")]
 }
 
 test "an absent holder that gets no place folds nothing" {
   last = Places { holders: [holder("a"), holder("b"), holder("c")] }
-  expect deal_unpinned(last, contenders([("b", 1), ("c", 1)]), limit: 2, wait: 1).next
+  expect queue_and_deal(last, contenders([("b", 1), ("c", 1)]), limit: 2, wait: 1).next
     == Places { holders: [holder("b"), holder("c")] }
 }
 
 test "what was folded stays folded while it's present, and is then forgotten" {
   last = Places { folded: Set<Combination>.of([["a"], ["b"]]) }
-  dealt = deal_unpinned(last, contenders([("b", 9), ("c", 1)]), limit: 10, wait: 1)
+  dealt = queue_and_deal(last, contenders([("b", 9), ("c", 1)]), limit: 10, wait: 1)
   expect dealt.outcomes == [:folded, :kept]
   expect dealt.next.folded.keys() == [["b"]]
 }

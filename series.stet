@@ -4,7 +4,7 @@ part proofs/runs
 
 import math
 import ./metricspage { Combine, Kind, SeriesLimit, Value, Wait }
-import ./places { Contender, Outcome, Places }
+import ./places { Contender, Deal, Outcome, Places }
 import ./text_format { running_totals }
 
 // A sample, with its label values in the page's order. An integer counter has one count. A
@@ -44,6 +44,7 @@ pub fn merge_and_fold(kind: Kind, rows: [Row], pins: [List<Str>], limit: SeriesL
 
   sorted = rows.sorted_by(row => row.labels[..])
   runs = split_by_labels(sorted)
+  prove are_full_runs(runs, kind) and are_rising(runs)
   if not pins.is_empty() {
     outcomes = places.deal_in_order(mark_pinned(runs, pins), limit)
     around_pins = fold_runs(kind, runs, outcomes)
@@ -53,8 +54,8 @@ pub fn merge_and_fold(kind: Kind, rows: [Row], pins: [List<Str>], limit: SeriesL
 
   // With no pins, the folded rows are all together at the end, so they needn't be copied.
   kept_count = if runs.size <= limit { runs.size } else { limit - 1 }
-  folded_rows = sorted[runs[..kept_count].sum(run => run.size)..]
   proof rest_is_later_runs(sorted, runs, kept_count)
+  folded_rows = sorted[runs[..kept_count].sum(run => run.size)..]
 
   limited = Limited {
     kept: runs[..kept_count].map(run => Series {
@@ -108,33 +109,69 @@ pub fn merge_and_deal(
   wait: Wait,
 ) -> (Limited, Places) {
   require rows.all(row => row.counts.size == count_columns(kind))
+  claim never panics except [running_totals, count_in_all_columns]
   claim is_folding_of(result.0, kind, rows, limit)
-  claim every series in result.0.kept { not last.has_folded(series.labels) }
+  claim frees_only_pins(result.0, kind, rows, pins, last)
+  claim if result.0.overflow is some(total) { result.1.overflow == total.counts }
   claim every labels in result.0.folded { result.1.has_folded(labels) }
 
   sorted = rows.sorted_by(row => row.labels[..])
   runs = split_by_labels(sorted)
   prove are_full_runs(runs, kind) and are_rising(runs)
-  is_pinned = mark_pinned(runs, pins)
-  contenders = List.filled_by(runs.size, at => Contender {
-    values: runs[at][0].labels.map(value => copy value),
-    size: size_of(kind, runs[at]),
-    is_pinned: is_pinned[at],
-  })
-
-  prove every at, run in runs { contenders[at].values == run[0].labels }
-  var dealt = places.deal(
-    last,
-    contenders,
-    limit,
-    wait,
-    may_free: outcomes => may_free(kind, runs, contenders, outcomes, last),
-  )
-
+  proof rest_is_later_runs(sorted, runs, runs.size)
+  contenders = contenders_of(kind, runs, pins)
+  var dealt = deal_runs(kind, runs, contenders, limit, last, wait)
   limited = fold_runs(kind, runs, dealt.outcomes)
   proof split_is_folding(limited, kind, rows, sorted, runs, dealt.outcomes, limit)
+  proof spared_in_rows(limited, kind, rows, sorted, runs, dealt.outcomes, last)
   if limited.overflow is some(total) { dealt.next.overflow = total.counts }
   (limited, dealt.next)
+}
+
+fn contenders_of(kind: Kind, runs: [[Row]], pins: [List<Str>]) -> List<Contender> {
+  proved require are_rising(runs)
+  claim are_contenders_of(result, runs)
+  claim every at, run in runs { result[at].is_pinned == pins.has(run[0].labels) }
+
+  var contenders = runs.map(run => Contender {
+    values: run[0].labels.map(value => copy value),
+    size: size_of(kind, run),
+  })
+
+  for at, is_pinned in mark_pinned(runs, pins) {
+    if is_pinned { contenders[at].is_pinned = true }
+  }
+
+  contenders
+}
+
+// Pinned combinations that were folded on the last page only get places if they may all be freed.
+fn deal_runs(
+  kind: Kind,
+  runs: [[Row]],
+  contenders: [Contender],
+  limit: SeriesLimit,
+  last: Places,
+  wait: Wait,
+) -> Deal {
+  proved require can_add_up(runs, kind), are_contenders_of(contenders, runs)
+  claim never panics except [running_totals]
+  claim result.outcomes.size == runs.size and places.keeps_limit(result.outcomes, limit)
+  claim every at, contender in contenders {
+    if result.outcomes[at] != :kept {
+      result.next.has_folded(contender.values)
+    } else if last.has_folded(contender.values) {
+      contender.is_pinned and runs_can_spare(kind, runs, result.outcomes, last)
+    }
+  }
+
+  var queue = places.queue_for_places(last, contenders, wait)
+  if queue.any(applicant => applicant.was_folded)
+      and not may_free(kind, runs, contenders, places.settle(queue, limit, runs.size), last) {
+    queue.retain(applicant => not applicant.was_folded)
+  }
+
+  places.deal(last, contenders, queue, limit)
 }
 
 // Whether pins may take combinations out of the overflow series, with these outcomes. None of its
@@ -146,29 +183,66 @@ fn may_free(
   outcomes: [Outcome],
   last: Places,
 ) -> Bool {
+  proved require can_add_up(runs, kind), are_contenders_of(contenders, runs)
+  proved require outcomes.size == runs.size
+  claim never panics except [running_totals]
+  claim if result { runs_can_spare(kind, runs, outcomes, last) }
+
   // After a change of kind or bounds, there's no telling which lines would fall.
   if last.overflow.size != count_columns(kind) { return false }
 
   overflow = add_runs(kind, runs, outcomes.map(outcome => outcome != :kept))
-  if not has_lower(running_totals(overflow), running_totals(last.overflow)) { return true }
+  prove overflow == overflow_of(kind, runs, outcomes)
+  if has_no_lower_line(overflow, last.overflow) { return true }
 
   // If what was folded has shrunk, the samples aren't only growing.
-  were_folded = contenders.map(contender => last.folded.has(contender.values))
-  has_lower(add_runs(kind, runs, were_folded), last.overflow)
+  was_folded = contenders.map(contender => last.folded.has(contender.values))
+  prove was_folded == were_folded(runs, last)
+  has_lower(add_runs(kind, runs, was_folded), last.overflow)
+}
+
+fn has_no_lower_line(counts: [i128], before: [i128]) -> Bool {
+  proved require counts.size == before.size
+  claim never panics except [running_totals]
+  claim if result {
+    every end in 0..=counts.size { before[..end].sum() <= counts[..end].sum() }
+  }
+
+  lines = running_totals(counts)
+  earlier = running_totals(before)
+  prove every end in 1..=counts.size {
+    lines[end - 1] == counts[..end].sum() and earlier[end - 1] == before[..end].sum()
+  }
+
+  not has_lower(lines, earlier)
 }
 
 fn add_runs(kind: Kind, runs: [[Row]], is_chosen: [Bool]) -> List<i128> {
-  List.filled_by(count_columns(kind), column => {
+  proved require can_add_up(runs, kind), is_chosen.size == runs.size
+  claim result.size == count_columns(kind)
+  claim every column, total in result { total == chosen_sum(runs, is_chosen, column, runs.size) }
+
+  var totals = List<i128>()
+  for column in 0..count_columns(kind) {
     var total: i128 = 0
     for at, run in runs {
+      invariant total == chosen_sum(runs, is_chosen, column, at)
+      invariant total.abs() <= runs[..at].sum(done => done.size) * (1 << 63)
+
+      proof column_is_bounded(run, column)
       if is_chosen[at] { total += add_column(run, column) }
     }
 
-    total
-  })
+    totals.push(total)
+  }
+
+  totals
 }
 
 fn has_lower(counts: [i128], before: [i128]) -> Bool {
+  proved require counts.size == before.size
+  claim result == any at, count in counts { count < before[at] }
+
   for at, count in counts {
     if count < before[at] { return true }
   }
@@ -199,6 +273,11 @@ pub fn count_in_all_columns(rows: [Row]) -> i128 {
 fn fold_runs(kind: Kind, runs: [[Row]], outcomes: [Outcome]) -> Limited {
   proved require outcomes.size == runs.size, are_full_runs(runs, kind), are_rising(runs)
   claim is_split_of(result, kind, runs, outcomes) and adds_up(result, kind, runs)
+  claim result.kept.size + result.folded.size == runs.size
+  claim outcomes.has(:lost) or result.lost.is_empty()
+  claim every column in 0..count_columns(kind) {
+    overflow_count(result, column) == chosen_sum(runs, are_folded(outcomes), column, runs.size)
+  }
 
   var limited = Limited { kept: [], folded: [], overflow: none }
 
@@ -212,6 +291,10 @@ fn fold_runs(kind: Kind, runs: [[Row]], outcomes: [Outcome]) -> Limited {
     invariant every column in 0..count_columns(kind) {
       limited.kept.sum(series => count_in(series.total, column)) + column_sum(folded_rows, column)
         == runs[..at].sum(done => column_sum(done, column))
+    }
+
+    invariant every column in 0..count_columns(kind) {
+      column_sum(folded_rows, column) == chosen_sum(runs, are_folded(outcomes), column, at)
     }
 
     if outcomes[at] == :kept {
@@ -241,6 +324,40 @@ pub spec fn folds_the_last(limited: Limited, pins: [[[u8]]], limit: Int) -> Bool
 
 pub spec fn goes_before(first: [[u8]], second: [[u8]], pins: [[[u8]]]) -> Bool {
   if pins.has(first) == pins.has(second) { first < second } else { pins.has(first) }
+}
+
+// Nothing that was folded on the last page has its own line, unless it's pinned and the overflow
+// series can spare it.
+pub spec fn frees_only_pins(
+  limited: Limited,
+  kind: Kind,
+  rows: [Row],
+  pins: [[[u8]]],
+  last: Places,
+) -> Bool {
+  every series in limited.kept {
+    if last.has_folded(series.labels) {
+      pins.has(series.labels) and can_spare(limited, kind, rows, last)
+    }
+  }
+}
+
+// None of the overflow series' lines is lower than on the last page, or else what that page folded
+// has shrunk.
+pub spec fn can_spare(limited: Limited, kind: Kind, rows: [Row], last: Places) -> Bool {
+  columns = count_columns(kind)
+  last.overflow.size == columns
+    and ((every end in 0..=columns { last.overflow[..end].sum() <= overflow_line(limited, end) })
+      or any column in 0..columns { still_folded(rows, last, column) < last.overflow[column] })
+}
+
+// The running total of the first buckets, which is zero if there's no overflow series.
+pub spec fn overflow_line(limited: Limited, buckets: Int) -> Int {
+  if limited.overflow is some(total) { total.counts.first_items(max(buckets, 0)).sum() } else { 0 }
+}
+
+pub spec fn still_folded(rows: [Row], last: Places, column: Int) -> Int {
+  rows.sum(row => if last.has_folded(row.labels) { row.counts.get(column) else 0 } else { 0 })
 }
 
 pub spec fn is_rising(combinations: [[[u8]]]) -> Bool {
@@ -315,6 +432,7 @@ pub fn count_columns(kind: Kind) -> Size {
 }
 
 fn total_of(kind: Kind, rows: [Row]) -> Total {
+  proved require rows.size > 0, every row in rows { row.counts.size == count_columns(kind) }
   claim result.counts.size == count_columns(kind)
   claim every column in 0..count_columns(kind) {
     count_in(result, column) == column_sum(rows, column)
@@ -332,10 +450,13 @@ fn total_of(kind: Kind, rows: [Row]) -> Total {
 }
 
 fn add_counts(rows: [Row], columns: Size) -> List<i128> {
+  proved require every row in rows { row.counts.size == columns }
+
   List.filled_by(columns, column => add_column(rows, column))
 }
 
 fn add_column(rows: [Row], column: Size) -> i128 {
+  proved require every row in rows { column < row.counts.size }
   claim result == column_sum(rows, column)
 
   var total: i128 = 0
@@ -345,6 +466,8 @@ fn add_column(rows: [Row], column: Size) -> i128 {
 
 // A sum is rounded only once, so it doesn't depend on the order of the rows.
 fn combine_numbers(rows: [Row], combine: Combine) -> F64 {
+  proved require rows.size > 0
+
   if rows is [only] { return only.number }
   numbers = rows.map(row => row.number)
   match combine {

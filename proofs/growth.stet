@@ -2,11 +2,14 @@
 
 import ../memory { Memory }
 import ../metricspage { Metric, SeriesLimit }
+import ../places { Places }
 import ../rules/history { Scrape, is_no_lower, only_grows, samples_of, total_for }
 import ../rules/input
 import ../rules/layout { Layout, Section, total_in }
 import ../rules/merging { Reading, readings_in }
-import ../series { Limited, Total, count_columns, count_in, is_rising, overflow_count }
+import ../series {
+  Limited, Row, Total, count_columns, count_in, is_rising, overflow_count, overflow_line,
+}
 
 pub proof fn pages_have_no_fall(
   first: Scrape,
@@ -64,6 +67,7 @@ proof fn layouts_have_no_fall(
     }
   } by {
     counts_are_not_negative(later, second.metrics)
+    leaves_nothing_lower(earlier, first, later, second, middle)
     family_has_no_fall(
       earlier.limited,
       samples_of(earlier, first.metrics),
@@ -129,6 +133,78 @@ proof fn counts_are_not_negative(section: Section, metrics: [Metric]) {
   claim has_no_negative(samples_of(section, metrics))
 }
 
+spec fn stays_folded(before: Limited, after: Limited) -> Bool {
+  every series in after.kept { not before.folded.has(series.labels) }
+}
+
+spec fn has_no_lower_overflow(before: Limited, after: Limited, columns: Int) -> Bool {
+  every end in 0..=columns { overflow_line(before, end) <= overflow_line(after, end) }
+}
+
+// What was folded hasn't shrunk, so a pin only frees some of it if the overflow series is no lower.
+proof fn leaves_nothing_lower(
+  earlier: Section,
+  first: Scrape,
+  later: Section,
+  second: Scrape,
+  middle: Memory,
+) {
+  spec columns = count_columns(earlier.family.kind)
+
+  require splits(earlier, first.metrics), only_grows(earlier, first.metrics, later, second.metrics)
+  require is_permutation(readings_in(later.family.rows), samples_of(later, second.metrics))
+  require has_no_negative(samples_of(later, second.metrics))
+  require history.is_noted(earlier, middle), history.follows(later, middle)
+
+  claim stays_folded(earlier.limited, later.limited)
+    or has_no_lower_overflow(earlier.limited, later.limited, columns)
+
+  if earlier.limited.overflow is some(total) {
+    places = middle.places_of(later.family)
+    prove places.overflow == total.counts
+    prove every values in earlier.limited.folded { places.has_folded(values) }
+    prove every column in 0..columns {
+      places.overflow[column] <= series.still_folded(later.family.rows, places, column)
+    } by {
+      folded_has_grown(
+        earlier.limited,
+        samples_of(earlier, first.metrics),
+        samples_of(later, second.metrics),
+        columns,
+        column,
+      )
+      still_folded_has_all(
+        earlier.limited.folded,
+        later.family.rows,
+        samples_of(later, second.metrics),
+        places,
+        column,
+      )
+    }
+  }
+}
+
+proof fn still_folded_has_all(
+  folded: [[[u8]]],
+  rows: [Row],
+  samples: [Reading],
+  places: Places,
+  column: Int,
+) {
+  require is_permutation(readings_in(rows), samples), has_no_negative(samples)
+  require every values in folded { places.has_folded(values) }
+  claim samples.sum(sample => count_among(sample, folded, column))
+    <= series.still_folded(rows, places, column)
+
+  permutation_sum(readings_in(rows), samples, sample => count_among(sample, folded, column))
+  prove has_no_negative(readings_in(rows))
+  sum_le(
+    rows,
+    row => count_among(Reading { values: row.labels, counts: row.counts }, folded, column),
+    row => if places.has_folded(row.labels) { row.counts.get(column) else 0 } else { 0 },
+  )
+}
+
 proof fn family_has_no_fall(
   before: Limited,
   first: [Reading],
@@ -138,13 +214,15 @@ proof fn family_has_no_fall(
 ) {
   require is_split_of(before, first, columns), is_split_of(after, second, columns)
   require history.samples_grow(first, second, columns), has_no_negative(second)
-  require every series in after.kept { not before.folded.has(series.labels) }
+  require stays_folded(before, after) or has_no_lower_overflow(before, after, columns)
   claim is_no_lower(before, after)
 
-  prove every column in 0..columns {
-    overflow_count(before, column) <= overflow_count(after, column)
-  } by {
-    overflow_has_no_fall(before, first, after, second, columns, column)
+  if stays_folded(before, after) {
+    prove every column in 0..columns {
+      overflow_count(before, column) <= overflow_count(after, column)
+    } by {
+      overflow_has_no_fall(before, first, after, second, columns, column)
+    }
   }
 
   prove every earlier in before.kept {
@@ -170,28 +248,40 @@ proof fn overflow_has_no_fall(
 ) {
   require is_split_of(before, first, columns), is_split_of(after, second, columns)
   require history.samples_grow(first, second, columns), has_no_negative(second)
-  require every series in after.kept { not before.folded.has(series.labels) }
-  require 0 <= column < columns
+  require stays_folded(before, after), 0 <= column < columns
   claim overflow_count(before, column) <= overflow_count(after, column)
 
-  // Each overflow series is the total of what its page folded.
-  overflow_is_folded(before, first, columns, column)
+  folded_has_grown(before, first, second, columns, column)
   overflow_is_folded(after, second, columns, column)
-
-  // What the first page folded has only grown.
-  total_by_combination(before.folded, first, column)
-  total_by_combination(before.folded, second, column)
-  sum_le(
-    before.folded,
-    values => total_for(values, first, column),
-    values => total_for(values, second, column),
-  )
 
   // It's all still folded, and whatever has joined it isn't negative.
   sum_le(
     second,
     sample => count_among(sample, before.folded, column),
     sample => count_among(sample, after.folded, column),
+  )
+}
+
+// What the first page folded has only grown.
+proof fn folded_has_grown(
+  before: Limited,
+  first: [Reading],
+  second: [Reading],
+  columns: Int,
+  column: Int,
+) {
+  require is_split_of(before, first, columns), history.samples_grow(first, second, columns)
+  require 0 <= column < columns
+  claim overflow_count(before, column)
+    <= second.sum(sample => count_among(sample, before.folded, column))
+
+  overflow_is_folded(before, first, columns, column)
+  total_by_combination(before.folded, first, column)
+  total_by_combination(before.folded, second, column)
+  sum_le(
+    before.folded,
+    values => total_for(values, first, column),
+    values => total_for(values, second, column),
   )
 }
 

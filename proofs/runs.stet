@@ -177,3 +177,93 @@ spec fn are_rising(runs: [[Row]]) -> Bool {
     every earlier in 0..later { runs[earlier][0].labels < runs[later][0].labels }
   }
 }
+
+// Adds up a column of the chosen runs that come before `end`.
+spec fn chosen_sum(runs: [[Row]], is_chosen: [Bool], column: Int, end: Int) -> Int {
+  if end <= 0 or end > runs.size or end > is_chosen.size { return 0 }
+  chosen_sum(runs, is_chosen, column, end - 1)
+    + if is_chosen[end - 1] { column_sum(runs[end - 1], column) } else { 0 }
+}
+
+spec fn are_folded(outcomes: [Outcome]) -> [Bool] { outcomes.map(outcome => outcome != :kept) }
+
+spec fn were_folded(runs: [[Row]], last: Places) -> [Bool] {
+  runs.map(run => run.size > 0 and last.has_folded(run[0].labels))
+}
+
+spec fn overflow_of(kind: Kind, runs: [[Row]], outcomes: [Outcome]) -> [Int] {
+  range_list(0, count_columns(kind))
+    .map(column => chosen_sum(runs, are_folded(outcomes), column, runs.size))
+}
+
+// What `can_spare` says, before the runs are folded.
+spec fn runs_can_spare(kind: Kind, runs: [[Row]], outcomes: [Outcome], last: Places) -> Bool {
+  columns = count_columns(kind)
+  overflow = overflow_of(kind, runs, outcomes)
+  last.overflow.size == columns
+    and ((every end in 0..=columns { last.overflow[..end].sum() <= overflow[..end].sum() })
+      or any column in 0..columns {
+        chosen_sum(runs, were_folded(runs, last), column, runs.size) < last.overflow[column]
+      })
+}
+
+proof fn spared_in_rows(
+  limited: Limited,
+  kind: Kind,
+  rows: [Row],
+  sorted: [Row],
+  runs: [[Row]],
+  outcomes: [Outcome],
+  last: Places,
+) {
+  require is_permutation(sorted, rows), are_runs_of(runs, sorted), has_every_column(limited, kind)
+  require every column in 0..count_columns(kind) {
+    overflow_count(limited, column) == chosen_sum(runs, are_folded(outcomes), column, runs.size)
+  }
+
+  claim if runs_can_spare(kind, runs, outcomes, last) { can_spare(limited, kind, rows, last) }
+
+  prove every column in 0..count_columns(kind) {
+    chosen_sum(runs, were_folded(runs, last), column, runs.size) == still_folded(rows, last, column)
+  } by {
+    still_folded_by_runs(runs, last, column, runs.size)
+    prove still_folded(sorted, last, column) == still_folded(rows, last, column)
+  }
+
+  overflow = overflow_of(kind, runs, outcomes)
+  prove every end in 0..=count_columns(kind) {
+    overflow[..end].sum() == overflow_line(limited, end)
+  }
+}
+
+proof fn still_folded_by_runs(runs: [[Row]], last: Places, column: Int, end: Int) {
+  require 0 <= end <= runs.size
+  require every run in runs {
+    run.size > 0 and every row in run { row.labels == run[0].labels }
+  }
+
+  claim chosen_sum(runs, were_folded(runs, last), column, end)
+    == still_folded(runs[..end].flat_map(run => run), last, column)
+
+  if end > 0 {
+    still_folded_by_runs(runs, last, column, end - 1)
+    prove identical(
+      runs[..end].flat_map(run => run),
+      runs[..end - 1].flat_map(run => run) + runs[end - 1],
+    )
+  }
+}
+
+spec fn are_contenders_of(contenders: [Contender], runs: [[Row]]) -> Bool {
+  contenders.size == runs.size
+    and every at, run in runs { run.size > 0 and contenders[at].values == run[0].labels }
+}
+
+// The runs have every column, and are too few rows to overflow an i128.
+spec fn can_add_up(runs: [[Row]], kind: Kind) -> Bool {
+  are_full_runs(runs, kind) and runs.sum(run => run.size) <= 1 << 56
+}
+
+proof fn column_is_bounded(rows: [Row], column: Int) {
+  claim column_sum(rows, column).abs() <= rows.size * (1 << 63)
+}

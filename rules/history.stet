@@ -2,7 +2,7 @@
 
 import ../memory { Memory }
 import ../metricspage { Metric, Page, SeriesLimit }
-import ../series { Limited, Total, count_columns }
+import ../series { Limited, Total, count_columns, frees_only_pins }
 import ./layout { Layout, Section, is_layout_of, shows, total_in }
 import ./merging { Reading, readings_of, written_as }
 
@@ -21,17 +21,15 @@ pub spec fn is_page_between(
   }
 }
 
-// Nothing that was folded on the last page has its own line.
 pub spec fn follows(section: Section, last: Memory) -> Bool {
-  every series in section.limited.kept {
-    not last.has_folded(section.family.name, section.family.labels, series.labels)
-  }
+  family = section.family
+  frees_only_pins(section.limited, family.kind, family.rows, family.pins, last.places_of(family))
 }
 
 pub spec fn is_noted(section: Section, next: Memory) -> Bool {
-  every values in section.limited.folded {
-    next.has_folded(section.family.name, section.family.labels, values)
-  }
+  family = section.family
+  (every values in section.limited.folded { next.has_folded(family.name, family.labels, values) })
+    and if section.limited.overflow is some(total) { next.has_overflow(family.name, total.counts) }
 }
 
 // A page, and what it was rendered from.
@@ -89,10 +87,15 @@ pub spec fn total_for(values: [[u8]], samples: [Reading], column: Int) -> Int {
   total_in(samples.filter(sample => sample.values == values), column)
 }
 
-// The overflow series stays and is no lower, and so is any other series that's on both pages.
+// The overflow series is no lower, and can only go if it had no counts. Any other series that's on
+// both pages is no lower either.
 pub spec fn is_no_lower(before: Limited, after: Limited) -> Bool {
   (if before.overflow is some(earlier) {
-    after.overflow is some(later) and has_no_lower_line(earlier, later)
+    if after.overflow is some(later) {
+      has_no_lower_line(earlier, later)
+    } else {
+      every end in 0..=earlier.counts.size { earlier.counts[..end].sum() <= 0 }
+    }
   })
     and every earlier in before.kept {
       every later in after.kept {

@@ -35,6 +35,7 @@ pub spec fn is_merge_of(family: MergedFamily, metrics: [Metric]) -> Bool {
       family.kind == metric.family.kind and are_labels_of(family.labels, metric.family)
     })
     and is_lowest_limit(family.max_series, metrics)
+    and are_pins_of(family.pins, metrics, family.labels)
     and is_permutation(readings_in(family.rows), readings_of(metrics, family.labels))
 }
 
@@ -57,6 +58,18 @@ pub spec fn is_lowest_limit(limit: SeriesLimit?, metrics: [Metric]) -> Bool {
     }
 }
 
+// Each declared pin is there, with its values in the page's order, and no other is.
+pub spec fn are_pins_of(pins: [[[u8]]], metrics: [Metric], labels: [Text]) -> Bool {
+  (every metric in metrics {
+    every given in metric.family.pins { pins.has(values_under(labels, given, metric.family)) }
+  })
+    and every pin in pins {
+      any metric in metrics {
+        any given in metric.family.pins { pin == values_under(labels, given, metric.family) }
+      }
+    }
+}
+
 // A sample's label values in the page's order, and its whole numbers.
 pub spec data Reading { values: [[u8]], counts: [Int] }
 
@@ -71,16 +84,17 @@ pub spec fn readings_of(metrics: [Metric], labels: [Text]) -> [Reading] {
 }
 
 pub spec fn reading_of(sample: Sample, family: Family, labels: [Text]) -> Reading {
-  Reading {
-    values: labels.map(label => value_under(label, sample, family)),
-    counts: counts_in(sample.value),
-  }
+  Reading { values: values_under(labels, sample.labels, family), counts: counts_in(sample.value) }
 }
 
-// The value that the sample gave for the label that's written this way.
-pub spec fn value_under(label: [u8], sample: Sample, family: Family) -> [u8] {
+pub spec fn values_under(labels: [Text], values: [Text], family: Family) -> [[u8]] {
+  labels.map(label => value_under(label, values, family))
+}
+
+// The value that a sample or a pin gave for the label that's written this way.
+pub spec fn value_under(label: [u8], values: [Text], family: Family) -> [u8] {
   at = family.labels.find_where(given => label_spelling(given) == label) else return ""
-  if at < sample.labels.size { sample.labels[at] } else { "" }
+  if at < values.size { values[at] } else { "" }
 }
 
 spec fn counts_in(value: Value) -> [Int] {
