@@ -180,8 +180,8 @@ pub fn render_with_memory(
       }
   }
 
-  // No count is lost or invented, and only a pin frees what was folded. proofs/growth.stet goes on
-  // from here to show that no line falls.
+  // No count is lost or invented, pins go first, and only a pin frees what was folded.
+  // proofs/growth.stet goes on from here to show that no line falls.
   claim if succeeds {
     history.is_page_between(result.0, memory, result.1, metrics, max_series)
   }
@@ -203,6 +203,7 @@ pub fn render_with_memory(
     invariant layout.shows(page, sections, max_series)
     invariant every section in sections { layout.is_section_of(section, metrics, max_series) }
     invariant every section in sections { history.follows(section, memory) }
+    invariant every section in sections { history.serves_pins(section, memory, max_series) }
     invariant every section in sections { history.is_noted(section, next) }
 
     limit = family.max_series else max_series
@@ -212,11 +213,13 @@ pub fn render_with_memory(
     spec section = Section { family, limited }
     proof lemmas.totals_reach_samples(section, metrics, max_series)
     proof lemmas.one_more_section(sections, section)
-    prove history.follows(section, memory)
+    prove history.follows(section, memory) and history.serves_pins(section, memory, max_series)
     prove every earlier in sections { earlier.family.name != family.name }
 
     page.add_family(family, limited, limit)
+    prove limited.overflow is none or places.has_folded(limited.folded[0])
     next.remember(family.name, family.labels, places)
+    prove if limited.overflow is some(total) { next.has_overflow(family.name, total.counts) }
     prove history.is_noted(section, next)
     prove every earlier in sections { history.is_noted(earlier, next) }
     spec sections = sections + [section]

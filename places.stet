@@ -1,6 +1,8 @@
 // Decides which of a family's combinations of label values have their own lines, given which had
 // them on the last page.
 
+part proofs/queue
+
 import ./metricspage { SeriesLimit, Wait }
 
 pub type Combination = List<Text>
@@ -22,7 +24,7 @@ pub data Contender { values: Combination, size: (i128, F64), is_pinned: Bool = f
 // `lost` is for a holder that this page folds.
 pub type Outcome = kept | folded | lost
 
-// Has an outcome for each contender.
+// Has an outcome for each contender. `next.overflow` is left for the caller, which adds it up.
 pub data Deal { outcomes: List<Outcome>, next: Places }
 
 // A combination that's in the queue for places. `at` is its position among the contenders, if it's
@@ -108,12 +110,16 @@ internal fn deal(
 // queue unless it's pinned, since its leaving would make the overflow series fall.
 internal fn queue_for_places(last: Places, present: [Contender], wait: Wait) -> List<Applicant> {
   claim every applicant in result { may_queue(applicant, last, present) }
+  claim pins_lead(result, present) and has_pins(result, last, present)
 
   // The pinned ones go first, and `pinned` has their turns.
   var queue = List<Applicant>()
   var pinned = Map<Combination, Size>(), unplaced = Map<Combination, Size>()
   for at, contender in present {
     invariant every _, turn in pinned { turn < queue.size }
+    invariant every applicant in queue { is_pin(applicant, present[..at]) }
+    invariant pins_lead(queue, present) and has_pins(queue, last, present[..at])
+    invariant every _, position in unplaced { position < at and not present[position].is_pinned }
 
     was_folded = last.folded.has(contender.values)
     if contender.is_pinned {
@@ -130,6 +136,8 @@ internal fn queue_for_places(last: Places, present: [Contender], wait: Wait) -> 
     invariant every _, turn in pinned { turn < queue.size }
     invariant every applicant in queue { may_queue(applicant, last, present) }
     invariant every applicant in absent { applicant.at is none }
+    invariant every _, position in unplaced { not present[position].is_pinned }
+    invariant pins_lead(queue, present) and has_pins(queue, last, present)
 
     if unplaced.swap_remove(holder.values) is some(at) {
       queue.push(Applicant { values: holder.values, at, seniority })
@@ -145,6 +153,7 @@ internal fn queue_for_places(last: Places, present: [Contender], wait: Wait) -> 
   prove every at in newcomers { may_apply(at, last, present) }
   newcomers.sort_with((a, b) => (present[b].size, a) < (present[a].size, b))
   prove every at in newcomers { may_apply(at, last, present) }
+  prove every at in newcomers { not present[at].is_pinned }
   queue.append(absent)
   queue.append(newcomers.map(at => Applicant { values: present[at].values, at, seniority: none }))
   queue
@@ -160,6 +169,8 @@ internal fn settle(queue: [Applicant], limit: SeriesLimit, contenders: Size) -> 
     }
   }
 
+  claim result.all(outcome => outcome == :kept) or is_front_of(result, queue, limit - 1)
+
   outcomes = outcomes_of(queue, limit, contenders)
   if outcomes.all(outcome => outcome == :kept) { return outcomes }
   outcomes_of(queue, limit - 1, contenders)  // The overflow series takes a place.
@@ -168,22 +179,20 @@ internal fn settle(queue: [Applicant], limit: SeriesLimit, contenders: Size) -> 
 fn outcomes_of(queue: [Applicant], places: Int, contenders: Size) -> List<Outcome> {
   proved require places >= 0, is_queue_for(queue, contenders)
   claim result.size == contenders and result.count_of(:kept) <= places
-  claim every at, outcome in result {
-    if outcome == :kept {
-      any applicant in queue { applicant.at == at }
-    }
-  }
+  claim is_front_of(result, queue, places)
 
   var outcomes = List.filled(contenders, Outcome.folded)
-  for turn, applicant in queue {
-    invariant outcomes.count_of(:kept) <= min(turn, places)
+  front = queue.first_items(places)
+  for applicant in queue[front.size..] {
+    invariant not outcomes.has(:kept)
 
-    at = applicant.at else continue
-    if turn < places {
-      outcomes[at] = :kept
-    } else if applicant.seniority is not none {
-      outcomes[at] = :lost
-    }
+    if applicant.at is some(at) and applicant.seniority is not none { outcomes[at] = :lost }
+  }
+
+  for turn, applicant in front {
+    invariant outcomes.count_of(:kept) <= turn and is_front_of(outcomes, queue, turn)
+
+    if applicant.at is some(at) { outcomes[at] = :kept }
   }
 
   outcomes
@@ -208,21 +217,4 @@ pub spec fn are_in_order(outcomes: [Outcome], is_pinned: [Bool]) -> Bool {
 
 pub spec fn Places.has_folded(self, values: [[u8]]) -> Bool {
   any folded in @folded { folded == values }
-}
-
-pub spec fn is_queue_for(queue: [Applicant], contenders: Int) -> Bool {
-  every applicant in queue {
-    if applicant.at is some(at) { at < contenders }
-  }
-}
-
-pub spec fn may_queue(applicant: Applicant, last: Places, present: [Contender]) -> Bool {
-  if applicant.at is some(at) {
-    at < present.size
-      and if last.folded.has(present[at].values) { present[at].is_pinned and applicant.was_folded }
-  }
-}
-
-spec fn may_apply(at: Size, last: Places, present: [Contender]) -> Bool {
-  at < present.size and not last.folded.has(present[at].values)
 }

@@ -111,6 +111,7 @@ pub fn merge_and_deal(
   require rows.all(row => row.counts.size == count_columns(kind))
   claim never panics except [running_totals, count_in_all_columns]
   claim is_folding_of(result.0, kind, rows, limit)
+  claim puts_pins_first(result.0, pins, limit, last)
   claim frees_only_pins(result.0, kind, rows, pins, last)
   claim if result.0.overflow is some(total) { result.1.overflow == total.counts }
   claim every labels in result.0.folded { result.1.has_folded(labels) }
@@ -157,6 +158,7 @@ fn deal_runs(
   proved require can_add_up(runs, kind), are_contenders_of(contenders, runs)
   claim never panics except [running_totals]
   claim result.outcomes.size == runs.size and places.keeps_limit(result.outcomes, limit)
+  claim places.serves_pins(result.outcomes, last, contenders, limit)
   claim every at, contender in contenders {
     if result.outcomes[at] != :kept {
       result.next.has_folded(contender.values)
@@ -171,7 +173,10 @@ fn deal_runs(
     queue.retain(applicant => not applicant.was_folded)
   }
 
-  places.deal(last, contenders, queue, limit)
+  prove places.pins_lead(queue, contenders) and places.has_pins(queue, last, contenders)
+  dealt = places.deal(last, contenders, queue, limit)
+  proof places.front_serves_pins(dealt.outcomes, queue, last, contenders, limit)
+  dealt
 }
 
 // Whether pins may take combinations out of the overflow series, with these outcomes. None of its
@@ -324,6 +329,17 @@ pub spec fn folds_the_last(limited: Limited, pins: [[[u8]]], limit: Int) -> Bool
 
 pub spec fn goes_before(first: [[u8]], second: [[u8]], pins: [[[u8]]]) -> Bool {
   if pins.has(first) == pins.has(second) { first < second } else { pins.has(first) }
+}
+
+// A pinned combination is only folded if it was on the last page, or if every place has gone to a
+// pinned one that's earlier.
+pub spec fn puts_pins_first(limited: Limited, pins: [[[u8]]], limit: Int, last: Places) -> Bool {
+  every labels in limited.folded {
+    if pins.has(labels) and not last.has_folded(labels) {
+      limited.kept.size == limit - 1
+        and every series in limited.kept { pins.has(series.labels) and series.labels < labels }
+    }
+  }
 }
 
 // Nothing that was folded on the last page has its own line, unless it's pinned and the overflow

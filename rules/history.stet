@@ -2,7 +2,7 @@
 
 import ../memory { Memory }
 import ../metricspage { Metric, Page, SeriesLimit }
-import ../series { Limited, Total, count_columns, frees_only_pins }
+import ../series { Limited, Total, count_columns, frees_only_pins, puts_pins_first }
 import ./layout { Layout, Section, is_layout_of, shows, total_in }
 import ./merging { Reading, readings_of, written_as }
 
@@ -17,13 +17,23 @@ pub spec fn is_page_between(
   any layout: Layout {
     is_layout_of(layout.sections, metrics, max_series)
       and shows(page, layout.sections, max_series)
-      and every section in layout.sections { follows(section, last) and is_noted(section, next) }
+      and every section in layout.sections {
+        follows(section, last)
+          and serves_pins(section, last, max_series)
+          and is_noted(section, next)
+      }
   }
 }
 
 pub spec fn follows(section: Section, last: Memory) -> Bool {
   family = section.family
   frees_only_pins(section.limited, family.kind, family.rows, family.pins, last.places_of(family))
+}
+
+pub spec fn serves_pins(section: Section, last: Memory, max_series: SeriesLimit) -> Bool {
+  family = section.family
+  limit = family.max_series else max_series
+  puts_pins_first(section.limited, family.pins, limit, last.places_of(family))
 }
 
 pub spec fn is_noted(section: Section, next: Memory) -> Bool {
