@@ -256,9 +256,7 @@ fn check_family_names(sources: [Source]) fails Problem {
     invariant repeats_no_need(needs)
 
     family = source.metric.family
-    spec before = needs.map(need => need.spelling.bytes)
     for done, spelling in names.spellings(names.clean_family(family.name), family.kind) {
-      invariant needs.map(need => need.spelling.bytes) == before + taken_by(source)[..done]
       invariant every need in needs {
         if need.given == family.name { taken_by(source)[..done].has(need.spelling) }
       }
@@ -335,11 +333,7 @@ fn pins_of(sources: [Source], labels: List<Text>) -> List<List<Str>> {
   claim merging.are_pins_of(result, metrics_in(sources), labels)
 
   var pins = List<List<Str>>()
-  for at, source in sources {
-    invariant merging.are_pins_of(pins, metrics_in(sources)[..at], labels)
-
-    pins.append(pins_in_order(source.metric.family, labels))
-  }
+  for source in sources { pins.append(pins_in_order(source.metric.family, labels)) }
 
   pins
 }

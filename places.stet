@@ -52,20 +52,6 @@ pub fn deal_in_order(is_pinned: [Bool], limit: SeriesLimit) -> List<Outcome> {
   for at, pinned in is_pinned {
     invariant pins == is_pinned[..at].count(each => each) and outcomes.size == at
     invariant outcomes.count_of(:kept) == min(pins, for_pins) + min(at - pins, for_others)
-    invariant every done, outcome in outcomes {
-      if outcome == :kept {
-        is_pinned[done] or for_others > 0
-      } else {
-        outcome == :folded
-          and if is_pinned[done] {
-            pins > for_pins and for_others == 0
-          } else {
-            at - pins > for_others
-          }
-      }
-    }
-
-    invariant are_in_order(outcomes, is_pinned)
 
     has_place = if pinned { pins < for_pins } else { at - pins < for_others }
     outcomes.push(if has_place { :kept } else { :folded })

@@ -118,7 +118,6 @@ pub fn merge_and_deal(
 
   sorted = rows.sorted_by(row => row.labels[..])
   runs = split_by_labels(sorted)
-  prove are_full_runs(runs, kind) and are_rising(runs)
   proof rest_is_later_runs(sorted, runs, runs.size)
   contenders = contenders_of(kind, runs, pins)
   var dealt = deal_runs(kind, runs, contenders, limit, last, wait)
@@ -231,7 +230,6 @@ fn add_runs(kind: Kind, runs: [[Row]], is_chosen: [Bool]) -> List<i128> {
   for column in 0..count_columns(kind) {
     var total: i128 = 0
     for at, run in runs {
-      invariant total == chosen_sum(runs, is_chosen, column, at)
       invariant total.abs() <= runs[..at].sum(done => done.size) * (1 << 63)
 
       proof column_is_bounded(run, column)

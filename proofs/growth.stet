@@ -161,8 +161,6 @@ proof fn leaves_nothing_lower(
 
   if earlier.limited.overflow is some(total) {
     places = middle.places_of(later.family)
-    prove places.overflow == total.counts
-    prove every values in earlier.limited.folded { places.has_folded(values) }
     prove every column in 0..columns {
       places.overflow[column] <= series.still_folded(later.family.rows, places, column)
     } by {
@@ -197,7 +195,6 @@ proof fn still_folded_has_all(
     <= series.still_folded(rows, places, column)
 
   permutation_sum(readings_in(rows), samples, sample => count_among(sample, folded, column))
-  prove has_no_negative(readings_in(rows))
   sum_le(
     rows,
     row => count_among(Reading { values: row.labels, counts: row.counts }, folded, column),

@@ -99,6 +99,7 @@ pub proof fn front_serves_pins(
   require outcomes.all(outcome => outcome == :kept) or is_front_of(outcomes, queue, limit - 1)
   claim serves_pins(outcomes, last, present, limit)
 
+  // A pin that gets no place is behind the whole front of the queue, so that has only earlier pins.
   prove every turn, applicant in queue {
     if applicant.at is some(loser) and is_pin(applicant, present) and outcomes[loser] != :kept {
       went_to_earlier_pins(outcomes, present, loser, limit - 1)

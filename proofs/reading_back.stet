@@ -186,7 +186,6 @@ pub proof fn families_stay_together(
   sections_are_writable(sections, metrics, max_series)
   page_reads_back(sections)
   families = sections.map(section => section.family)
-  prove are_apart(sections)
   prove every metric in metrics {
     reading.keeps_together(as_text(page_lines(sections)), metric.family)
   } by {

@@ -227,7 +227,6 @@ proof fn spared_in_rows(
     chosen_sum(runs, were_folded(runs, last), column, runs.size) == still_folded(rows, last, column)
   } by {
     still_folded_by_runs(runs, last, column, runs.size)
-    prove still_folded(sorted, last, column) == still_folded(rows, last, column)
   }
 
   overflow = overflow_of(kind, runs, outcomes)
@@ -245,13 +244,7 @@ proof fn still_folded_by_runs(runs: [[Row]], last: Places, column: Int, end: Int
   claim chosen_sum(runs, were_folded(runs, last), column, end)
     == still_folded(runs[..end].flat_map(run => run), last, column)
 
-  if end > 0 {
-    still_folded_by_runs(runs, last, column, end - 1)
-    prove identical(
-      runs[..end].flat_map(run => run),
-      runs[..end - 1].flat_map(run => run) + runs[end - 1],
-    )
-  }
+  if end > 0 { still_folded_by_runs(runs, last, column, end - 1) }
 }
 
 spec fn are_contenders_of(contenders: [Contender], runs: [[Row]]) -> Bool {
