@@ -29,5 +29,6 @@ These cover pages with and without a memory.
 - Each change of a family's labels starts it afresh, even a change back.
 - Pins don't raise a limit. If more are present than there are places, the last in label order are folded.
 - A pinned combination that was folded on the last page is freed, and goes with the other pins. But if that would take an integer counter's or a bucket's overflow line below its last value, none of that family's is freed on that page. An overflow series that would vanish counts as zero. If what was folded has itself shrunk below that value, rule 8 doesn't apply, and they're freed anyway.
+- On a page that changes how many integer counts a family's series have, as a new bound does, its folded pins stay folded, since the lines can't be compared.
 - Pinning a holder doesn't change when it got its place, and a pinned holder that's absent ranks as any absent holder does.
 - A Problem names a bad pin by its position in its own declaration, counted from 0 as samples are.

@@ -44,9 +44,9 @@ A histogram's `counts` are for each bucket alone: one for each bound, and one mo
 
 - **Merging.** Families with the same name are one family. They have to agree on kind, bounds and label names, though each may list the labels in its own order.
 - **Order.** Families and labels are sorted by clean name, and series by their label values, all byte by byte. The overflow series comes last.
-- **Limits.** A family has at most `max_series` series, counting the overflow series. If it would have more, the first `max_series - 1` are kept, and `page.folds` lists the rest. A Family's own `max_series` replaces the page's, and if components give several, the lowest applies. Each page is folded afresh, so the overflow series can jump or fall as combinations come and go. Use it as a sign that the limit was passed. If a collector works out rates, use `render_with_memory`, below.
+- **Limits.** A family has at most `max_series` series, counting the overflow series. If it would have more, the first `max_series - 1` are kept, taking pinned ones before the others, and `page.folds` lists the rest. A Family's own `max_series` replaces the page's, and if components give several, the lowest applies. Each page is folded afresh, so the overflow series can jump or fall as combinations come and go. Use it as a sign that the limit was passed. If a collector works out rates, use `render_with_memory`, below.
 - **Cleaning.** Each character other than an ASCII letter, a digit or `_` becomes `_`, though a family's name may have `:`. A leading digit gets a `_` before it, and a label starts with at most one `_`. Label values and help are escaped.
-- **Problems.** `render` fails with a `Problem` that names the component, the family and the first reason found. Names conflict if they clean to one spelling, as `db.queries` and `db_queries` do, or if one takes a histogram's `_bucket`, `_sum` or `_count` name. It also refuses an empty name, a repeated label, the label `series_overflow`, a histogram's label `le`, bounds that aren't finite and rising, a negative count, a float counter that's negative or NaN, and a sample that doesn't fit its family. problem.stet lists the reasons.
+- **Problems.** `render` fails with a `Problem` that names the component, the family and the first reason found. Names conflict if they clean to one spelling, as `db.queries` and `db_queries` do, or if one takes a histogram's `_bucket`, `_sum` or `_count` name. It also refuses an empty name, a repeated label, the label `series_overflow`, a histogram's label `le`, bounds that aren't finite and rising, a negative count, a float counter that's negative or NaN, a sample that doesn't fit its family, and a pin with the wrong number of values. problem.stet lists the reasons.
 
 ## Keeping lines from page to page
 A collector works out rates by comparing pages. `render_with_memory` also takes a `Memory` of the last page, and returns the next one, so that a series keeps its line and a newcomer can't take it over.
@@ -95,16 +95,49 @@ requests{series_overflow="true"} 502
 folded [["/a"], ["/c"], ["/e"]], lost []
 ```
 A combination of label values has its own line when it holds a *place*, and it's *present* if a component has a sample for it. In each family, places go in this order:
-1. Holders that are present, in the order in which they got their places.
-2. Holders that are absent, in that same order. They write no line. One that has been absent for more than `wait` pages in a row, counting this one, is forgotten first. If its whole family is missing, it's absent too.
-3. Newcomers, which are present, hold no place, and weren't folded on the last page. The largest goes first, by its counter's value or its histogram's count, after merging. Ties, and all gauges, go in label order.
+1. Pinned combinations that are present, in label order (see Pinning, below).
+2. Other holders that are present, in the order in which they got their places.
+3. Holders that are absent, in that same order. They write no line. One that has been absent for more than `wait` pages in a row, counting this one, is forgotten first. If its whole family is missing, it's absent too.
+4. Newcomers, which are present, hold no place, and weren't folded on the last page. The largest goes first, by its counter's value or its histogram's count, after merging. Ties, and all gauges, go in label order.
 
 A family has as many places as its limit, or one fewer if anything present would then be folded. Whatever is present and gets no place is folded, and an absent holder that gets none is forgotten. Merging, cleaning, the order of lines and Problems are as for `render`. After a Problem, keep the old memory.
 
-- **Folded stays folded** while it's present, even if a place comes free or the limit rises, since otherwise the overflow series would fall. So a family may fold while it's under its limit. To deal the places afresh, pass an empty memory, which may make the overflow series fall once.
+- **Folded stays folded** while it's present, even if a place comes free or the limit rises, since otherwise the overflow series would fall. Only a pin can free it. So a family may fold while it's under its limit. To deal the places afresh, pass an empty memory, which may make the overflow series fall once.
 - **The overflow series can still fall.** Once a folded combination is absent, it's forgotten, and its counts leave the overflow series. A collector reads that as a restart, so keep passing a counter's samples for as long as you want its rate.
 - **It can jump, too,** when a holder is folded and brings its whole count along. A fold's `lost` lists the holders that this page folded, in label order.
-- **The memory** knows a family by its clean name and clean label names, in whatever order they're declared. If those labels change, the family starts afresh. It has only the holders and the last page's folded combinations, so it doesn't grow with time, and using it doesn't change it.
+- **The memory** knows a family by its clean name and clean label names, in whatever order they're declared. If those labels change, the family starts afresh. It has only the holders, and the last page's folded combinations and overflow counts, so it doesn't grow with time, and using it doesn't change it.
+
+## Pinning the combinations that matter
+If an alert needs a combination's line, list it in the family's `pins`, with a value for each of the `labels`, in that order.
+
+```stet
+import local/metricspage { Component, Family, Sample }
+
+const requests = Family { name: "requests", kind: :counter, labels: ["path"], pins: [["/pay"]] }
+
+fn main() {
+  var web = Component { name: "web" }
+  web.add(requests, [
+    Sample { labels: ["/a"], value: :count(1) },
+    Sample { labels: ["/b"], value: :count(2) },
+    Sample { labels: ["/c"], value: :count(3) },
+    Sample { labels: ["/pay"], value: :count(4) },
+  ])
+
+  Console.print(metricspage.render([web], max_series: 3).text)
+}
+```
+```text
+# TYPE requests counter
+requests{path="/a"} 1
+requests{path="/pay"} 4
+requests{series_overflow="true"} 5
+```
+A family has the pins of all its declarations, and a repeat counts once. In both calls, pinned combinations that are present take their places first, in label order. The order of lines doesn't change, and a pin with no sample writes no line and reserves nothing.
+
+- **Pins don't raise the limit.** Leave a place for each, and one for the overflow series, or the last pins are folded.
+- **With a memory,** a pinned combination that gets a place is a holder like any other. Its place is saved for the wait, and if it's unpinned, it ranks by when it got that place. A holder that's folded to make room is in `lost`.
+- **Pin a combination before it's folded.** Once it's folded, its counts would leave the overflow series with it. So on a page where freeing a family's folded pins would make an integer counter's or a bucket's overflow line fall, they all stay folded, unless what was folded has shrunk anyway. For a busy path, that can last. To give it a line at once, pass an empty memory, and the overflow series may fall once. A gauge's or a float counter's pin is freed at once, and its overflow series may fall.
 
 ## What's proved
 These follow from the claims on `render` and `render_with_memory`, and cover both unless they name one. They go from the components' samples to the page's text and report, and `Component.add` is proved to keep all that it's given. The terms that they use are in rules/, names.stet and series.stet, and the lemmas are in proofs/.
@@ -115,7 +148,8 @@ These follow from the claims on `render` and `render_with_memory`, and cover bot
 - **No count is lost or invented.** For an integer counter and for each bucket, a family's series add up to exactly what its components' samples do. A series that's kept has just its own samples' counts, and each value is under the label that it was given for.
 - **Each bucket line is the running total** up to its bound, and the last one equals `_count`.
 - **A family keeps to its limit,** which is the lowest that's declared, or else the page's. `render` folds nothing unless it's over. Each combination of label values that's present is either kept or reported as folded, once and in order, and no other is.
-- **With a memory, folded stays folded, and no line falls.** Take two pages in a row, where the second is given the first's memory, and a family with the same labels on both. What the first folded has no line of its own on the second. If the family's combinations all stay, and none of their counts falls, then none of its integer counter, bucket or `_count` lines is lower on the second page, whatever the limits and waits. That includes the overflow series. The claim is in proved.stet. Which combinations get places is only tested.
+- **Pins go first.** A family has just the pins that its declarations list, each value under the label that it was given for. `render` keeps the pinned combinations and then the others, each in label order. With a memory, a pinned combination that wasn't folded on the last page is only folded if every place went to an earlier pin.
+- **With a memory, folded stays folded unless it's pinned, and no line falls.** Take two pages in a row, where the second is given the first's memory, and a family with the same labels on both. What the first folded has no line of its own on the second, unless it's pinned there. If the family's combinations all stay, and none of their counts falls, then none of its integer counter, bucket or `_count` lines is lower on the second page, whatever the limits, waits and pins. That includes the overflow series, which only goes if those counts were all zero. Before a pin frees anything, the call checks that series against the memory. The claim is in proved.stet.
 - **The page has each declared family once,** in order of clean name, and nothing else. Names are cleaned as described above.
 - **No input makes either call panic,** as long as memory lasts and Stet's own libraries work as they say. One overflow is left as a run-time check: adding up a series' buckets, for its running totals or its size, which would take 2^64 counts in one series. A limit below 1 isn't a `SeriesLimit`, and a negative wait isn't a `Wait`, so check one that comes from a setting with `SeriesLimit.of` or `Wait.of`.
 
@@ -124,9 +158,9 @@ The proofs stop at the text, and take its format from rules/lines.stet. They don
 ## What's only tested
 - The values of gauges, float counters and histograms' sums: how they're combined, that a sum is rounded once, and that a float or a bound reads back exactly.
 - That the order of the input doesn't change the page, the report or the next memory.
-- Which combinations get places, and so that a holder keeps its line. Also the report's `lost`, and what the memory forgets.
+- With a memory, which unpinned combinations get places, and so that a holder keeps its line. Also that a folded pin is freed when it may be, the report's `lost`, and what the memory forgets.
 - That both calls give the very same Problem. It's proved that they refuse the same input.
 - That a family's help comes from its components, and how their texts are joined.
 - A Problem's component and wording, and that it doesn't depend on label values. Unless it's a conflict, its family and reason too.
 
-The tests compare generated pages, and runs of pages, with a plain model, and read them back with a strict reader of their own. No real collector has read one. test/large.stet renders a million series, which takes a little over a second, or two to three with a memory of as many.
+The tests compare generated pages, and runs of pages, with a plain model, and read them back with a strict reader of their own. No real collector has read one. test/large.stet renders a million series, which takes a little over a second, or two to three with a memory of as many. A thousand pins add about a tenth.
