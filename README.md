@@ -145,22 +145,24 @@ These follow from the claims on `render` and `render_with_memory`, and cover bot
 - **Each family's lines stay together,** with its `# HELP` and `# TYPE` lines. No name, label value or help text adds a line.
 - **Names that clean to one spelling never give a page.** That covers families, a histogram's `_bucket`, `_sum` and `_count` names, and the labels of one family. If nothing else is wrong, the Problem is a conflict, and a conflict that's reported has two different names that were declared, and the spelling that they'd share.
 - **Input is refused just for the reasons above,** under Merging and Problems. Anything else gets a page.
-- **No count is lost or invented.** For an integer counter and for each bucket, a family's series add up to exactly what its components' samples do. A series that's kept has just its own samples' counts, and each value is under the label that it was given for.
+- **No count is lost or invented.** For an integer counter and for each bucket, a family's series add up to exactly what its components' samples do. A series that's kept has just its own samples' counts, and each label value is under the label that it was given for.
 - **Each bucket line is the running total** up to its bound, and the last one equals `_count`.
 - **A family keeps to its limit,** which is the lowest that's declared, or else the page's. `render` folds nothing unless it's over. Each combination of label values that's present is either kept or reported as folded, once and in order, and no other is.
-- **Pins go first.** A family has just the pins that its declarations list, each value under the label that it was given for. `render` keeps the pinned combinations and then the others, each in label order. With a memory, a pinned combination that wasn't folded on the last page is only folded if every place went to an earlier pin.
-- **With a memory, folded stays folded unless it's pinned, and no line falls.** Take two pages in a row, where the second is given the first's memory, and a family with the same labels on both. What the first folded has no line of its own on the second, unless it's pinned there. If the family's combinations all stay, and none of their counts falls, then none of its integer counter, bucket or `_count` lines is lower on the second page, whatever the limits, waits and pins. That includes the overflow series, which only goes if those counts were all zero. Before a pin frees anything, the call checks that series against the memory. The claim is in proved.stet.
+- **Pins go first.** A family has just the pins that its declarations list, each value under the label that it was given for. `render` keeps the pinned combinations and then the others, each in label order. With a memory, a pinned combination is only folded if every place went to an earlier pin, or if the memory has it as folded already. It's only tested that the memory never marks a combination as folded by mistake.
+- **With a memory, folded stays folded unless it's pinned.** Take two pages in a row, where the second is given the first's memory, and a family with the same labels on both. What the first folded has no line of its own on the second, unless it's pinned there.
+- **With a memory, no integer line falls while the samples only grow.** Take two such pages, and a family with the same labels, kind and bounds on both. If its combinations all stay and none of their counts falls, then no integer counter, bucket or `_count` line is lower on the second, whatever the limits, waits and pins. A combination's line may go, if it's folded, but the overflow series only goes if its counts were all zero. Float counters and `_sum` lines aren't covered. The claim is in proved.stet.
 - **The page has each declared family once,** in order of clean name, and nothing else. Names are cleaned as described above.
-- **No input makes either call panic,** as long as memory lasts and Stet's own libraries work as they say. One overflow is left as a run-time check: adding up a series' buckets, for its running totals or its size, which would take 2^64 counts in one series. A limit below 1 isn't a `SeriesLimit`, and a negative wait isn't a `Wait`, so check one that comes from a setting with `SeriesLimit.of` or `Wait.of`.
+- **No input makes either call panic,** as long as there's enough RAM and Stet's own libraries work as they say. One check is left to run time: that a series' counts add up within 128 bits. To fail it, you'd have to pass in 2^64 separate counts. A limit below 1 isn't a `SeriesLimit`, and a negative wait isn't a `Wait`, so check one that comes from a setting with `SeriesLimit.of` or `Wait.of`.
 
 The proofs stop at the text, and take its format from rules/lines.stet. They don't show that a collector reads it that way.
 
 ## What's only tested
-- The values of gauges, float counters and histograms' sums: how they're combined, that a sum is rounded once, and that a float or a bound reads back exactly.
+- The values of gauges, float counters and histograms' sums: that each line has just its own samples, how those are combined, that a sum is rounded once, and that a float or a bound reads back exactly.
 - That the order of the input doesn't change the page, the report or the next memory.
-- With a memory, which unpinned combinations get places, and so that a holder keeps its line. Also that a folded pin is freed when it may be, the report's `lost`, and what the memory forgets.
+- With a memory, which unpinned combinations get places. That includes that a holder keeps its line, and that nothing is folded without need.
+- That a folded pin is freed when it may be, what's in the report's `lost`, and what the memory forgets.
 - That both calls give the very same Problem. It's proved that they refuse the same input.
 - That a family's help comes from its components, and how their texts are joined.
-- A Problem's component and wording, and that it doesn't depend on label values. Unless it's a conflict, its family and reason too.
+- A Problem's component and wording, and that it doesn't depend on label values. Its family and reason are only proved for a conflict.
 
 The tests compare generated pages, and runs of pages, with a plain model, and read them back with a strict reader of their own. No real collector has read one. test/large.stet renders a million series, which takes a little over a second, or two to three with a memory of as many. A thousand pins add about a tenth.
