@@ -25,3 +25,26 @@ README.md or NOTES.md allows each of the first four. Unless it says otherwise, a
    - If c=1 and d=1000000 are folded and c goes absent, it falls from 1000001 to 1000000. A collector counts a million new requests, and the report doesn't flag the fall.
    - If a new pin z=1 takes the place of b=1000000, it jumps by a million. The report has b in `lost`.
 5. **Repeating a declaration repeats the cost of its pins.** README.md doesn't mention this. Take a family with a thousand pins. If a million samples come in 1,000 calls of `add`, `render` takes 1.2 s, against 0.6 s with no pins. If 10,000 samples come in one `add` each, it takes 2 s and the program uses 1.1 GB, against 4 ms and 13 MB. Listing the pins in just one declaration avoids it. Should README.md say so, or should repeats be cheaper?
+
+## 2027-01-07, at 2b7ec7b (a second look)
+**No bug found.** Four more cases could hurt a user, and they're listed below.
+
+### What I tried
+I looked where the review above didn't, through programs that import the package.
+- 60,000 inputs, by both calls, against a separate model in Python. They had odd names and help, NULs, empty label values, NaNs, infinities and both zeros. About 26,000 were refused, between them for all 15 reasons. Each Problem named a real fault, with its own component, family and position, and both calls gave the same one. The other pages all matched.
+- 216,000 bounds, including each power of 2 and of 10 and its neighbors. All read back exactly. A NaN at each position among up to 130 samples of a gauge was never hidden.
+- A run of 10,000 calls in a caller built four ways: by `stet build`, as a release, as JavaScript and as WebAssembly. The outputs were the same, byte for byte. In an importing program, `stet prove deps` proves all 176 claims.
+- 20,000 scrapes from several cores, through one locked memory and from one that they only read. They matched the same scrapes run in turn.
+- 500,000 pages of one-off paths, with a refusal after each. The program used 13 MB, as it did for 1,000.
+- Components that restart, go missing or are passed twice, and the largest limit and wait.
+- A million each of small folding families, wordings of help, merged floats, and combinations of 20 labels. Each took 10 to 20 times as long as 100,000 did. The slowest page, with 20 labels, took 8 s.
+
+### For the owner to decide
+Each follows from README.md's rules, but it doesn't warn of the result. Unless it says otherwise, a case has one integer counter, a memory, a limit of 3 and a wait of 1.
+
+1. **One component's restart looks like a restart of the whole merged line,** in either call, with nothing folded. If web gives a=1000000 and worker gives a=5, the line is 1000005. When worker restarts, they give 1000001 and 0, and it falls to 1000001. A collector counts a million new requests where there was one. Leaving web out of one page does the like: 1000005, 5, 1000005. README.md only warns of falls in the overflow series. Should it tell callers to carry a component's counts over its restarts and absences?
+2. **A component that misses one page can cost other components' series their lines for good,** since its limit and pins go missing with it. Should the memory keep those for the wait, or should README.md say to pass the declarations on every page?
+   - The page's limit is 2 and the wait is 100. One component declares the family with a limit of 100, and another gives a=9 b=8 c=7 d=6. Leave the first out of the second page, and b, c and d are lost. They're still folded 240 pages after it returns.
+   - One component pins pay, and another gives a=9 b=8, and then adds pay=500. Leave the first out of a page that adds e=1, and pay is lost. It stays folded when its pin returns.
+3. **The overflow series can jump with nothing in `lost`.** At a wait of 100, render a=1000000 b=8 c=7, then b=8 c=7 d=1, and then all four. The overflow goes from 1 to 1000001, since a gave up its place while it was absent. No page lists a as lost, so a caller who watches `lost` to explain jumps misses this one. Should the report name an absent holder that loses its place?
+4. **A name with no ASCII letters or digits is cleaned to nothing but underscores.** `请求` (requests) is written as `__`, with no warning. Adding `错误` (errors) then costs the whole page, as a conflict. Should such a name be refused from the start?
