@@ -2,12 +2,7 @@
 
 import metricspage { Component, Family, Page, Problem, SeriesLimit, render }
 import ./helpers { buckets, component, counter, histogram, lines, number }
-import ./scraper { Scraper, counts, hits, summary }
-
-// Takes the pins as "a b", or as "x,a y,b" for two labels.
-fn pinned(pins: Str, family: Family = hits) -> Family {
-  Family { ..family, pins: pins.words().map(pin => pin.split(',').map(value => copy value)) }
-}
+import ./scraper { Scraper, counts, hits, pinned, summary }
 
 fn plain_scrape(samples: Str, family: Family) -> Text {
   summary(render([component("web", family, counts(samples))], max_series: 3))

@@ -4,6 +4,11 @@ import ./helpers { component, count, counter }
 
 pub const hits = counter("hits", ["path"])
 
+// Takes the pins as "a b", or as "x,a y,b" for two labels.
+pub fn pinned(pins: Str, family: Family = hits) -> Family {
+  Family { ..family, pins: pins.words().map(pin => pin.split(',').map(value => copy value)) }
+}
+
 // Renders a run of pages, and gives each the memory of the one before.
 pub data Scraper { limit: SeriesLimit = 3, wait: Wait = 1, memory: Memory = Memory() }
 

@@ -1,0 +1,44 @@
+// Runs of pages that leave out a pin, or a family's own limit.
+
+import metricspage { Component, Family, SeriesLimit }
+import ./helpers { component }
+import ./scraper { Scraper, counts, hits, pinned, summary }
+
+const four = "a=9 b=8 c=7 d=6"
+
+fn limited(max_series: SeriesLimit) -> Family { Family { ..hits, max_series } }
+
+// One component has the declaration, and another has the samples.
+fn apart(declared: Family, samples: Str) -> List<Component> {
+  [component("settings", declared), component("web", hits, counts(samples))]
+}
+
+test "a family's limit stays in force for the wait" {
+  var run = Scraper { limit: 2 }
+  expect summary(run.page(apart(limited(100), four))) == four
+  expect run.scrape(four) == four
+  expect summary(run.page(apart(limited(100), four))) == four
+  expect run.scrape(four) == four
+  page = run.page([component("web", hits, counts(four))])
+  expect summary(page) == "a=9 overflow=21 | folded b c d | lost b c d"
+  expect page.folds.map(fold => fold.max_series) == [2]
+}
+
+test "a limit that's declared replaces the last one at once" {
+  var run = Scraper { limit: 2 }
+  expect summary(run.page(apart(limited(100), four))) == four
+  expect summary(run.page(apart(limited(3), four))) == "a=9 b=8 overflow=13 | folded c d | lost c d"
+  expect summary(run.page(apart(limited(4), "{four} e=5")))
+    == "a=9 b=8 e=5 overflow=13 | folded c d"
+}
+
+test "a pin stays in force for the wait" {
+  var run = Scraper {}
+  expect summary(run.page(apart(pinned("pay"), "a=9 b=8"))) == "a=9 b=8"
+  expect summary(run.page(apart(pinned("pay"), "a=9 b=8 pay=500"))) == "a=9 b=8 pay=500"
+  samples = "a=9 b=8 e=1 pay=500"
+  var impatient = Scraper { ..run, wait: 0 }
+  expect impatient.scrape(samples) == "a=9 b=8 overflow=501 | folded e pay | lost pay"
+  expect run.scrape(samples) == "a=9 pay=500 overflow=9 | folded b e | lost b"
+  expect summary(run.page(apart(pinned("pay"), samples))) == "a=9 pay=500 overflow=9 | folded b e"
+}
