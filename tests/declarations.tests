@@ -42,3 +42,36 @@ test "a pin stays in force for the wait" {
   expect run.scrape(samples) == "a=9 pay=500 overflow=9 | folded b e | lost b"
   expect summary(run.page(apart(pinned("pay"), samples))) == "a=9 pay=500 overflow=9 | folded b e"
 }
+
+type Path = Int where 0 <= it <= 7
+type Limit = Int where 1 <= it <= 9
+type ShortWait = Int where 1 <= it <= 3
+
+data Gap { samples: List<(Path, u8)>, has_limit: Bool, has_pin: [Bool; 8] }
+
+// Some pages that mean the same declaration. The first and the last have all of it.
+data Spell { limit: Limit?, pins: List<Path>, samples: List<(Path, u8)>, gaps: List<Gap> }
+
+fn declaring(max_series: Limit?, pins: [Path], samples: [(Path, u8)]) -> List<Component> {
+  family = pinned(pins.map(path => "{path}").join(" "), Family { ..hits, max_series })
+  apart(family, samples.map(((path, count)) => "{path}={count}").join(" "))
+}
+
+test "leaving out pins or the limit for no longer than the wait changes no page" (
+  spells: List<Spell>,
+  limit: Limit,
+  wait: ShortWait,
+) {
+  var steady = Scraper { limit, wait }, patchy = Scraper { limit, wait }
+  for spell in spells {
+    whole = declaring(spell.limit, spell.pins, spell.samples)
+    expect patchy.page(whole) == steady.page(whole)
+    for gap in spell.gaps.first_items(wait) {
+      pins = spell.pins.filter(path => gap.has_pin[path])
+      partial = declaring(if gap.has_limit { spell.limit } else { none }, pins, gap.samples)
+      expect patchy.page(partial) == steady.page(declaring(spell.limit, spell.pins, gap.samples))
+    }
+
+    expect patchy.page(whole) == steady.page(whole)
+  }
+}
