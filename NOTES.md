@@ -9,11 +9,12 @@ These cover pages with and without a memory.
 1. No series appears twice on a page.
 2. Each family's lines stay together, and no name, label value or help text can forge a line.
 3. No count is lost or invented: merging and folding keep the exact total of each integer counter and each bucket.
-4. A family never has more series than its limit, and the report names exactly what was folded.
+4. A family never has more series than the limit in force, and the report names exactly what was folded.
 5. Different names that would clean to the same spelling are reported as a conflict, and never merged.
 6. The same measurements, settings and memory give the same page, report and next memory, in whatever order they arrive.
 7. Each bucket line is the running total up to its bound, and the last one equals the histogram's count.
 8. With each page given the last one's memory, while a family's samples all stay and their counts only grow, none of its integer counter or bucket lines ever falls, even if its limit changes.
+9. With a memory, leaving out a pin, or a family's only limit, for no longer than the wait changes no page.
 
 ## Other rules
 - A Problem names a bad sample by its position, and never quotes label values, which may be private.
@@ -24,9 +25,10 @@ These cover pages with and without a memory.
 - Labels of different families never conflict, so `a.b` in one and `a-b` in another are both written as `a_b`.
 - The format is Prometheus text 0.0.4, whose lines end only at a line feed. A carriage return in a label value or in help is written as it is.
 - The newcomers of one page count as getting their places in the order in which they were dealt, so the smallest is the first to lose its place.
-- A family that changes its kind or its bounds keeps its places, since the memory knows it by its names alone.
+- A family that changes its kind or its bounds keeps its places, its pins and its limit, since the memory knows it by its names alone.
 - No limit applies to a missing family's saved places, so only the wait forgets them.
 - Each change of a family's labels starts it afresh, even a change back.
+- A place, a pin or a limit that one page's wait has ended doesn't come back if a later page has a longer wait.
 - Pins don't raise a limit. If more are present than there are places, the last in label order are folded.
 - A pinned combination that was folded on the last page is freed, and goes with the other pins. But if that would take an integer counter's or a bucket's overflow line below its last value, none of that family's is freed on that page. An overflow series that would vanish counts as zero. If what was folded has itself shrunk below that value, rule 8 doesn't apply, and they're freed anyway.
 - On a page that changes how many integer counts a family's series have, as a new bound does, its folded pins stay folded, since the lines can't be compared.

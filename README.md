@@ -105,7 +105,8 @@ A family has as many places as its limit, or one fewer if anything present would
 - **Folded stays folded** while it's present, even if a place comes free or the limit rises, since otherwise the overflow series would fall. Only a pin can free it. So a family may fold while it's under its limit. To deal the places afresh, pass an empty memory, which may make the overflow series fall once.
 - **The overflow series can still fall.** Once a folded combination is absent, it's forgotten, and its counts leave the overflow series. A collector reads that as a restart, so keep passing a counter's samples for as long as you want its rate.
 - **It can jump, too,** when a holder is folded and brings its whole count along. A fold's `lost` lists the holders that this page folded, in label order.
-- **The memory** knows a family by its clean name and clean label names, in whatever order they're declared. If those labels change, the family starts afresh. It has only the holders, and the last page's folded combinations and overflow counts, so it doesn't grow with time, and using it doesn't change it.
+- **Removing a pin or a family's limit takes the wait to have effect,** since a page can't tell that from a component that's missing. A pin stays in force until no declaration has listed it for more than `wait` pages in a row, counting this one and any that lack the whole family. So does the family's own limit, as last declared, while no declaration gives one. A limit that's declared on this page replaces it at once, higher or lower. A fold's `max_series` is the limit in force.
+- **The memory** knows a family by its clean name and clean label names, in whatever order they're declared. If those labels change, the family starts afresh, and its old limit and pins are forgotten too. It has only the holders, the pins and limits in force, and the last page's folded combinations and overflow values, so it doesn't grow with time, and using it doesn't change it.
 
 ## Pinning the combinations that matter
 If an alert needs a combination's line, list it in the family's `pins`, with a value for each of the `labels`, in that order.

@@ -1,34 +1,32 @@
-// Carries each family's places from one page to the next.
+// Carries each family's places, limit and pins from one page to the next.
 
+import ./declarations { InForce }
 import ./families { MergedFamily }
 import ./metricspage { Wait }
 import ./places { Places }
 
-// Has an entry for each family that has a holder or a folded combination, under its clean name.
+// Has an entry for each family that has anything to remember, under its clean name.
 pub type Memory { families: Map<Text, Remembered> }
 
 // `labels` are clean and in order, so it doesn't matter how they were declared.
-data Remembered { labels: List<Text>, places: Places }
+pub data Remembered { labels: List<Text>, in_force: InForce, places: Places }
 
 Memory is Equal
 
-const no_places = Places {}
+const nothing = Remembered { labels: [], in_force: InForce {}, places: Places {} }
 
 // An empty memory, for the first page.
 pub fn Memory.new() -> Memory { Memory { families: Map() } }
 
 // A family whose labels have changed starts afresh.
-internal fn Memory.places_of(self, family: MergedFamily) -> read Places {
-  if @families.get(family.name) is some(last) and last.labels == family.labels {
-    return last.places
-  }
-
-  no_places
+internal fn Memory.recall(self, family: MergedFamily) -> read Remembered {
+  if @families.get(family.name) is some(last) and last.labels == family.labels { return last }
+  nothing
 }
 
-internal fn Memory.remember(edit self, name: Str, labels: [Text], take next: Places) {
-  if next.holders.is_empty() and next.folded.is_empty() { return }
-  @families[name] = Remembered { labels, places: next }
+internal fn Memory.remember(edit self, name: Str, take next: Remembered) {
+  has_places = not next.places.holders.is_empty() or not next.places.folded.is_empty()
+  if has_places or not next.in_force.is_empty() { @families[name] = next }
 }
 
 // Returns what the next memory has of the families that this page lacks.
@@ -38,10 +36,11 @@ internal fn Memory.of_missing(self, on_page: [MergedFamily], wait: Wait) -> Memo
   for name, last in @families {
     if names.has(name) { continue }
 
-    // The family's limit is missing too, and the page's could be lower, so none applies.
+    // A missing family writes no lines, so no limit applies to its saved places.
     queue = places.queue_for_places(last.places, [], wait)
     dealt = places.deal(last.places, [], queue, limit: Int.max_value())
-    next.remember(name, last.labels, dealt.next)
+    in_force = last.in_force.next(max_series: none, pins: [], wait)
+    next.remember(name, Remembered { labels: last.labels, in_force, places: dealt.next })
   }
 
   next

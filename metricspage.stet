@@ -3,7 +3,7 @@
 pub module
 
 import ./families { MergedFamily }
-import ./memory as memories
+import ./memory as memories { Remembered }
 import ./problem
 import ./proofs/reading_back
 import ./proofs/repeats
@@ -43,7 +43,8 @@ pub data Family {
 // histogram's lines for one combination of label values count as one series.
 pub type SeriesLimit = Int where it >= 1
 
-// How many pages in a row an absent combination's place is saved for.
+// How many pages in a row an absent combination's place is saved for, and a pin or a family's own
+// limit stays in force with no declaration.
 pub type Wait = Int where it >= 0
 
 pub type Kind =
@@ -87,7 +88,7 @@ pub data Page { text: Text, folds: List<Fold> }
 // this page, and so make the overflow series jump. It's always empty for a page with no memory.
 pub data Fold {
   family: Text,
-  max_series: SeriesLimit,
+  max_series: SeriesLimit,  // The limit that was in force.
   labels: List<Text>,
   combinations: List<List<Text>>,
   lost: List<List<Text>> = [],
@@ -157,7 +158,8 @@ pub fn render(components: [Component], max_series: SeriesLimit) -> Page fails Pr
 
 // Writes a page as `render` does, except that a series keeps its line from one page to the next.
 // Pass the memory that the last page returned, or `Memory()` for the first. An absent series' place
-// is saved for `wait` pages. README.md says how places are dealt.
+// is saved for `wait` pages, and a pin or a family's limit that's left out lasts as long. README.md
+// says how places are dealt.
 pub fn render_with_memory(
   components: [Component],
   max_series: SeriesLimit,
@@ -206,10 +208,11 @@ pub fn render_with_memory(
     invariant every section in sections { history.serves_pins(section, memory, max_series) }
     invariant every section in sections { history.is_noted(section, next) }
 
-    limit = family.max_series else max_series
-    last = memory.places_of(family)
+    last = memory.recall(family)
+    in_force = last.in_force.next(family.max_series, family.pins, wait)
+    limit = in_force.limit(of_page: max_series)
     (limited, places) =
-      series.merge_and_deal(family.kind, family.rows, family.pins, limit, last, wait)
+      series.merge_and_deal(family.kind, family.rows, in_force.pin_list(), limit, last.places, wait)
     spec section = Section { family, limited }
     proof lemmas.totals_reach_samples(section, metrics, max_series)
     proof lemmas.one_more_section(sections, section)
@@ -218,7 +221,7 @@ pub fn render_with_memory(
 
     page.add_family(family, limited, limit)
     prove limited.overflow is none or places.has_folded(limited.folded[0])
-    next.remember(family.name, family.labels, places)
+    next.remember(family.name, Remembered { labels: family.labels, in_force, places })
     prove if limited.overflow is some(total) { next.has_overflow(family.name, total.counts) }
     prove history.is_noted(section, next)
     prove every earlier in sections { history.is_noted(earlier, next) }

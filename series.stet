@@ -108,6 +108,7 @@ pub fn merge_and_deal(
   last: Places,
   wait: Wait,
 ) -> (Limited, Places) {
+  from rows, kind
   require rows.all(row => row.counts.size == count_columns(kind))
   claim never panics except [running_totals, count_in_all_columns]
   claim is_folding_of(result.0, kind, rows, limit)

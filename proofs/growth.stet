@@ -160,7 +160,7 @@ proof fn leaves_nothing_lower(
     or has_no_lower_overflow(earlier.limited, later.limited, columns)
 
   if earlier.limited.overflow is some(total) {
-    places = middle.places_of(later.family)
+    places = middle.recall(later.family).places
     prove every column in 0..columns {
       places.overflow[column] <= series.still_folded(later.family.rows, places, column)
     } by {

@@ -27,13 +27,19 @@ pub spec fn is_page_between(
 
 pub spec fn follows(section: Section, last: Memory) -> Bool {
   family = section.family
-  frees_only_pins(section.limited, family.kind, family.rows, family.pins, last.places_of(family))
+  frees_only_pins(
+    section.limited,
+    family.kind,
+    family.rows,
+    family.pins,
+    last.recall(family).places,
+  )
 }
 
 pub spec fn serves_pins(section: Section, last: Memory, max_series: SeriesLimit) -> Bool {
   family = section.family
   limit = family.max_series else max_series
-  puts_pins_first(section.limited, family.pins, limit, last.places_of(family))
+  puts_pins_first(section.limited, family.pins, limit, last.recall(family).places)
 }
 
 pub spec fn is_noted(section: Section, next: Memory) -> Bool {

@@ -1,7 +1,7 @@
 // Runs of pages that leave out a pin, or a family's own limit.
 
-import metricspage { Component, Family, SeriesLimit }
-import ./helpers { component }
+import metricspage { Component, Family, Memory, SeriesLimit }
+import ./helpers { component, counter }
 import ./scraper { Scraper, counts, hits, pinned, summary }
 
 const four = "a=9 b=8 c=7 d=6"
@@ -41,6 +41,46 @@ test "a pin stays in force for the wait" {
   expect impatient.scrape(samples) == "a=9 b=8 overflow=501 | folded e pay | lost pay"
   expect run.scrape(samples) == "a=9 pay=500 overflow=9 | folded b e | lost b"
   expect summary(run.page(apart(pinned("pay"), samples))) == "a=9 pay=500 overflow=9 | folded b e"
+}
+
+test "the report gives the limit that's in force, even if it's below the page's" {
+  var run = Scraper { limit: 9 }
+  _ = run.scrape("", limited(2))
+  page = run.page([component("web", hits, counts(four))])
+  expect summary(page) == "a=9 overflow=21 | folded b c d"
+  expect page.folds.map(fold => fold.max_series) == [2]
+}
+
+test "pages that lack the whole family count toward the wait" {
+  var run = Scraper { wait: 2 }
+  (missing, expected) =
+    each((1, "d=6 overflow=24 | folded a b c"), (2, "a=9 b=8 overflow=13 | folded c d"))
+
+  _ = run.scrape("", pinned("d", limited(2)))
+  for _ in 0..missing { _ = run.page([]) }
+  expect run.scrape(four) == expected
+}
+
+test "a family whose labels change forgets its limit and its pins" {
+  var run = Scraper { wait: 9 }
+  _ = run.scrape("", pinned("d", limited(2)))
+  renamed = counter("hits", ["url"])
+  changes_back = each(false, true)
+  if changes_back { _ = run.scrape("", renamed) }
+  expect run.scrape(four, if changes_back { hits } else { renamed })
+    == "a=9 b=8 overflow=13 | folded c d"
+}
+
+test "the memory forgets a limit and a pin once their wait is over" {
+  var run = Scraper { wait: each(0..4) }
+  is_declared = each(false, true)
+  _ = run.scrape("", each(pinned("d"), limited(2)))
+  for _ in 0..=run.wait {
+    expect run.memory != Memory()
+    _ = run.page(if is_declared { [component("web", hits)] } else { [] })
+  }
+
+  expect run.memory == Memory()
 }
 
 type Path = Int where 0 <= it <= 7

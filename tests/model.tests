@@ -147,6 +147,7 @@ fn ModelPlaces.deal(
   edit self,
   family: Str,
   events: [Event],
+  pins: [List<Text>],
   limit: Int,
   wait: Int,
   now: Int,
@@ -154,7 +155,6 @@ fn ModelPlaces.deal(
   present = Set.of(events.map(event => event.key())).keys().sorted()
   for key in present { @last_seen[key] = now }
   holders = @holders.filter(key => now - @last_seen[key] <= wait)
-  pins = pins_of(events)
   var pinned = present.filter(key => pins.has(key))
   newcomers = present
     .filter(key => not holders.has(key) and not @folded.has(key) and not pins.has(key))
@@ -215,16 +215,24 @@ data Scrape { events: List<Event>, limit: Limit, wait: Digit }
 // Also renders each page from shuffled input, and checks that nothing depends on the order.
 fn agrees_with_model(scrapes: [Scrape], seed: Int) -> Bool {
   var run = Scraper {}, rng = random.new(seed), models = Map<Text, ModelPlaces>()
+  var last_listed = Map<List<Text>, Int>(), own_limit: Limit? = none, last_declared = 0
   for now, scrape in scrapes {
     events = scrape.events
-    declared = events.filter_map(event => event.max_series).sorted().first()
+    for pin in pins_of(events) { last_listed[pin] = now }
+    last_listed.retain((_, listed) => now - listed <= scrape.wait)
+    if events.filter_map(event => event.max_series).min() is some(declared) {
+      own_limit = declared
+      last_declared = now
+    }
+
+    if now - last_declared > scrape.wait { own_limit = none }
 
     // With no events the families are missing, and no limit applies.
-    limit = if events.is_empty() { 99 } else { declared else scrape.limit }
+    limit = if events.is_empty() { 99 } else { own_limit else scrape.limit }
     var lines = List<Line>(), folds = List<Fold>()
     for family in ["hits", "level", "low", "net", "used", "wait"] {
       edit model = models.get_or_insert(family, ModelPlaces {})
-      lost = model.deal(family, events, limit, scrape.wait, now)
+      lost = model.deal(family, events, last_listed.keys(), limit, scrape.wait, now)
       kept = model.holders.filter(key => events.any(event => event.key() == key)).sorted()
       all_lines = model_lines(grouped(events, kept, model.folded))
       lines.append(all_lines.filter(line => line.name.starts_with(family)))

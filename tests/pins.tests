@@ -92,7 +92,10 @@ test "a pin takes a holder's place, and keeps it once it's unpinned" {
   expect run.scrape("a=9 b=8 c=2 d=1", pinned("z")) == "a=9 b=8 overflow=3 | folded c d"
   samples = "a=9 b=8 c=2 d=1 z=1"
   expect run.scrape(samples, pinned("z")) == "a=9 z=1 overflow=11 | folded b c d | lost b"
-  expect run.scrape(samples) == "a=9 z=1 overflow=11 | folded b c d"
+  for _ in 0..=run.wait {
+    expect run.scrape(samples) == "a=9 z=1 overflow=11 | folded b c d"
+  }
+
   run.limit = 2
   expect run.scrape(samples) == "a=9 overflow=12 | folded b c d z | lost z"
 }
@@ -101,6 +104,7 @@ test "a holder that's pinned outranks older holders, but only while it's pinned"
   var run = Scraper {}
   expect run.scrape("a=9 b=8 c=7") == "a=9 b=8 c=7"
   expect run.scrape("a=9 b=8 c=7 d=1", pinned("c")) == "a=9 c=7 overflow=9 | folded b d | lost b"
+  expect run.scrape("a=9 b=8 c=7 d=1") == "a=9 c=7 overflow=9 | folded b d"
   run.limit = 2
   expect run.scrape("a=9 b=8 c=7 d=1") == "a=9 overflow=16 | folded b c d | lost c"
 }
