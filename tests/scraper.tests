@@ -1,6 +1,6 @@
 import metricspage { Component, Family, Memory, Page, Sample, SeriesLimit, Wait }
 import ./collector { collect }
-import ./helpers { component, count, counter }
+import ./helpers { component, count, counter, number }
 
 pub const hits = counter("hits", ["path"])
 
@@ -18,15 +18,23 @@ pub fn Scraper.page(edit self, components: [Component]) -> Page {
   page
 }
 
-// Takes a counter's samples as "a=9 b=8", and returns the page's summary.
+// Takes a counter's or a gauge's samples as "a=9 b=8", and returns the page's summary.
 pub fn Scraper.scrape(edit self, samples: Str, family: Family = hits) -> Text {
-  summary(@page([component("web", family, counts(samples))]))
+  values = if family.kind is :counter { counts(samples) } else { numbers(samples) }
+  summary(@page([component("web", family, values)]))
 }
 
 pub fn counts(samples: Str) -> List<Sample> {
   samples.words().map(word => {
-    (values, number) = word.cut('=')
-    count(values.split(',').map(value => copy value), number?.to_int() else panic("no count"))
+    (values, digits) = word.cut('=')
+    count(values.split(',').map(value => copy value), digits?.to_int() else panic("no count"))
+  })
+}
+
+fn numbers(samples: Str) -> List<Sample> {
+  samples.words().map(word => {
+    (value, digits) = word.cut('=')
+    number([value], digits?.to_float() else panic("no number"))
   })
 }
 
