@@ -4,6 +4,10 @@
 
 pub data Line { name: Text, labels: Map<Text, Text>, value: Text }
 
+pub fn Line.number(self) -> F64 {
+  if @value == "+Inf" { F64.infinity() } else { @value.to_float() else panic("not a number") }
+}
+
 const letters = ascii_set_where(c => c is 'a'..='z' | 'A'..='Z' | '_')
 const label_chars = ascii_set_where(c => c is 'a'..='z' | 'A'..='Z' | '_' | '0'..='9')
 const name_chars = ascii_set_where(c => c is 'a'..='z' | 'A'..='Z' | '_' | '0'..='9' | ':')

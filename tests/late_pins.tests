@@ -1,6 +1,8 @@
 // Pins for combinations that are already folded.
 
-import metricspage { Family }
+import metricspage { Component, Family, Page, Sample }
+import ./collector { collect }
+import ./helpers { buckets, component, count, histogram, number }
 import ./scraper { Scraper, hits, pinned }
 
 const spent = Family { ..hits, kind: :float_counter }
@@ -24,4 +26,57 @@ test "a late pin only lowers an overflow series that would fall without it" {
     == "a=1 b=1 overflow=905 | folded d e pay"
   expect run.scrape("a=1 b=1 e=5 pay=500", pinned("pay", family))
     == "a=1 pay=500 overflow=6 | folded b e | lost b"
+}
+
+type Path = Int where 0 <= it <= 5
+type Limit = Int where 1 <= it <= 6
+type Small = Int where 0 <= it <= 9
+
+// Each path is absent, or has a count for each of two buckets.
+data Scrape { paths: [(Small, Small)?; 6], limit: Limit }
+
+fn Scraper.page_of(edit self, scrape: Scrape, family: Family, pins: [Text]) -> Page {
+  var samples = List<Sample>()
+  for path, counts in scrape.paths {
+    (low, high) = counts else continue
+    samples.push(match family.kind {
+      :counter => count(["{path}"], low)
+      :float_counter | :gauge(_) => number(["{path}"], F64(low) / 10.0)
+      :histogram(_) => buckets(["{path}"], [low, high], 0.0)
+    })
+  }
+
+  @limit = scrape.limit
+  @page([component("web", pinned(pins.join(" "), family), samples)])
+}
+
+fn overflow_lines(page: Page) -> List<F64> {
+  collect(page.text).filter(line => line.labels.has("series_overflow")).map(line => line.number())
+}
+
+fn folded_paths(page: Page) -> List<Text> {
+  page.folds.flat_map(fold => fold.combinations.map(values => values[0]))
+}
+
+// The samples come, go, grow and shrink. An overflow series that's gone counts as zero.
+test "no overflow line falls because of late pins" (
+  scrapes: [Scrape; 3],
+  early_pins: List<Path>,
+  is_pinned: [Bool; 6],
+) {
+  family = each(hits, spent, histogram("wait", [1.0], ["path"]))
+  early = early_pins.first_items(2).map(path => "{path}")
+  var run = Scraper { wait: 0 }
+  _ = run.page_of(scrapes[0], family, early)
+  last = run.page_of(scrapes[1], family, early)
+  folded = folded_paths(last)
+  others = early.filter(path => not folded.has(path))
+  late = folded.filter(path => is_pinned[path.to_int() else panic("not a path")])
+
+  var unpinned = copy run
+  without = overflow_lines(unpinned.page_of(scrapes[2], family, others))
+  with_late = overflow_lines(run.page_of(scrapes[2], family, others + late))
+  for at, before in overflow_lines(last) {
+    expect (with_late.get(at) else 0.0) >= before or (without.get(at) else 0.0) < before
+  }
 }

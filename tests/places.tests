@@ -115,29 +115,35 @@ test "a histogram's newcomers go by their counts" {
 type Path = Int where 0 <= it <= 7
 type Limit = Int where 1 <= it <= 9
 
-data Growth { added: List<(Path, u8, u8)>, pins: List<Path>, limit: Limit, wait: u8 }
+data Growth { added: List<(Path, u8, u8, F64)>, pins: List<Path>, limit: Limit, wait: u8 }
 
 // A collector takes a fall for a restart. A line is compared with the last page that had it.
 test "no counter or bucket line falls while the samples only grow" (steps: List<Growth>) {
-  var run = Scraper {}, web = Component { name: "web" }, latest = Map<Text, Int>()
+  var run = Scraper {}, web = Component { name: "web" }, latest = Map<Text, F64>()
+  spent = Family { ..hits, name: "spent", kind: :float_counter }
   has_pins = each(false, true)
   for step in steps {
-    web.add(hits, step.added.map(((path, low, _)) => count(["{path}"], low)))
+    web.add(hits, step.added.map(((path, low, _, _)) => count(["{path}"], low)))
     web.add(
       histogram("wait", [1.0], ["path"]),
-      step.added.map(((path, low, high)) => buckets(["{path}"], [low, high], 0.0)),
+      step.added.map(((path, low, high, _)) => buckets(["{path}"], [low, high], 0.0)),
     )
+
+    // A float counter refuses NaN.
+    amounts = step.added.filter(((_, _, _, amount)) => not amount.is_nan())
+    web.add(spent, amounts.map(((path, _, _, amount)) => number(["{path}"], amount.abs())))
 
     // The pins come from a component of their own, so that they can change from page to page.
     pins = if has_pins { step.pins.map(path => List<Text>.filled(1, "{path}")) } else { [] }
     var alerts = component("alerts", Family { ..hits, pins })
     alerts.add(Family { ..histogram("wait", [1.0], ["path"]), pins }, [])
+    alerts.add(Family { ..spent, pins }, [])
 
     run = Scraper { ..run, limit: step.limit, wait: step.wait }
     for line in collect(run.page([web, alerts]).text) {
       series = "{line.name} {line.labels}"
-      value = line.value.to_int() else panic("not a count")
-      expect value >= (latest.get(series) else 0)
+      value = line.number()
+      expect value >= (latest.get(series) else 0.0)
       latest[series] = value
     }
   }
