@@ -1,8 +1,7 @@
 # Notes
 
 ## Open questions
-- **Should a pin free a folded combination even if that makes the overflow series fall?** The ticket gives a line to every pinned combination that's present, but one that's already folded takes its counts out of the overflow series, and rule 8 forbids a fall. Rule 8 wins here, on just the pages where the line would fall (see the other rules). So a busy path that's pinned late may need an empty memory to get its line. The alternative is to give rule 8 an exception for pins, at the cost of one false restart.
-- **Should a float counter's overflow series be kept from falling, too?** Rule 8 doesn't cover it, so here a pin frees its combination at once, and a collector may see one false restart. The alternative is to treat it as an integer counter.
+None.
 
 ## Rules that must always hold
 These cover pages with and without a memory.
@@ -13,8 +12,9 @@ These cover pages with and without a memory.
 5. Different names that would clean to the same spelling are reported as a conflict, and never merged.
 6. The same measurements, settings and memory give the same page, report and next memory, in whatever order they arrive.
 7. Each bucket line is the running total up to its bound, and the last one equals the histogram's count.
-8. With each page given the last one's memory, while a family's samples all stay and their counts only grow, none of its integer counter or bucket lines ever falls, even if its limit changes.
+8. With each page given the last one's memory, while a family's samples all stay and their counts only grow, none of its counter or bucket lines ever falls, integer or float, whatever is pinned and even if its limit changes.
 9. With a memory, leaving out a pin, or a family's only limit, for no longer than the wait changes no page.
+10. Freeing a folded pin never leaves a counter's, a bucket's or a count's overflow line lower than on the last page, unless that line would be lower with none freed.
 
 ## Other rules
 - A Problem names a bad sample by its position, and never quotes label values, which may be private.
@@ -30,7 +30,7 @@ These cover pages with and without a memory.
 - Each change of a family's labels starts it afresh, even a change back.
 - A place, a pin or a limit that one page's wait has ended doesn't come back if a later page has a longer wait.
 - Pins don't raise a limit. If more are present than there are places, the last in label order are folded.
-- A pinned combination that was folded on the last page is freed, and goes with the other pins. But if that would take an integer counter's or a bucket's overflow line below its last value, none of that family's is freed on that page. An overflow series that would vanish counts as zero. If what was folded has itself shrunk below that value, rule 8 doesn't apply, and they're freed anyway.
-- On a page that changes how many integer counts a family's series have, as a new bound does, its folded pins stay folded, since the lines can't be compared.
+- A freed pin goes with the other pins, so it's still folded if earlier ones have every place.
+- On a page that changes how many integer counts a family's series have, as a new bound does, its folded pins stay folded, since the lines can't be compared. After any other change of kind or bounds, the overflow lines are compared in order, so a gauge that becomes a float counter is held to its last value.
 - Pinning a holder doesn't change when it got its place, and a pinned holder that's absent ranks as any absent holder does.
 - A Problem names a bad pin by its position in its own declaration, counted from 0 as samples are.

@@ -138,7 +138,7 @@ A family has the pins of all its declarations, and a repeat counts once. In both
 
 - **Pins don't raise the limit.** Leave a place for each, and one for the overflow series, or the last pins are folded.
 - **With a memory,** a pinned combination that gets a place is a holder like any other. Its place is saved for the wait, and if it's unpinned, it ranks by when it got that place. A holder that's folded to make room is in `lost`.
-- **Pin a combination before it's folded.** Once it's folded, its counts would leave the overflow series with it. So on a page where freeing a family's folded pins would make an integer counter's or a bucket's overflow line fall, they all stay folded, unless what was folded has shrunk anyway. For a busy path, that can last. To give it a line at once, pass an empty memory, and the overflow series may fall once. A gauge's or a float counter's pin is freed at once, and its overflow series may fall.
+- **Pin a combination before it's folded.** Once it's folded, its counts would leave the overflow series with it. So a family's folded pins are only freed when that's *safe*, which is when it leaves no overflow line lower than on the last page, other than a line that would be lower even with none of them freed. That covers integer and float counters, and a histogram's bucket and count lines, but not gauges or a histogram's sum. An overflow series that would vanish counts as zero. For a busy path, the wait can be long. To give it a line at once, pass an empty memory, and the overflow series may fall once.
 
 ## What's proved
 These follow from the claims on `render` and `render_with_memory`, and cover both unless they name one. They go from the components' samples to the page's text and report, and `Component.add` is proved to keep all that it's given. The terms that they use are in rules/, names.stet and series.stet, and the lemmas are in proofs/.

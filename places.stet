@@ -8,11 +8,12 @@ import ./metricspage { SeriesLimit, Wait }
 pub type Combination = List<Text>
 
 // What one page leaves for the next. The holders are in the order in which they got their places.
-// `overflow` has the counts of the overflow series, if there was one.
+// `overflow` and `overflow_number` are the overflow series' counts and float, if there was one.
 pub data Places {
   holders: List<Holder> = [],
   folded: Set<Combination> = Set(),
   overflow: List<i128> = [],
+  overflow_number: F64 = 0.0,
 }
 
 // `absences` is how many pages in a row have had no sample for it.
@@ -24,7 +25,7 @@ pub data Contender { values: Combination, size: (i128, F64), is_pinned: Bool = f
 // `lost` is for a holder that this page folds.
 pub type Outcome = kept | folded | lost
 
-// Has an outcome for each contender. `next.overflow` is left for the caller, which adds it up.
+// Has an outcome for each contender. The overflow series is left for the caller to add to `next`.
 pub data Deal { outcomes: List<Outcome>, next: Places }
 
 // A combination that's in the queue for places. `at` is its position among the contenders, if it's

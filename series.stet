@@ -1,10 +1,10 @@
 // Turns one family's samples into no more series than its limit allows.
 
-part proofs/runs
+part late_pins, proofs/runs
 
-import math
+import math { ExactSum }
 import ./metricspage { Combine, Kind, SeriesLimit, Value, Wait }
-import ./places { Contender, Deal, Outcome, Places }
+import ./places { Applicant, Contender, Deal, Outcome, Places }
 import ./text_format { running_totals }
 
 // A sample, with its label values in the page's order. An integer counter has one count. A
@@ -125,7 +125,13 @@ pub fn merge_and_deal(
   limited = fold_runs(kind, runs, dealt.outcomes)
   proof split_is_folding(limited, kind, rows, sorted, runs, dealt.outcomes, limit)
   proof spared_in_rows(limited, kind, rows, sorted, runs, dealt.outcomes, last)
-  if limited.overflow is some(total) { dealt.next.overflow = total.counts }
+  if limited.overflow is some(total) {
+    dealt.next.overflow = total.counts
+
+    // A NaN would make the memory unequal to itself, and no counter is lower than one.
+    if not total.number.is_nan() { dealt.next.overflow_number = total.number }
+  }
+
   (limited, dealt.next)
 }
 
@@ -146,7 +152,7 @@ fn contenders_of(kind: Kind, runs: [[Row]], pins: [List<Str>]) -> List<Contender
   contenders
 }
 
-// Pinned combinations that were folded on the last page only get places if they may all be freed.
+// Pinned combinations that were folded on the last page only get places if it's safe to free them.
 fn deal_runs(
   kind: Kind,
   runs: [[Row]],
@@ -168,90 +174,14 @@ fn deal_runs(
   }
 
   var queue = places.queue_for_places(last, contenders, wait)
-  if queue.any(applicant => applicant.was_folded)
-      and not may_free(kind, runs, contenders, places.settle(queue, limit, runs.size), last) {
-    queue.retain(applicant => not applicant.was_folded)
+  if queue.any(applicant => applicant.was_folded) {
+    queue = free_late_pins(kind, runs, queue, limit, last)
   }
 
   prove places.pins_lead(queue, contenders) and places.has_pins(queue, last, contenders)
   dealt = places.deal(last, contenders, queue, limit)
   proof places.front_serves_pins(dealt.outcomes, queue, last, contenders, limit)
   dealt
-}
-
-// Whether pins may take combinations out of the overflow series, with these outcomes. None of its
-// integer lines may fall while the samples only grow, as a collector would take that for a restart.
-fn may_free(
-  kind: Kind,
-  runs: [[Row]],
-  contenders: [Contender],
-  outcomes: [Outcome],
-  last: Places,
-) -> Bool {
-  proved require can_add_up(runs, kind), are_contenders_of(contenders, runs)
-  proved require outcomes.size == runs.size
-  claim never panics except [running_totals]
-  claim if result { runs_can_spare(kind, runs, outcomes, last) }
-
-  // After a change of kind or bounds, there's no telling which lines would fall.
-  if last.overflow.size != count_columns(kind) { return false }
-
-  overflow = add_runs(kind, runs, outcomes.map(outcome => outcome != :kept))
-  prove overflow == overflow_of(kind, runs, outcomes)
-  if has_no_lower_line(overflow, last.overflow) { return true }
-
-  // If what was folded has shrunk, the samples aren't only growing.
-  was_folded = contenders.map(contender => last.folded.has(contender.values))
-  prove was_folded == were_folded(runs, last)
-  has_lower(add_runs(kind, runs, was_folded), last.overflow)
-}
-
-fn has_no_lower_line(counts: [i128], before: [i128]) -> Bool {
-  proved require counts.size == before.size
-  claim never panics except [running_totals]
-  claim if result {
-    every end in 0..=counts.size { before[..end].sum() <= counts[..end].sum() }
-  }
-
-  lines = running_totals(counts)
-  earlier = running_totals(before)
-  prove every end in 1..=counts.size {
-    lines[end - 1] == counts[..end].sum() and earlier[end - 1] == before[..end].sum()
-  }
-
-  not has_lower(lines, earlier)
-}
-
-fn add_runs(kind: Kind, runs: [[Row]], is_chosen: [Bool]) -> List<i128> {
-  proved require can_add_up(runs, kind), is_chosen.size == runs.size
-  claim result.size == count_columns(kind)
-  claim every column, total in result { total == chosen_sum(runs, is_chosen, column, runs.size) }
-
-  var totals = List<i128>()
-  for column in 0..count_columns(kind) {
-    var total: i128 = 0
-    for at, run in runs {
-      invariant total.abs() <= runs[..at].sum(done => done.size) * (1 << 63)
-
-      proof column_is_bounded(run, column)
-      if is_chosen[at] { total += add_column(run, column) }
-    }
-
-    totals.push(total)
-  }
-
-  totals
-}
-
-fn has_lower(counts: [i128], before: [i128]) -> Bool {
-  proved require counts.size == before.size
-  claim result == any at, count in counts { count < before[at] }
-
-  for at, count in counts {
-    if count < before[at] { return true }
-  }
-
-  false
 }
 
 // A gauge has no size, since its value says nothing of how busy it is.

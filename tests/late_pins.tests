@@ -28,6 +28,33 @@ test "a late pin only lowers an overflow series that would fall without it" {
     == "a=1 pay=500 overflow=6 | folded b e | lost b"
 }
 
+test "a histogram's late pin may lower its sum, and a line that would fall anyway" {
+  wait = histogram("wait", [1.0], ["queue"])
+  others = [buckets(["a"], [0, 5], 0.0), buckets(["b"], [0, 0], 0.0)]
+  var run = Scraper { limit: 2 }
+  _ = run.page([component("web", wait, others[..1])])
+  _ = run.page([component("web", wait, others + [buckets(["z"], [3, 1], 90.0)])])
+
+  // The first bucket's line falls either way. The count's would go from 4 to 6 or 5.
+  page = run.page([component("web", pinned("z", wait), others + [buckets(["z"], [2, 4], 99.0)])])
+  expect overflow_lines(page) == [0.0, 5.0, 0.0, 5.0]
+}
+
+test "a gauge that becomes a float counter is held to its last overflow line" {
+  level = Family { ..hits, kind: :gauge(:sum) }
+  (last, expected) = each(
+    (50.0, "overflow=51 | folded a z"),
+    (-50.0, "z=50 overflow=1 | folded a"),
+    (0.0 / 0.0, "z=50 overflow=1 | folded a"),
+  )
+
+  var run = Scraper { limit: 1 }
+  _ = run.page([component("web", level, [number(["a"], 1.0), number(["z"], last)])])
+  expect run.memory == copy run.memory
+  run.limit = 2
+  expect run.scrape("a=1 z=50", pinned("z", spent)) == expected
+}
+
 type Path = Int where 0 <= it <= 5
 type Limit = Int where 1 <= it <= 6
 type Small = Int where 0 <= it <= 9

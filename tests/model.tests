@@ -155,7 +155,7 @@ fn ModelPlaces.deal(
   present = Set.of(events.map(event => event.key())).keys().sorted()
   for key in present { @last_seen[key] = now }
   holders = @holders.filter(key => now - @last_seen[key] <= wait)
-  var pinned = present.filter(key => pins.has(key))
+  pinned = present.filter(key => pins.has(key))
   newcomers = present
     .filter(key => not holders.has(key) and not @folded.has(key) and not pins.has(key))
     .sorted_by(key => -model_size(family, events.filter(event => event.key() == key)))
@@ -163,11 +163,9 @@ fn ModelPlaces.deal(
   others = holders.filter(key => present.has(key) and not pins.has(key))
     + holders.filter(key => not present.has(key))
     + newcomers
-  var placed = model_places(pinned + others, present, limit)
-  if @would_fall(family, events, present.filter(key => not placed.has(key))) {
-    pinned.retain(key => not @folded.has(key))
-    placed = model_places(pinned + others, present, limit)
-  }
+  page = ModelPage { family, events, present, queue: pinned + others, limit }
+  late = pinned.filter(key => @folded.has(key))
+  placed = page.placed(held: if @is_safe(page, late, held: []) { [] } else { late })
 
   @holders = holders.filter(key => placed.has(key)) + placed.filter(key => not holders.has(key))
   @folded = present.filter(key => not placed.has(key))
@@ -175,30 +173,47 @@ fn ModelPlaces.deal(
   @folded.filter(key => holders.has(key))
 }
 
-fn model_places(queue: [List<Text>], present: [List<Text>], limit: Int) -> List<List<Text>> {
-  placed = queue.first_items(limit)
-  if present.all(key => placed.has(key)) { placed } else { queue.first_items(limit - 1) }
-}
-
-// Whether folding just these would lower an overflow line, though what was folded hasn't shrunk.
-fn ModelPlaces.would_fall(self, family: Str, events: [Event], folded: [List<Text>]) -> Bool {
-  before = model_counts(family, @events, @folded)
-  same = model_counts(family, events, @folded)
-  after = model_counts(family, events, folded)
-  columns = List.filled_by(before.size, at => at)
-  columns.all(at => same[at] >= before[at])
-    and columns.any(at => after[..at + 1].sum() < before[..at + 1].sum())
-}
-
-fn model_counts(family: Str, events: [Event], keys: [List<Text>]) -> List<i128> {
-  columns = match family {
-    "hits" => 1
-    "wait" => 3
-    else => 0
+// Whether it's safe to free all of the `late` pins but those that are `held`.
+fn ModelPlaces.is_safe(self, page: ModelPage, late: [List<Text>], held: [List<Text>]) -> Bool {
+  freed = page.overflow(held)
+  unfreed = page.overflow(held: late)
+  for at, before in model_overflow(page.family, @events, @folded) {
+    if freed[at] < before and not (unfreed[at] < before) { return false }
   }
 
+  true
+}
+
+// One family on one page. The queue has all of its pins that are present.
+data ModelPage {
+  family: Text,
+  events: List<Event>,
+  present: List<List<Text>>,
+  queue: List<List<Text>>,
+  limit: Int,
+}
+
+fn ModelPage.placed(self, held: [List<Text>]) -> List<List<Text>> {
+  queue = @queue.filter(key => not held.has(key))
+  placed = queue.first_items(@limit)
+  if @present.all(key => placed.has(key)) { placed } else { queue.first_items(@limit - 1) }
+}
+
+fn ModelPage.overflow(self, held: [List<Text>]) -> List<i128> {
+  placed = @placed(held)
+  model_overflow(@family, @events, @present.filter(key => not placed.has(key)))
+}
+
+// The overflow lines that mustn't fall, if just these keys are folded.
+fn model_overflow(family: Str, events: [Event], keys: [List<Text>]) -> List<i128> {
   chosen = events.filter(event => keys.has(event.key()))
-  List.filled_by(columns, at => chosen.sum(event => i128(event.counts[at])))
+  match family {
+    "hits" | "used" => [model_size(family, chosen)]
+    "wait" => List.filled_by(3, last => {
+      chosen.sum(event => event.counts[..last + 1].sum(count => i128(count)))
+    })
+    else => []
+  }
 }
 
 fn model_size(family: Str, events: [Event]) -> i128 {

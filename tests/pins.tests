@@ -173,8 +173,8 @@ test "a late pin gets its line once what was folded shrinks or goes absent" {
   expect run.scrape(samples, pinned("pay")) == expected
 }
 
-test "a gauge's or a float counter's late pin gets its line at once" {
-  family = Family { ..hits, kind: each(:gauge(:sum), :float_counter) }
+test "a gauge's late pin gets its line at once" {
+  family = Family { ..hits, kind: :gauge(:sum) }
   samples = [number(["a"], 1.0), number(["z"], 50.0)]
   var run = Scraper { limit: 1 }
   expect summary(run.page([component("web", family, samples)])) == "overflow=51 | folded a z"
