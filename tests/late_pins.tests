@@ -55,6 +55,40 @@ test "a gauge that becomes a float counter is held to its last overflow line" {
   expect run.scrape("a=1 z=50", pinned("z", spent)) == expected
 }
 
+test "a busy late pin doesn't hold back a quiet one, before it or after it" {
+  (quiet, folded) = each(("c", "c pay"), ("z", "pay z"))
+  samples = "a=9 b=8 {quiet}=2 pay=500"
+  family = each(hits, spent)
+  var run = Scraper {}
+  expect run.scrape("a=9 b=8", family) == "a=9 b=8"
+  expect run.scrape(samples, family) == "a=9 b=8 overflow=502 | folded {folded}"
+  expect run.scrape(samples, pinned("{quiet} pay", family))
+    == "a=9 {quiet}=2 overflow=508 | folded b pay | lost b"
+}
+
+test "late pins are all freed if that's safe, though neither would be alone" {
+  var run = Scraper {}
+  samples = "a=1000 b=1 c=5 d=5 e=1"
+  expect run.scrape("a=1000 b=1") == "a=1000 b=1"
+  expect run.scrape(samples) == "a=1000 b=1 overflow=11 | folded c d e"
+  expect run.scrape(samples, pinned("c d")) == "c=5 d=5 overflow=1002 | folded a b e | lost a b"
+}
+
+test "a histogram's late pin that would lower a bucket doesn't hold back another" {
+  wait = histogram("wait", [1.0], ["queue"])
+  holders = [buckets(["a"], [0, 9], 0.0), buckets(["b"], [0, 8], 0.0)]
+  samples = holders[..] + [buckets(["c"], [1, 0], 0.0), buckets(["d"], [0, 2], 0.0)]
+  var run = Scraper {}
+  expect run.page([component("web", wait, holders)]).folds.is_empty()
+
+  // The overflow lines are the two buckets, the sum and the count.
+  before = run.page([component("web", wait, samples)])
+  expect folded_paths(before) == ["c", "d"] and overflow_lines(before) == [1.0, 3.0, 0.0, 3.0]
+  page = run.page([component("web", pinned("c d", wait), samples)])
+  expect folded_paths(page) == ["b", "c"] and overflow_lines(page) == [1.0, 9.0, 0.0, 9.0]
+  expect page.folds.map(fold => fold.lost) == [[["b"]]]
+}
+
 type Path = Int where 0 <= it <= 5
 type Limit = Int where 1 <= it <= 6
 type Small = Int where 0 <= it <= 9
