@@ -164,13 +164,23 @@ fn ModelPlaces.deal(
     + holders.filter(key => not present.has(key))
     + newcomers
   page = ModelPage { family, events, present, queue: pinned + others, limit }
-  late = pinned.filter(key => @folded.has(key))
-  placed = page.placed(held: if @is_safe(page, late, held: []) { [] } else { late })
+  placed = page.placed(held: @still_folded(page, late: pinned.filter(key => @folded.has(key))))
 
   @holders = holders.filter(key => placed.has(key)) + placed.filter(key => not holders.has(key))
   @folded = present.filter(key => not placed.has(key))
   @events = events
   @folded.filter(key => holders.has(key))
+}
+
+fn ModelPlaces.still_folded(self, page: ModelPage, late: [List<Text>]) -> List<List<Text>> {
+  if @is_safe(page, late, held: []) { return [] }
+  var held = copy late
+  for pin in late {
+    fewer = held.filter(key => key != pin)
+    if @is_safe(page, late, held: fewer) { held = fewer }
+  }
+
+  held
 }
 
 // Whether it's safe to free all of the `late` pins but those that are `held`.
@@ -293,6 +303,42 @@ test "so does a long run, in which combinations come and go" {
     limit: 2 + seed % 6 + rng.below(2),
     wait: max(seed % 3, rng.below(2)),
   })
+
+  expect agrees_with_model(scrapes, seed)
+}
+
+// The first pages fold much, and the later ones pin much of it, with more places or fewer.
+test "so does a run with many late pins at once" {
+  seed = each(0..100)
+  var rng = random.new(seed), scrapes = List<Scrape>()
+  var events = List.filled_by(9, at => Event {
+    host: at / 3,
+    path: at % 3,
+    is_flipped: false,
+    counts: [0, 0, 0],
+    level: 0,
+    max_series: none,
+    pin: none,
+  })
+
+  for now in 0..5 {
+    for edit event in events {
+      if now == 0 or rng.below(5) == 0 {
+        event.counts = [rng.below(9), rng.below(9), rng.below(9)]
+        event.level = i16(rng.below(9))
+      }
+
+      if rng.below(10) < (if now < 2 { 1 } else { 3 + seed % 8 }) {
+        event.pin = (event.host, event.path)
+      }
+    }
+
+    scrapes.push(Scrape {
+      events: events.filter(_ => rng.below(10) < if now == 0 { 4 } else { 9 }),
+      limit: 1 + rng.below(if now < 2 { 6 } else { 10 }),
+      wait: rng.below(2),
+    })
+  }
 
   expect agrees_with_model(scrapes, seed)
 }
