@@ -138,7 +138,8 @@ A family has the pins of all its declarations, and a repeat counts once. In both
 
 - **Pins don't raise the limit.** Leave a place for each, and one for the overflow series, or the last pins are folded.
 - **With a memory,** a pinned combination that gets a place is a holder like any other. Its place is saved for the wait, and if it's unpinned, it ranks by when it got that place. A holder that's folded to make room is in `lost`.
-- **Pin a combination before it's folded.** Once it's folded, its counts would leave the overflow series with it. So a family's folded pins are only freed when that's *safe*, which is when it leaves no overflow line lower than on the last page, other than a line that would be lower even with none of them freed. That covers integer and float counters, and a histogram's bucket and count lines, but not gauges or a histogram's sum. An overflow series that would vanish counts as zero. For a busy path, the wait can be long. To give it a line at once, pass an empty memory, and the overflow series may fall once.
+- **Pin a combination before it's folded.** Once it's folded, its counts would leave the overflow series with it. So a family's folded pins are only freed when that's *safe*, which is when it leaves no overflow line lower than on the last page, other than a line that would be lower even with none of them freed. That covers integer and float counters, and a histogram's bucket and count lines, but not gauges or a histogram's sum. An overflow series that would vanish counts as zero.
+- **A busy pin may stay folded for a long time.** If it's safe to free all of a family's folded pins that are present, they're all freed. Otherwise they're taken in label order, and each is freed if that's safe together with those already freed. The rest are tried again on the next page. To give one a line at once, pass an empty memory, and the overflow series may fall once.
 
 ## What's proved
 These follow from the claims on `render` and `render_with_memory`, and cover both unless they name one. They go from the components' samples to the page's text and report, and `Component.add` is proved to keep all that it's given. The terms that they use are in rules/, names.stet and series.stet, and the lemmas are in proofs/.

@@ -163,7 +163,7 @@ internal fn settle(queue: [Applicant], limit: SeriesLimit, contenders: Size) -> 
   outcomes_of(queue, limit - 1, contenders)  // The overflow series takes a place.
 }
 
-fn outcomes_of(queue: [Applicant], places: Int, contenders: Size) -> List<Outcome> {
+internal fn outcomes_of(queue: [Applicant], places: Int, contenders: Size) -> List<Outcome> {
   proved require places >= 0, is_queue_for(queue, contenders)
   claim result.size == contenders and result.count_of(:kept) <= places
   claim is_front_of(result, queue, places)

@@ -4,8 +4,8 @@
 
 pub data Line { name: Text, labels: Map<Text, Text>, value: Text }
 
-pub fn Line.number(self) -> F64 {
-  if @value == "+Inf" { F64.infinity() } else { @value.to_float() else panic("not a number") }
+pub fn read_number(text: Str) -> F64 {
+  if text == "+Inf" { F64.infinity() } else { text.to_float() else panic("not a number") }
 }
 
 const letters = ascii_set_where(c => c is 'a'..='z' | 'A'..='Z' | '_')

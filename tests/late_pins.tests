@@ -1,7 +1,7 @@
 // Pins for combinations that are already folded.
 
 import metricspage { Component, Family, Page, Sample }
-import ./collector { collect }
+import ./collector { collect, read_number }
 import ./helpers { buckets, component, count, histogram, number }
 import ./scraper { Scraper, hits, pinned }
 
@@ -89,6 +89,30 @@ test "a histogram's late pin that would lower a bucket doesn't hold back another
   expect page.folds.map(fold => fold.lost) == [[["b"]]]
 }
 
+test "the last late pin stays folded if the overflow series would vanish with it" {
+  var run = Scraper { limit: 1 }
+  expect run.scrape("x=0 y=1") == "overflow=1 | folded x y"
+  run.limit = 3
+  expect run.scrape("a=50 x=0 y=1", pinned("x y")) == "a=50 x=0 overflow=1 | folded y"
+}
+
+test "a float counter's late pins are judged by the lines as they're written" {
+  (samples, expected) = each(
+    // A pin that's refused leaves no rounding behind, and what rounding hides isn't a fall.
+    ("a=1 x=1e300 y=1 z=1e300", "y=1 overflow=2e+300 | folded a x z"),
+    ("a=0.1 x=0.2 y=0.3 z=0", "z=0 overflow=0.6 | folded a x y"),
+    // An infinite line stays so if it has another infinity, or enough that's finite.
+    ("a=1 x=+Inf y=1 z=0", "y=1 z=0 overflow=+Inf | folded a x"),
+    ("a=1 x=+Inf y=+Inf z=0", "x=+Inf z=0 overflow=+Inf | folded a y"),
+    ("a=1 x=1e308 y=1e308 z=1e308", "x=1e+308 overflow=+Inf | folded a y z"),
+  )
+
+  var run = Scraper { limit: 1 }
+  _ = run.scrape(samples, spent)
+  run.limit = 9
+  expect run.scrape(samples, pinned("x y z", spent)) == expected
+}
+
 type Path = Int where 0 <= it <= 5
 type Limit = Int where 1 <= it <= 6
 type Small = Int where 0 <= it <= 9
@@ -112,7 +136,9 @@ fn Scraper.page_of(edit self, scrape: Scrape, family: Family, pins: [Text]) -> P
 }
 
 fn overflow_lines(page: Page) -> List<F64> {
-  collect(page.text).filter(line => line.labels.has("series_overflow")).map(line => line.number())
+  collect(page.text)
+    .filter(line => line.labels.has("series_overflow"))
+    .map(line => read_number(line.value))
 }
 
 fn folded_paths(page: Page) -> List<Text> {

@@ -1,7 +1,7 @@
 // Runs of pages, in which each takes the memory of the one before.
 
 import metricspage { Component, Family, Fold, Problem }
-import ./collector { collect }
+import ./collector { collect, read_number }
 import ./helpers { buckets, component, count, counter, histogram, lines, number }
 import ./scraper { Scraper, counts, hits, summary }
 
@@ -142,7 +142,7 @@ test "no counter or bucket line falls while the samples only grow" (steps: List<
     run = Scraper { ..run, limit: step.limit, wait: step.wait }
     for line in collect(run.page([web, alerts]).text) {
       series = "{line.name} {line.labels}"
-      value = line.number()
+      value = read_number(line.value)
       expect value >= (latest.get(series) else 0.0)
       latest[series] = value
     }

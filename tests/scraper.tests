@@ -1,5 +1,5 @@
 import metricspage { Component, Family, Memory, Page, Sample, SeriesLimit, Wait }
-import ./collector { collect }
+import ./collector { collect, read_number }
 import ./helpers { component, count, counter, number }
 
 pub const hits = counter("hits", ["path"])
@@ -34,7 +34,7 @@ pub fn counts(samples: Str) -> List<Sample> {
 fn numbers(samples: Str) -> List<Sample> {
   samples.words().map(word => {
     (value, digits) = word.cut('=')
-    number([value], digits?.to_float() else panic("no number"))
+    number([value], read_number(digits else panic("no number")))
   })
 }
 
