@@ -1,5 +1,5 @@
 // Renders inputs that are large in each direction, checks their last lines and prints their times.
-import metricspage { Buckets, Component, Family, Memory, Sample, SeriesLimit }
+import metricspage { Buckets, Component, Family, Kind, Memory, Sample, SeriesLimit, Value }
 
 fn check(title: Str, components: [Component], limit: SeriesLimit, lines: Int, last_line: Str) {
   start = Clock.monotonic()
@@ -92,6 +92,31 @@ fn many_pins() {
   check_next("pinned too late", edit late, gets, 1001, 2, all_folded)
 }
 
+// A thousand holders have 1 each, and the rest of a million are folded before they're pinned. Those
+// with odd numbers have 3, which is too much to free, and each of the others has 1.
+fn many_late_pins(kind: Kind, pins: Int) {
+  var paths = one_family(
+    Family { name: "hits", kind, labels: ["path"] },
+    List.filled_by(1_000_000, at => {
+      count = if at >= 1000 and at % 2 == 1 { 3 } else { 1 }
+      value: Value = if kind is :counter { :count(count) } else { :number(F64(count)) }
+      Sample { labels: [at.zero_pad(6)], value }
+    }),
+  )
+
+  var memory = Memory()
+  holders = one_family(paths[0].metrics[0].family, paths[0].metrics[0].samples[..1000])
+  check_next("a thousand holders", edit memory, holders, 1001, 1001, `hits{path="000999"} 1`)
+  last_line = `hits{series_overflow="true"} 1998000`
+  check_next("the rest folded", edit memory, paths, 1001, 1002, last_line)
+
+  paths[0].metrics[0].family.pins = List.filled_by(pins, at => [(999_999 - at).zero_pad(6)])
+  start = Clock.monotonic()
+  (page, _) = metricspage.render_with_memory(paths, 1001, memory, wait: 1)
+  check_text("  with a memory, {pins} late pins of a {kind}", start, page.text, 1002, last_line)
+  if page.folds[0].lost.size != min(pins / 2, 1000) { panic("wrong number of pins freed") }
+}
+
 fn many_histograms() {
   value = Buckets { counts: List.filled(20, 1), sum: 0.5 }
   waits = one_family(
@@ -143,6 +168,9 @@ fn main() {
   many_series()
   many_places()
   many_pins()
+  many_late_pins(:counter, 1000)
+  many_late_pins(:float_counter, 1000)
+  many_late_pins(:float_counter, 999_000)
   many_histograms()
   many_families()
   many_labels()
