@@ -43,6 +43,7 @@ demo/main.stet has two components, a gauge and a histogram. Build it with `stet 
 A histogram's `counts` are for each bucket alone: one for each bound, and one more for what's above them all. The page has them as running totals.
 
 - **Merging.** Families with the same name are one family. They have to agree on kind, bounds and label names, though each may list the labels in its own order.
+- **One component's restart looks like a restart of the whole merged line,** in both `render` and `render_with_memory`. If two components give 1000000 and 5, and then 1000001 and 0, their line falls from 1000005 to 1000001, and a collector counts a million requests where there was one. Leaving a component out of a page does the like. To avoid it, give each component its own value of a label such as `component`, with a limit that has room for them all, since the overflow series merges whatever is folded. Or keep passing a missing component's last counts, and add them to its new ones after a restart.
 - **Order.** Families and labels are sorted by clean name, and series by their label values, all byte by byte. The overflow series comes last.
 - **Limits.** A family has at most `max_series` series, counting the overflow series. If it would have more, the first `max_series - 1` are kept, taking pinned ones before the others, and `page.folds` lists the rest. A Family's own `max_series` replaces the page's, and if components give several, the lowest applies. Each page is folded afresh, so the overflow series can jump or fall as combinations come and go. Use it as a sign that the limit was passed. If a collector works out rates, use `render_with_memory`, below.
 - **Cleaning.** Each character other than an ASCII letter, a digit or `_` becomes `_`, though a family's name may have `:`. A leading digit gets a `_` before it, and a label starts with at most one `_`. Label values and help are escaped.
@@ -105,6 +106,7 @@ A family has as many places as its limit, or one fewer if anything present would
 - **Folded stays folded** while it's present, even if a place comes free or the limit rises, since otherwise the overflow series would fall. Only a pin can free it. So a family may fold while it's under its limit. To deal the places afresh, pass an empty memory, which may make the overflow series fall once.
 - **The overflow series can still fall.** Once a folded combination is absent, it's forgotten, and its counts leave the overflow series. A collector reads that as a restart, so keep passing a counter's samples for as long as you want its rate.
 - **It can jump, too,** when a holder is folded and brings its whole count along. A fold's `lost` lists the holders that this page folded, in label order.
+- **`lost` doesn't explain every jump.** A holder that loses its place while it's absent is just forgotten, even within the wait. If it comes back and is folded, it brings its whole count as a newcomer, and no page lists it as lost. It does show up as new in the fold's `combinations`, so compare those with the last page's.
 - **Removing a pin or a family's limit takes the wait to have effect,** since a page can't tell that from a component that's missing. A pin stays in force until no declaration has listed it for more than `wait` pages in a row, counting this one and any that lack the whole family. So does the family's own limit, as last declared, while no declaration gives one. A limit that's declared on this page replaces it at once, higher or lower. A fold's `max_series` is the limit in force.
 - **The memory** knows a family by its clean name and clean label names, in whatever order they're declared. If those labels change, the family starts afresh, and its old limit and pins are forgotten too. It has only the holders, the pins and limits in force, and the last page's folded combinations and overflow values, so it doesn't grow with time, and using it doesn't change it.
 

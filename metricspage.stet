@@ -85,7 +85,8 @@ pub data Page { text: Text, folds: List<Fold> }
 
 // What went into one family's overflow series, in the page's spelling and order. Each of the
 // `combinations` has a value for each of the `labels`. `lost` has those that held a place until
-// this page, and so make the overflow series jump. It's always empty for a page with no memory.
+// this page, and so make the overflow series jump, though a newcomer can too. It's always empty for
+// a page with no memory.
 pub data Fold {
   family: Text,
   max_series: SeriesLimit,  // The limit that was in force.
