@@ -12,6 +12,8 @@ pub data OwnLimit { max_series: SeriesLimit, absences: Int = 0 }
 
 // Returns what's in force on the next page, given what that page declares.
 pub fn InForce.next(self, max_series: SeriesLimit?, pins: [List<Str>], wait: Wait) -> InForce {
+  claim result.follows(self, max_series, pins, wait)
+
   var next = InForce {}
   if max_series is some(declared) {
     next.own_limit = OwnLimit { max_series: declared }
@@ -33,7 +35,51 @@ pub fn InForce.limit(self, of_page: SeriesLimit) -> SeriesLimit {
 }
 
 pub fn InForce.pin_list(self) -> List<List<Str>> {
+  claim every pin, _ in @pins { result.has(pin) }
+  claim every listed in result {
+    any pin, _ in @pins { pin == listed }
+  }
+
   @pins.map((pin, _) => pin.map(value => value[..]))
 }
 
 pub fn InForce.is_empty(self) -> Bool { @own_limit is none and @pins.is_empty() }
+
+// What's declared has no absences. What's left out has one more, unless its wait is over.
+pub spec fn InForce.follows(
+  self,
+  last: InForce,
+  max_series: SeriesLimit?,
+  pins: [[[u8]]],
+  wait: Int,
+) -> Bool {
+  has_limit = if max_series is some(declared) {
+    @own_limit is some(own) and own.max_series == declared and own.absences == 0
+  } else if last.own_limit is some(saved) and saved.absences < wait {
+    @own_limit is some(own)
+      and own.max_series == saved.max_series
+      and own.absences == saved.absences + 1
+  } else {
+    @own_limit is none
+  }
+
+  has_limit
+    and (every declared in pins {
+      any pin, _ in @pins { pin == declared }
+    })
+    and (every pin, absences in last.pins {
+      if absences < wait { @pins.has(pin) }
+    })
+    and every pin, absences in @pins {
+      if pins.has(pin) {
+        absences == 0
+      } else {
+        absences <= wait and last.pins.get(pin) is some(before) and absences == before + 1
+      }
+    }
+}
+
+// Whether the pin would stay in force on a next page that left it out.
+pub spec fn InForce.saves(self, values: [[u8]], wait: Int) -> Bool {
+  any pin, absences in @pins { pin == values and absences < wait }
+}

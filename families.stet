@@ -441,9 +441,11 @@ pub spec fn has_full_rows(family: MergedFamily) -> Bool {
   are_full(family.rows, family.labels, family.kind)
 }
 
-// Whether each row has a value for each label, and as many counts as its kind has.
+// Whether each row has a value for each label, and as many counts as its kind has, none negative.
 spec fn are_full(rows: [Row], labels: [Text], kind: Kind) -> Bool {
   every row in rows {
-    row.labels.size == labels.size and row.counts.size == count_columns(kind)
+    row.labels.size == labels.size
+      and row.counts.size == count_columns(kind)
+      and every count in row.counts { count >= 0 }
   }
 }

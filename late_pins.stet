@@ -14,10 +14,20 @@ data Baseline { last: Lines, unfreed: Lines } where last.totals.size == unfreed.
 fn free_late_pins(
   kind: Kind,
   runs: [[Row]],
+  contenders: ProofOnly<[Contender]>,
   take queue: List<Applicant>,
   limit: SeriesLimit,
   last: Places,
 ) -> List<Applicant> {
+  proved require can_add_up(runs, kind), are_contenders_of(contenders, runs)
+  proved require is_sound_queue(queue, last, contenders),
+    queue.any(applicant => applicant.was_folded)
+  claim never panics except [running_totals]
+  claim is_sound_queue(result, last, contenders)
+  claim if result.any(applicant => applicant.was_folded) {
+    runs_can_spare(kind, runs, left_out(result, limit, runs.size), last)
+  }
+
   others = queue.filter(applicant => not applicant.was_folded)
 
   // After a change of kind or bounds, there's no telling which lines would fall.
@@ -30,9 +40,24 @@ fn free_late_pins(
     unfreed: unfreed.lines(),
   }
 
+  prove every at, was_folded in were_folded(runs, last) {
+    if was_folded { not places.is_queued(at, others) and unfreed.is_folded[at] }
+  }
+
+  spec whole = queue
+  spec unfreed_marks = unfreed.is_folded
   all_freed = Tally(kind, runs, places.settle(queue, limit, runs.size))
-  if baseline.is_safe(all_freed.lines()) { return queue }
-  free_in_order(queue, others, limit - 1, unfreed, baseline)
+  chosen = if baseline.is_safe(all_freed.lines()) {
+    queue
+  } else {
+    free_in_order(queue, others, limit - 1, unfreed, baseline, contenders)
+  }
+
+  spec marks = left_out(chosen, limit, runs.size)
+  prove baseline.allows(overflow_of(kind, runs, marks))
+  proof dropping_is_sound(chosen, whole, last, contenders)
+  proof safe_can_spare(kind, runs, marks, unfreed_marks, baseline, last)
+  chosen
 }
 
 // Frees each late pin that's safe together with those before it, where freeing all of them isn't.
@@ -44,38 +69,81 @@ fn free_in_order(
   room: Int,
   take overflow: Tally,
   baseline: Baseline,
+  contenders: ProofOnly<[Contender]>,
 ) -> List<Applicant> {
   from queue, others
+  spec kind = (old overflow).kind
+  spec runs = (old overflow).runs
+  proved require room >= 0, runs.size == contenders.size, is_in_order(queue, contenders)
+  proved require queue.any(applicant => applicant.was_folded)
+  proved require every applicant in queue { not applicant.was_folded or applicant.at is not none }
+  proved require identical(others, queue.filter(applicant => not applicant.was_folded))
+  proved require overflow.is_folded == behind(others, room, runs.size)
+  proved require baseline.allows(overflow_of(kind, runs, overflow.is_folded))
+  claim is_in_order(result, contenders) and drops_only_late_pins(result, queue)
+  claim behind(result, room + 1, runs.size).has(true)
+
+  claim baseline.allows(overflow_of(kind, runs, behind(result, room, runs.size)))
 
   // The turn of a pin that stays folded. If no earlier one does, the last has to.
   var held = queue.find_last_where(applicant => applicant.was_folded)
   var front = List<Applicant>(), rest = others[..]
 
+  proof thinned_is_in_order([], queue, contenders)
+  proof one_place_fewer(others, room, contenders)
+
   // From here on, `overflow` also has whichever applicant the next pin would push out.
   if rest.get(room - 1)?.at is some(at) { overflow.set(at, is_folded: true) }
   for turn, applicant in queue {
+    invariant identical(rest, queue[turn..].filter(each => not each.was_folded))
+    invariant front.size <= room and drops_only_late_pins(front, queue[..turn])
+    invariant is_in_order(front + queue[turn..], contenders)
+    invariant held is some(own)
+      and own < queue.size
+      and queue[own].was_folded
+      and queue[own].at is some(at)
+      and not places.is_queued(at, front)
+    invariant identical(overflow.kind, kind) and identical(overflow.runs, runs)
+    invariant front.size == room or overflow.is_folded == behind(front + rest, room - 1, runs.size)
+    invariant baseline.allows(overflow_of(kind, runs, behind(front + rest, room, runs.size)))
+
+    proof thinned_is_in_order(front, queue[turn..], contenders)
+    spec before = front + rest
     if front.size == room { break }
     if not applicant.was_folded {
       front.push(applicant)
       rest = rest[1..]
+      prove identical(front + rest, before)
     } else if turn != held and applicant.at is some(pin) {
+      proof pin_takes_a_place(front, queue[turn..], contenders, room)
       overflow.set(pin, is_folded: false)
+      prove overflow.is_folded == behind(front + [applicant] + rest, room, runs.size)
       if baseline.is_safe(overflow.lines()) {
         front.push(applicant)
+        proof one_place_fewer(front + rest, room, contenders)
         if rest.get(room - front.size - 1)?.at is some(at) { overflow.set(at, is_folded: true) }
+        prove front.size == room or overflow.is_folded == behind(front + rest, room - 1, runs.size)
       } else {
         overflow.set(pin, is_folded: true)
+        prove overflow.is_folded == behind(before, room - 1, runs.size)
         held = turn
       }
     }
   }
 
+  prove held is some(own)
+    and queue[own].at is some(at)
+    and at < runs.size
+    and behind(front + rest, room + 1, runs.size)[at]
   front + rest
 }
 
 // Whether each line that's lower than on the last page would be so with no pin freed.
 fn Baseline.is_safe(self, lines: Lines) -> Bool {
   proved require lines.totals.size == @last.totals.size
+  claim if result {
+    every at, total in lines.totals { not (total < @last.totals[at] <= @unfreed.totals[at]) }
+  }
 
   for at, total in lines.totals {
     if total < @last.totals[at] <= @unfreed.totals[at] { return false }
@@ -94,8 +162,14 @@ type Tally {
   finite: ExactSum = ExactSum(),
   infinite: Set<Size> = Set(),
 }
+  claim can_add_up(@runs, @kind) and @is_folded.size == @runs.size
+  claim @counts == overflow_of(@kind, @runs, @is_folded)
 
 fn Tally.new(kind: Kind, runs: [[Row]], outcomes: [Outcome]) -> Tally {
+  proved require can_add_up(runs, kind), outcomes.size == runs.size
+  claim identical(result.kind, kind) and identical(result.runs, runs)
+  claim result.is_folded == are_folded(outcomes)
+
   is_folded = List.filled(runs.size, false)
   var tally = Tally { kind, runs, is_folded, counts: List.filled(count_columns(kind), 0) }
   for at, outcome in outcomes { tally.set(at, is_folded: outcome != :kept) }
@@ -104,9 +178,17 @@ fn Tally.new(kind: Kind, runs: [[Row]], outcomes: [Outcome]) -> Tally {
 }
 
 fn Tally.set(edit self, at: Size, is_folded: Bool) {
+  proved require at < @runs.size
+  claim identical(@kind, old @kind) and identical(@runs, old @runs)
+  claim every each, mark in @is_folded {
+    mark == if each == at { is_folded } else { (old @is_folded)[each] }
+  }
+
   if @is_folded[at] == is_folded { return }
+  spec before = @is_folded
   @is_folded[at] = is_folded
   run = @runs[at]
+  proof one_mark_changes(@kind, @runs, before, @is_folded, at)
   for column, edit count in @counts {
     if is_folded { count += add_column(run, column) } else { count -= add_column(run, column) }
   }
@@ -124,6 +206,11 @@ fn Tally.set(edit self, at: Size, is_folded: Bool) {
 }
 
 fn Tally.lines(self) -> Lines {
+  claim never panics except [running_totals]
+  claim result.totals.size == @counts.size and every at, total in result.totals {
+    total == overflow_of(@kind, @runs, @is_folded)[..at + 1].sum()
+  }
+
   number = if @infinite.is_empty() { @finite.value() } else { F64.infinity() }
   Lines { totals: running_totals(@counts), number }
 }

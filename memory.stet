@@ -31,6 +31,8 @@ internal fn Memory.remember(edit self, name: Str, take next: Remembered) {
 
 // Returns what the next memory has of the families that this page lacks.
 internal fn Memory.of_missing(self, on_page: [MergedFamily], wait: Wait) -> Memory {
+  claim every family in on_page { not result.has(family.name) }
+
   names = Set.of(on_page.map(family => family.name[..]))
   var next = Memory()
   for name, last in @families {
@@ -45,6 +47,8 @@ internal fn Memory.of_missing(self, on_page: [MergedFamily], wait: Wait) -> Memo
 
   next
 }
+
+internal spec fn Memory.has(self, name: Str) -> Bool { @families.has(name) }
 
 internal spec fn Memory.has_folded(self, name: Str, labels: [Text], values: [[u8]]) -> Bool {
   @families.get(name) is some(last) and last.labels == labels and last.places.has_folded(values)

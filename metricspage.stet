@@ -8,7 +8,7 @@ import ./problem
 import ./proofs/reading_back
 import ./proofs/repeats
 import ./proofs/sections as lemmas
-import ./rules/history
+import ./rules/history { Scrape }
 import ./rules/input
 import ./rules/layout { Section }
 import ./rules/lines
@@ -139,21 +139,21 @@ pub fn render(components: [Component], max_series: SeriesLimit) -> Page fails Pr
   spec var sections = List<Section>()
   for at, family in merged {
     invariant identical(sections.map(section => section.family), merged[..at])
-    invariant layout.shows(page, sections, max_series)
+    invariant layout.shows(page, sections)
     invariant every section in sections { layout.is_folded_in_order(section, max_series) }
 
     limit = family.max_series else max_series
     limited = series.merge_and_fold(family.kind, family.rows, family.pins, limit)
-    spec section = Section { family, limited }
-    proof lemmas.totals_reach_samples(section, metrics, max_series)
+    spec section = Section { family, limit, pins: family.pins, limited }
+    proof lemmas.totals_reach_samples(section, metrics)
     proof lemmas.one_more_section(sections, section)
     spec sections = sections + [section]
 
     page.add_family(family, limited, limit)
   }
 
-  proof reading_back.families_stay_together(sections, metrics, max_series)
-  proof repeats.no_series_repeats(sections, metrics, max_series)
+  proof reading_back.families_stay_together(sections, metrics)
+  proof repeats.no_series_repeats(sections, metrics)
   page
 }
 
@@ -183,10 +183,11 @@ pub fn render_with_memory(
       }
   }
 
-  // No count is lost or invented, pins go first, and only a pin frees what was folded.
+  // No count is lost or invented, pins and limits last for the wait, pins go first, and only a pin
+  // frees what was folded.
   // proofs/growth.stet goes on from here to show that no line falls.
   claim if succeeds {
-    history.is_page_between(result.0, memory, result.1, metrics, max_series)
+    history.is_page_between(Scrape { page: result.0, metrics, max_series, wait }, memory, result.1)
   }
 
   claim if succeeds and lines.bounds_print_apart(metrics) {
@@ -203,21 +204,26 @@ pub fn render_with_memory(
   spec var sections = List<Section>()
   for at, family in merged {
     invariant identical(sections.map(section => section.family), merged[..at])
-    invariant layout.shows(page, sections, max_series)
-    invariant every section in sections { layout.is_section_of(section, metrics, max_series) }
+    invariant layout.shows(page, sections)
+    invariant every section in sections { layout.is_section_of(section, metrics) }
+    invariant every section in sections { history.is_in_force(section, memory, max_series, wait) }
     invariant every section in sections { history.follows(section, memory) }
-    invariant every section in sections { history.serves_pins(section, memory, max_series) }
+    invariant every section in sections { history.serves_pins(section, memory) }
     invariant every section in sections { history.is_noted(section, next) }
+    invariant every section in sections { history.carries_on(section, memory, next, wait) }
+    invariant every later in merged[at..] { not next.has(later.name) }
 
     last = memory.recall(family)
     in_force = last.in_force.next(family.max_series, family.pins, wait)
     limit = in_force.limit(of_page: max_series)
+    pins = in_force.pin_list()
     (limited, places) =
-      series.merge_and_deal(family.kind, family.rows, in_force.pin_list(), limit, last.places, wait)
-    spec section = Section { family, limited }
-    proof lemmas.totals_reach_samples(section, metrics, max_series)
+      series.merge_and_deal(family.kind, family.rows, pins, limit, last.places, wait)
+    spec section = Section { family, limit, pins, limited }
+    proof lemmas.totals_reach_samples(section, metrics)
     proof lemmas.one_more_section(sections, section)
-    prove history.follows(section, memory) and history.serves_pins(section, memory, max_series)
+    prove history.is_in_force(section, memory, max_series, wait)
+    prove history.follows(section, memory) and history.serves_pins(section, memory)
     prove every earlier in sections { earlier.family.name != family.name }
 
     page.add_family(family, limited, limit)
@@ -226,11 +232,13 @@ pub fn render_with_memory(
     prove if limited.overflow is some(total) { next.has_overflow(family.name, total.counts) }
     prove history.is_noted(section, next)
     prove every earlier in sections { history.is_noted(earlier, next) }
+    prove history.carries_on(section, memory, next, wait)
+    prove every earlier in sections { history.carries_on(earlier, memory, next, wait) }
     spec sections = sections + [section]
   }
 
-  proof reading_back.families_stay_together(sections, metrics, max_series)
-  proof repeats.no_series_repeats(sections, metrics, max_series)
+  proof reading_back.families_stay_together(sections, metrics)
+  proof repeats.no_series_repeats(sections, metrics)
   (page, next)
 }
 

@@ -98,6 +98,7 @@ internal fn deal(
 internal fn queue_for_places(last: Places, present: [Contender], wait: Wait) -> List<Applicant> {
   claim every applicant in result { may_queue(applicant, last, present) }
   claim pins_lead(result, present) and has_pins(result, last, present)
+  claim has_no_repeat(result)
 
   // The pinned ones go first, and `pinned` has their turns.
   var queue = List<Applicant>()
@@ -107,6 +108,7 @@ internal fn queue_for_places(last: Places, present: [Contender], wait: Wait) -> 
     invariant every applicant in queue { is_pin(applicant, present[..at]) }
     invariant pins_lead(queue, present) and has_pins(queue, last, present[..at])
     invariant every _, position in unplaced { position < at and not present[position].is_pinned }
+    invariant every values, position in unplaced { present[position].values == values }
 
     was_folded = last.folded.has(contender.values)
     if contender.is_pinned {
@@ -122,9 +124,12 @@ internal fn queue_for_places(last: Places, present: [Contender], wait: Wait) -> 
     invariant every _, position in unplaced { may_apply(position, last, present) }
     invariant every _, turn in pinned { turn < queue.size }
     invariant every applicant in queue { may_queue(applicant, last, present) }
-    invariant every applicant in absent { applicant.at is none }
+    invariant every applicant in absent { applicant.at is none and not applicant.was_folded }
     invariant every _, position in unplaced { not present[position].is_pinned }
     invariant pins_lead(queue, present) and has_pins(queue, last, present)
+    invariant every values, position in unplaced { present[position].values == values }
+    invariant has_no_repeat(queue)
+      and every _, position in unplaced { not is_queued(position, queue) }
 
     if unplaced.swap_remove(holder.values) is some(at) {
       queue.push(Applicant { values: holder.values, at, seniority })
@@ -138,9 +143,11 @@ internal fn queue_for_places(last: Places, present: [Contender], wait: Wait) -> 
 
   var newcomers = unplaced.values()
   prove every at in newcomers { may_apply(at, last, present) }
+  prove newcomers.all_distinct(at => at) and every at in newcomers { not is_queued(at, queue) }
   newcomers.sort_with((a, b) => (present[b].size, a) < (present[a].size, b))
   prove every at in newcomers { may_apply(at, last, present) }
   prove every at in newcomers { not present[at].is_pinned }
+  prove newcomers.all_distinct(at => at) and every at in newcomers { not is_queued(at, queue) }
   queue.append(absent)
   queue.append(newcomers.map(at => Applicant { values: present[at].values, at, seniority: none }))
   queue
@@ -157,6 +164,7 @@ internal fn settle(queue: [Applicant], limit: SeriesLimit, contenders: Size) -> 
   }
 
   claim result.all(outcome => outcome == :kept) or is_front_of(result, queue, limit - 1)
+  claim are_folded(result) == left_out(queue, limit, contenders)
 
   outcomes = outcomes_of(queue, limit, contenders)
   if outcomes.all(outcome => outcome == :kept) { return outcomes }
@@ -167,6 +175,7 @@ internal fn outcomes_of(queue: [Applicant], places: Int, contenders: Size) -> Li
   proved require places >= 0, is_queue_for(queue, contenders)
   claim result.size == contenders and result.count_of(:kept) <= places
   claim is_front_of(result, queue, places)
+  claim are_folded(result) == behind(queue, places, contenders)
 
   var outcomes = List.filled(contenders, Outcome.folded)
   front = queue.first_items(places)

@@ -19,8 +19,18 @@ pub proof fn no_line_falls(
   claim if render_with_memory(first, first_limit, memory, first_wait) returns one {
     if render_with_memory(second, second_limit, one.1, second_wait) returns two {
       history.has_no_fall(
-        Scrape { page: one.0, metrics: metrics_of(first), max_series: first_limit },
-        Scrape { page: two.0, metrics: metrics_of(second), max_series: second_limit },
+        Scrape {
+          page: one.0,
+          metrics: metrics_of(first),
+          max_series: first_limit,
+          wait: first_wait,
+        },
+        Scrape {
+          page: two.0,
+          metrics: metrics_of(second),
+          max_series: second_limit,
+          wait: second_wait,
+        },
       )
     }
   }
@@ -28,8 +38,18 @@ pub proof fn no_line_falls(
   if render_with_memory(first, first_limit, memory, first_wait) returns one {
     if render_with_memory(second, second_limit, one.1, second_wait) returns two {
       growth.pages_have_no_fall(
-        Scrape { page: one.0, metrics: metrics_of(first), max_series: first_limit },
-        Scrape { page: two.0, metrics: metrics_of(second), max_series: second_limit },
+        Scrape {
+          page: one.0,
+          metrics: metrics_of(first),
+          max_series: first_limit,
+          wait: first_wait,
+        },
+        Scrape {
+          page: two.0,
+          metrics: metrics_of(second),
+          max_series: second_limit,
+          wait: second_wait,
+        },
         memory,
         one.1,
         two.1,

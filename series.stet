@@ -1,10 +1,10 @@
 // Turns one family's samples into no more series than its limit allows.
 
-part late_pins, proofs/runs
+part late_pins, proofs/freeing, proofs/runs
 
 import math { ExactSum }
 import ./metricspage { Combine, Kind, SeriesLimit, Value, Wait }
-import ./places { Applicant, Contender, Deal, Outcome, Places }
+import ./places { Applicant, Contender, Deal, Outcome, Places, are_folded, behind, left_out }
 import ./text_format { running_totals }
 
 // A sample, with its label values in the page's order. An integer counter has one count. A
@@ -110,6 +110,7 @@ pub fn merge_and_deal(
 ) -> (Limited, Places) {
   from rows, kind
   require rows.all(row => row.counts.size == count_columns(kind))
+  require rows.all(row => row.counts.all(count => count >= 0))
   claim never panics except [running_totals, count_in_all_columns]
   claim is_folding_of(result.0, kind, rows, limit)
   claim puts_pins_first(result.0, pins, limit, last)
@@ -169,13 +170,13 @@ fn deal_runs(
     if result.outcomes[at] != :kept {
       result.next.has_folded(contender.values)
     } else if last.has_folded(contender.values) {
-      contender.is_pinned and runs_can_spare(kind, runs, result.outcomes, last)
+      contender.is_pinned and runs_can_spare(kind, runs, are_folded(result.outcomes), last)
     }
   }
 
   var queue = places.queue_for_places(last, contenders, wait)
   if queue.any(applicant => applicant.was_folded) {
-    queue = free_late_pins(kind, runs, queue, limit, last)
+    queue = free_late_pins(kind, runs, proof_only(contenders), queue, limit, last)
   }
 
   prove places.pins_lead(queue, contenders) and places.has_pins(queue, last, contenders)

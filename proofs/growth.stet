@@ -1,7 +1,7 @@
 // Lemmas that show that no line falls while a family's samples only grow.
 
 import ../memory { Memory }
-import ../metricspage { Metric, SeriesLimit }
+import ../metricspage { Metric }
 import ../places { Places }
 import ../rules/history { Scrape, is_no_lower, only_grows, samples_of, total_for }
 import ../rules/input
@@ -18,8 +18,8 @@ pub proof fn pages_have_no_fall(
   middle: Memory,
   end: Memory,
 ) {
-  require history.is_page_between(first.page, start, middle, first.metrics, first.max_series)
-  require history.is_page_between(second.page, middle, end, second.metrics, second.max_series)
+  require history.is_page_between(first, start, middle),
+    history.is_page_between(second, middle, end)
   require input.is_well_formed(second.metrics)
   claim history.has_no_fall(first, second)
 
@@ -51,12 +51,12 @@ proof fn layouts_have_no_fall(
   claim history.has_no_fall(first, second)
 
   prove every at in 0..before.sections.size { splits(before.sections[at], first.metrics) } by {
-    section_splits(before.sections[at], first.metrics, first.max_series)
+    section_splits(before.sections[at], first.metrics)
   }
 
   // Both pages need the same fact.
   prove every at in 0..after.sections.size { splits(after.sections[at], second.metrics) } by {
-    section_splits(after.sections[at], second.metrics, second.max_series)
+    section_splits(after.sections[at], second.metrics)
   }
 
   prove every earlier in before.sections {
@@ -104,10 +104,10 @@ spec fn is_split_of(limited: Limited, samples: [Reading], columns: Int) -> Bool 
 
 spec fn is_among(values: [[u8]], combinations: [[[u8]]]) -> Bool { combinations.has(values) }
 
-proof fn section_splits(section: Section, metrics: [Metric], max_series: SeriesLimit) {
+proof fn section_splits(section: Section, metrics: [Metric]) {
   spec family = section.family
 
-  require layout.is_section_of(section, metrics, max_series)
+  require layout.is_section_of(section, metrics)
   require merging.is_merge_of(family, merging.written_as(family.name, metrics))
 
   claim splits(section, metrics)

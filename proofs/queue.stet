@@ -12,12 +12,40 @@ pub spec fn may_queue(applicant: Applicant, last: Places, present: [Contender]) 
   if applicant.at is some(at) {
     at < present.size
       and if last.folded.has(present[at].values) { present[at].is_pinned and applicant.was_folded }
+  } else {
+    not applicant.was_folded
   }
 }
 
 spec fn may_apply(at: Size, last: Places, present: [Contender]) -> Bool {
   at < present.size and not last.folded.has(present[at].values)
 }
+
+pub spec fn is_queued(at: Int, queue: [Applicant]) -> Bool {
+  any applicant in queue { applicant.at is some(own) and own == at }
+}
+
+// No contender is in the queue twice.
+pub spec fn has_no_repeat(queue: [Applicant]) -> Bool {
+  every later in 0..queue.size {
+    every earlier in 0..later {
+      queue[earlier].at is none or queue[earlier].at != queue[later].at
+    }
+  }
+}
+
+// Says whether each contender goes without a place, if there's only room for so many.
+pub spec fn behind(queue: [Applicant], room: Int, contenders: Int) -> [Bool] {
+  range_list(0, contenders).map(at => not is_queued(at, queue.first_items(max(room, 0))))
+}
+
+// The same for a limit, of which the overflow series takes one place if it's needed.
+pub spec fn left_out(queue: [Applicant], limit: Int, contenders: Int) -> [Bool] {
+  room = if behind(queue, limit, contenders).has(true) { limit - 1 } else { limit }
+  behind(queue, room, contenders)
+}
+
+pub spec fn are_folded(outcomes: [Outcome]) -> [Bool] { outcomes.map(outcome => outcome != :kept) }
 
 // Just those at the front of the queue are kept.
 pub spec fn is_front_of(outcomes: [Outcome], queue: [Applicant], places: Int) -> Bool {

@@ -1,7 +1,7 @@
 // Lemmas that find a page's lines, and their names, in its text.
 
 import ../families { MergedFamily }
-import ../metricspage { Metric, SeriesLimit }
+import ../metricspage { Metric }
 import ../names { family_spelling, is_identifier, names_taken }
 import ../rules/input
 import ../rules/layout { Section, page_lines }
@@ -16,12 +16,8 @@ pub spec fn is_writable(family: MergedFamily) -> Bool {
     and every label in family.labels { is_identifier(label) and input.is_free(label, family.kind) }
 }
 
-pub proof fn sections_are_writable(
-  sections: [Section],
-  metrics: [Metric],
-  max_series: SeriesLimit,
-) {
-  require input.are_declared_well(metrics), layout.is_layout_of(sections, metrics, max_series)
+pub proof fn sections_are_writable(sections: [Section], metrics: [Metric]) {
+  require input.are_declared_well(metrics), layout.is_layout_of(sections, metrics)
   claim every section in sections { is_writable(section.family) }
 
   prove every at in 0..sections.size { is_writable(sections[at].family) } by {
@@ -173,17 +169,13 @@ proof fn section_is_one_block(sections: [Section], at: Int) {
   family_reads_back(family, sections[at].limited)
 }
 
-pub proof fn families_stay_together(
-  sections: [Section],
-  metrics: [Metric],
-  max_series: SeriesLimit,
-) {
-  require input.are_declared_well(metrics), layout.is_layout_of(sections, metrics, max_series)
+pub proof fn families_stay_together(sections: [Section], metrics: [Metric]) {
+  require input.are_declared_well(metrics), layout.is_layout_of(sections, metrics)
   claim every metric in metrics {
     reading.keeps_together(as_text(page_lines(sections)), metric.family)
   }
 
-  sections_are_writable(sections, metrics, max_series)
+  sections_are_writable(sections, metrics)
   page_reads_back(sections)
   families = sections.map(section => section.family)
   prove every metric in metrics {

@@ -1,7 +1,7 @@
 // Lemmas that show that no series is on a page twice.
 
 import ../families { MergedFamily, has_full_rows }
-import ../metricspage { Metric, SeriesLimit }
+import ../metricspage { Metric }
 import ../names { names_taken }
 import ../rules/input
 import ../rules/layout { Section, page_lines }
@@ -29,22 +29,22 @@ spec fn samples_in(sections: [Section]) -> [Line] {
   sections.flat_map(section => sample_lines(section.family, section.limited))
 }
 
-pub proof fn no_series_repeats(sections: [Section], metrics: [Metric], max_series: SeriesLimit) {
-  require input.are_declared_well(metrics), layout.is_layout_of(sections, metrics, max_series)
+pub proof fn no_series_repeats(sections: [Section], metrics: [Metric]) {
+  require input.are_declared_well(metrics), layout.is_layout_of(sections, metrics)
   require every section in sections { has_full_rows(section.family) }
   claim if lines.bounds_print_apart(metrics) {
     reading.has_no_series_twice(as_text(page_lines(sections)))
   }
 
   if not lines.bounds_print_apart(metrics) { return }
-  reading_back.sections_are_writable(sections, metrics, max_series)
+  reading_back.sections_are_writable(sections, metrics)
   reading_back.page_reads_back(sections)
   prove every at in 0..sections.size { has_distinct_bounds(sections[at].family) } by {
     bounds_are_distinct(sections[at].family, metrics)
   }
 
   prove every section in sections { has_distinct_entries(section) } by {
-    entries_are_distinct(section, section.family.max_series else max_series)
+    entries_are_distinct(section)
   }
 
   page_has_distinct_keys(sections)
@@ -71,13 +71,13 @@ proof fn bounds_are_distinct(family: MergedFamily, metrics: [Metric]) {
   }
 }
 
-proof fn entries_are_distinct(section: Section, limit: Int) {
+proof fn entries_are_distinct(section: Section) {
   spec family = section.family
   spec kept = section.limited.kept
 
   require is_writable(family),
     has_full_rows(family),
-    is_folding_of(section.limited, family.kind, family.rows, limit)
+    is_folding_of(section.limited, family.kind, family.rows, section.limit)
 
   claim has_distinct_entries(section)
 

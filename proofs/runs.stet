@@ -185,21 +185,18 @@ spec fn chosen_sum(runs: [[Row]], is_chosen: [Bool], column: Int, end: Int) -> I
     + if is_chosen[end - 1] { column_sum(runs[end - 1], column) } else { 0 }
 }
 
-spec fn are_folded(outcomes: [Outcome]) -> [Bool] { outcomes.map(outcome => outcome != :kept) }
-
 spec fn were_folded(runs: [[Row]], last: Places) -> [Bool] {
   runs.map(run => run.size > 0 and last.has_folded(run[0].labels))
 }
 
-spec fn overflow_of(kind: Kind, runs: [[Row]], outcomes: [Outcome]) -> [Int] {
-  range_list(0, count_columns(kind))
-    .map(column => chosen_sum(runs, are_folded(outcomes), column, runs.size))
+spec fn overflow_of(kind: Kind, runs: [[Row]], is_folded: [Bool]) -> [Int] {
+  range_list(0, count_columns(kind)).map(column => chosen_sum(runs, is_folded, column, runs.size))
 }
 
 // What `can_spare` says, before the runs are folded.
-spec fn runs_can_spare(kind: Kind, runs: [[Row]], outcomes: [Outcome], last: Places) -> Bool {
+spec fn runs_can_spare(kind: Kind, runs: [[Row]], is_folded: [Bool], last: Places) -> Bool {
   columns = count_columns(kind)
-  overflow = overflow_of(kind, runs, outcomes)
+  overflow = overflow_of(kind, runs, is_folded)
   last.overflow.size == columns
     and ((every end in 0..=columns { last.overflow[..end].sum() <= overflow[..end].sum() })
       or any column in 0..columns {
@@ -221,7 +218,9 @@ proof fn spared_in_rows(
     overflow_count(limited, column) == chosen_sum(runs, are_folded(outcomes), column, runs.size)
   }
 
-  claim if runs_can_spare(kind, runs, outcomes, last) { can_spare(limited, kind, rows, last) }
+  claim if runs_can_spare(kind, runs, are_folded(outcomes), last) {
+    can_spare(limited, kind, rows, last)
+  }
 
   prove every column in 0..count_columns(kind) {
     chosen_sum(runs, were_folded(runs, last), column, runs.size) == still_folded(rows, last, column)
@@ -229,7 +228,7 @@ proof fn spared_in_rows(
     still_folded_by_runs(runs, last, column, runs.size)
   }
 
-  overflow = overflow_of(kind, runs, outcomes)
+  overflow = overflow_of(kind, runs, are_folded(outcomes))
   prove every end in 0..=count_columns(kind) {
     overflow[..end].sum() == overflow_line(limited, end)
   }
@@ -252,11 +251,11 @@ spec fn are_contenders_of(contenders: [Contender], runs: [[Row]]) -> Bool {
     and every at, run in runs { run.size > 0 and contenders[at].values == run[0].labels }
 }
 
-// The runs have every column, and are too few rows to overflow an i128.
+// The runs have every column and no negative count, and are too few rows to overflow an i128.
 spec fn can_add_up(runs: [[Row]], kind: Kind) -> Bool {
-  are_full_runs(runs, kind) and runs.sum(run => run.size) <= 1 << 56
-}
-
-proof fn column_is_bounded(rows: [Row], column: Int) {
-  claim column_sum(rows, column).abs() <= rows.size * (1 << 63)
+  are_full_runs(runs, kind) and runs.sum(run => run.size) <= 1 << 56 and every run in runs {
+    every row in run {
+      every count in row.counts { count >= 0 }
+    }
+  }
 }

@@ -1,25 +1,20 @@
 // Lemmas about putting a page together from its families.
 
 import ../families
-import ../metricspage { Metric, SeriesLimit }
+import ../metricspage { Metric }
 import ../rules/layout { Section, total_in }
 import ../rules/lines { as_text }
 import ../rules/merging { Reading, readings_in }
 import ../series { Row, column_sum, count_columns, is_folding_of }
 
 // A family's rows have the same totals as the samples that they came from.
-pub proof fn totals_reach_samples(section: Section, metrics: [Metric], max_series: SeriesLimit) {
+pub proof fn totals_reach_samples(section: Section, metrics: [Metric]) {
   spec family = section.family
 
   require merging.is_merge_of(family, merging.written_as(family.name, metrics))
-  require is_folding_of(
-    section.limited,
-    family.kind,
-    family.rows,
-    family.max_series else max_series,
-  )
+  require is_folding_of(section.limited, family.kind, family.rows, section.limit)
 
-  claim layout.is_section_of(section, metrics, max_series)
+  claim layout.is_section_of(section, metrics)
 
   samples = merging.readings_of(merging.written_as(family.name, metrics), family.labels)
   prove every column in 0..count_columns(family.kind) {

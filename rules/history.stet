@@ -1,28 +1,48 @@
 // Says how a page follows from the one before. Only claims use this.
 
 import ../memory { Memory }
-import ../metricspage { Metric, Page, SeriesLimit }
+import ../metricspage { Metric, Page, SeriesLimit, Wait }
 import ../series { Limited, Total, count_columns, frees_only_pins, puts_pins_first }
 import ./layout { Layout, Section, is_layout_of, shows, total_in }
 import ./merging { Reading, readings_of, written_as }
 
-// Whether the page has these metrics' families and nothing else, and comes between these memories.
-pub spec fn is_page_between(
-  page: Page,
-  last: Memory,
-  next: Memory,
-  metrics: [Metric],
-  max_series: SeriesLimit,
-) -> Bool {
+// A page, and what it was rendered from.
+pub spec data Scrape { page: Page, metrics: [Metric], max_series: SeriesLimit, wait: Wait }
+
+// Whether the page has its metrics' families and nothing else, and comes between these memories.
+pub spec fn is_page_between(scrape: Scrape, last: Memory, next: Memory) -> Bool {
   any layout: Layout {
-    is_layout_of(layout.sections, metrics, max_series)
-      and shows(page, layout.sections, max_series)
-      and every section in layout.sections {
-        follows(section, last)
-          and serves_pins(section, last, max_series)
-          and is_noted(section, next)
-      }
+    is_shown_in(layout.sections, scrape) and every section in layout.sections {
+      is_in_force(section, last, scrape.max_series, scrape.wait)
+        and follows(section, last)
+        and serves_pins(section, last)
+        and is_noted(section, next)
+        and carries_on(section, last, next, scrape.wait)
+    }
   }
+}
+
+// The limit and the pins are the page's own, or else those that haven't been left out for too long.
+pub spec fn is_in_force(
+  section: Section,
+  last: Memory,
+  max_series: SeriesLimit,
+  wait: Wait,
+) -> Bool {
+  family = section.family
+  earlier = last.recall(family).in_force
+  saved = if earlier.own_limit is some(own) and own.absences < wait {
+    own.max_series
+  } else {
+    max_series
+  }
+
+  section.limit == (family.max_series else saved)
+    and (every pin in family.pins { section.pins.has(pin) })
+    and (every pin, absences in earlier.pins {
+      if absences < wait { section.pins.has(pin) }
+    })
+    and every pin in section.pins { family.pins.has(pin) or earlier.saves(pin, wait) }
 }
 
 pub spec fn follows(section: Section, last: Memory) -> Bool {
@@ -31,15 +51,19 @@ pub spec fn follows(section: Section, last: Memory) -> Bool {
     section.limited,
     family.kind,
     family.rows,
-    family.pins,
+    section.pins,
     last.recall(family).places,
   )
 }
 
-pub spec fn serves_pins(section: Section, last: Memory, max_series: SeriesLimit) -> Bool {
+pub spec fn serves_pins(section: Section, last: Memory) -> Bool {
+  puts_pins_first(section.limited, section.pins, section.limit, last.recall(section.family).places)
+}
+
+pub spec fn carries_on(section: Section, last: Memory, next: Memory, wait: Wait) -> Bool {
   family = section.family
-  limit = family.max_series else max_series
-  puts_pins_first(section.limited, family.pins, limit, last.recall(family).places)
+  next.recall(family).in_force
+    .follows(last.recall(family).in_force, family.max_series, family.pins, wait)
 }
 
 pub spec fn is_noted(section: Section, next: Memory) -> Bool {
@@ -48,12 +72,8 @@ pub spec fn is_noted(section: Section, next: Memory) -> Bool {
     and if section.limited.overflow is some(total) { next.has_overflow(family.name, total.counts) }
 }
 
-// A page, and what it was rendered from.
-pub spec data Scrape { page: Page, metrics: [Metric], max_series: SeriesLimit }
-
 pub spec fn is_shown_in(sections: [Section], scrape: Scrape) -> Bool {
-  is_layout_of(sections, scrape.metrics, scrape.max_series)
-    and shows(scrape.page, sections, scrape.max_series)
+  is_layout_of(sections, scrape.metrics) and shows(scrape.page, sections)
 }
 
 // In each family whose samples only grow from the first page to the second, no line falls.

@@ -1,0 +1,208 @@
+// Terms and lemmas about freeing late pins.
+
+part of series
+
+spec fn is_in_order(queue: [Applicant], contenders: [Contender]) -> Bool {
+  places.is_queue_for(queue, contenders.size)
+    and places.pins_lead(queue, contenders)
+    and places.has_no_repeat(queue)
+}
+
+spec fn is_sound_queue(queue: [Applicant], last: Places, contenders: [Contender]) -> Bool {
+  is_in_order(queue, contenders)
+    and places.has_pins(queue, last, contenders)
+    and every applicant in queue { places.may_queue(applicant, last, contenders) }
+}
+
+spec fn drops_only_late_pins(after: [Applicant], before: [Applicant]) -> Bool {
+  (every applicant in after { before.has(applicant) })
+    and every applicant in before { applicant.was_folded or after.has(applicant) }
+}
+
+// What `is_safe` says of the integer lines of an overflow series with these counts.
+spec fn Baseline.allows(self, counts: [Int]) -> Bool {
+  counts.size == @last.totals.size and every at in 0..counts.size {
+    not (counts[..at + 1].sum() < @last.totals[at] <= @unfreed.totals[at])
+  }
+}
+
+proof fn dropping_is_sound(
+  after: [Applicant],
+  before: [Applicant],
+  last: Places,
+  contenders: [Contender],
+) {
+  require is_sound_queue(before, last, contenders), drops_only_late_pins(after, before)
+  require is_in_order(after, contenders)
+  claim is_sound_queue(after, last, contenders)
+}
+
+proof fn thinned_is_in_order(front: [Applicant], later: [Applicant], contenders: [Contender]) {
+  require is_in_order(front + later, contenders)
+  claim is_in_order(front + later.filter(each => not each.was_folded), contenders)
+
+  prove identical(later, (front + later)[front.size..]) and is_in_order(later, contenders)
+  prove is_in_order(later.filter(each => not each.was_folded), contenders)
+}
+
+// Whoever has the last place is all that changes.
+proof fn one_place_fewer(queue: [Applicant], room: Int, contenders: [Contender]) {
+  spec size = contenders.size
+
+  require is_in_order(queue, contenders)
+
+  claim every at in 0..size {
+    behind(queue, room - 1, size)[at]
+      == (behind(queue, room, size)[at] or (0 < room <= queue.size and queue[room - 1].at == at))
+  }
+}
+
+// The late pin at the head of `later` takes a place, and the others share one fewer.
+proof fn pin_takes_a_place(
+  front: [Applicant],
+  later: [Applicant],
+  contenders: [Contender],
+  room: Int,
+) {
+  spec size = contenders.size
+  spec rest = later.filter(each => not each.was_folded)
+
+  require is_in_order(front + later, contenders), front.size < room
+  require later.size > 0, later[0].was_folded
+
+  claim is_in_order(front + [later[0]] + rest, contenders)
+  claim every at in 0..size {
+    if later[0].at == at {
+      behind(front + rest, room - 1, size)[at]
+        and not behind(front + [later[0]] + rest, room, size)[at]
+    } else {
+      behind(front + rest, room - 1, size)[at] == behind(front + [later[0]] + rest, room, size)[at]
+    }
+  }
+
+  prove identical(front + [later[0]] + later[1..], front + later)
+  prove identical(rest, later[1..].filter(each => not each.was_folded))
+  thinned_is_in_order(front + [later[0]], later[1..], contenders)
+  behind_it = rest.first_items(room - 1 - front.size)
+  prove identical((front + rest).first_items(room - 1), front + behind_it)
+  prove identical((front + [later[0]] + rest).first_items(room), front + [later[0]] + behind_it)
+}
+
+proof fn one_mark_changes(kind: Kind, runs: [[Row]], before: [Bool], after: [Bool], at: Int) {
+  require can_add_up(runs, kind), 0 <= at < runs.size, before.size == runs.size
+  require after.size == runs.size,
+    every each in 0..runs.size { (before[each] != after[each]) == (each == at) }
+  claim every column in 0..count_columns(kind) {
+    0 <= chosen_sum(runs, after, column, runs.size) <= 1 << 119
+      and chosen_sum(runs, after, column, runs.size)
+        == chosen_sum(runs, before, column, runs.size)
+          + if after[at] { column_sum(runs[at], column) } else { -column_sum(runs[at], column) }
+  } by {
+    one_term_changes(runs, before, after, at, column, runs.size)
+    sum_is_bounded(kind, runs, after, column, runs.size)
+  }
+}
+
+proof fn one_term_changes(
+  runs: [[Row]],
+  before: [Bool],
+  after: [Bool],
+  at: Int,
+  column: Int,
+  end: Int,
+) {
+  require 0 <= at < runs.size, 0 <= end <= runs.size, before.size == runs.size
+  require after.size == runs.size,
+    every each in 0..runs.size { (before[each] != after[each]) == (each == at) }
+  claim chosen_sum(runs, after, column, end) - chosen_sum(runs, before, column, end)
+    == if end <= at {
+      0
+    } else if after[at] {
+      column_sum(runs[at], column)
+    } else {
+      -column_sum(runs[at], column)
+    }
+
+  if end > 0 { one_term_changes(runs, before, after, at, column, end - 1) }
+}
+
+proof fn sum_is_bounded(kind: Kind, runs: [[Row]], marks: [Bool], column: Int, end: Int) {
+  require can_add_up(runs, kind), 0 <= end <= runs.size
+  claim 0 <= chosen_sum(runs, marks, column, end) <= runs[..end].sum(run => run.size) * (1 << 63)
+
+  if end > 0 {
+    sum_is_bounded(kind, runs, marks, column, end - 1)
+    column_is_bounded(runs[end - 1], column)
+  }
+}
+
+proof fn column_is_bounded(rows: [Row], column: Int) {
+  require every row in rows {
+    every count in row.counts { count >= 0 }
+  }
+
+  claim 0 <= column_sum(rows, column) <= rows.size * (1 << 63)
+}
+
+proof fn more_marks_add_up(
+  kind: Kind,
+  runs: [[Row]],
+  fewer: [Bool],
+  more: [Bool],
+  column: Int,
+  end: Int,
+) {
+  require can_add_up(runs, kind),
+    0 <= end <= runs.size,
+    fewer.size == runs.size,
+    more.size == runs.size
+  require every at in 0..runs.size {
+    if fewer[at] { more[at] }
+  }
+
+  claim chosen_sum(runs, fewer, column, end) <= chosen_sum(runs, more, column, end)
+
+  if end > 0 {
+    more_marks_add_up(kind, runs, fewer, more, column, end - 1)
+    column_is_bounded(runs[end - 1], column)
+  }
+}
+
+// A line that would fall with no pin freed shows that what was folded has shrunk.
+proof fn safe_can_spare(
+  kind: Kind,
+  runs: [[Row]],
+  is_folded: [Bool],
+  unfreed: [Bool],
+  baseline: Baseline,
+  last: Places,
+) {
+  spec columns = count_columns(kind)
+  spec counts = overflow_of(kind, runs, unfreed)
+
+  require can_add_up(runs, kind), last.overflow.size == columns, unfreed.size == runs.size
+  require every at, was_folded in were_folded(runs, last) {
+    if was_folded { unfreed[at] }
+  }
+
+  require baseline.allows(overflow_of(kind, runs, is_folded))
+  require every at in 0..columns {
+    baseline.last.totals[at] == last.overflow[..at + 1].sum()
+      and baseline.unfreed.totals[at] == counts[..at + 1].sum()
+  }
+
+  claim runs_can_spare(kind, runs, is_folded, last)
+
+  prove every column in 0..columns {
+    chosen_sum(runs, were_folded(runs, last), column, runs.size) <= counts[column]
+  } by {
+    more_marks_add_up(kind, runs, were_folded(runs, last), unfreed, column, runs.size)
+  }
+
+  if every column in 0..columns { last.overflow[column] <= counts[column] } {
+    prove every end in 0..=columns { last.overflow[..end].sum() <= counts[..end].sum() }
+    prove every end in 1..=columns {
+      baseline.last.totals[end - 1] <= baseline.unfreed.totals[end - 1]
+    }
+  }
+}
