@@ -54,7 +54,6 @@ fn free_late_pins(
   }
 
   spec marks = left_out(chosen, limit, runs.size)
-  prove baseline.allows(overflow_of(kind, runs, marks))
   proof dropping_is_sound(chosen, whole, last, contenders)
   proof safe_can_spare(kind, runs, marks, unfreed_marks, baseline, last)
   chosen

@@ -221,7 +221,6 @@ pub fn render_with_memory(
       series.merge_and_deal(family.kind, family.rows, pins, limit, last.places, wait)
     spec section = Section { family, limit, pins, limited }
     proof lemmas.totals_reach_samples(section, metrics)
-    proof lemmas.one_more_section(sections, section)
     prove history.is_in_force(section, memory, max_series, wait)
     prove history.follows(section, memory) and history.serves_pins(section, memory)
     prove every earlier in sections { earlier.family.name != family.name }

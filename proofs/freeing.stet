@@ -40,9 +40,6 @@ proof fn dropping_is_sound(
 proof fn thinned_is_in_order(front: [Applicant], later: [Applicant], contenders: [Contender]) {
   require is_in_order(front + later, contenders)
   claim is_in_order(front + later.filter(each => not each.was_folded), contenders)
-
-  prove identical(later, (front + later)[front.size..]) and is_in_order(later, contenders)
-  prove is_in_order(later.filter(each => not each.was_folded), contenders)
 }
 
 // Whoever has the last place is all that changes.
@@ -80,11 +77,8 @@ proof fn pin_takes_a_place(
     }
   }
 
-  prove identical(front + [later[0]] + later[1..], front + later)
-  prove identical(rest, later[1..].filter(each => not each.was_folded))
   thinned_is_in_order(front + [later[0]], later[1..], contenders)
   behind_it = rest.first_items(room - 1 - front.size)
-  prove identical((front + rest).first_items(room - 1), front + behind_it)
   prove identical((front + [later[0]] + rest).first_items(room), front + [later[0]] + behind_it)
 }
 
@@ -98,32 +92,8 @@ proof fn one_mark_changes(kind: Kind, runs: [[Row]], before: [Bool], after: [Boo
         == chosen_sum(runs, before, column, runs.size)
           + if after[at] { column_sum(runs[at], column) } else { -column_sum(runs[at], column) }
   } by {
-    one_term_changes(runs, before, after, at, column, runs.size)
     sum_is_bounded(kind, runs, after, column, runs.size)
   }
-}
-
-proof fn one_term_changes(
-  runs: [[Row]],
-  before: [Bool],
-  after: [Bool],
-  at: Int,
-  column: Int,
-  end: Int,
-) {
-  require 0 <= at < runs.size, 0 <= end <= runs.size, before.size == runs.size
-  require after.size == runs.size,
-    every each in 0..runs.size { (before[each] != after[each]) == (each == at) }
-  claim chosen_sum(runs, after, column, end) - chosen_sum(runs, before, column, end)
-    == if end <= at {
-      0
-    } else if after[at] {
-      column_sum(runs[at], column)
-    } else {
-      -column_sum(runs[at], column)
-    }
-
-  if end > 0 { one_term_changes(runs, before, after, at, column, end - 1) }
 }
 
 proof fn sum_is_bounded(kind: Kind, runs: [[Row]], marks: [Bool], column: Int, end: Int) {
@@ -142,30 +112,6 @@ proof fn column_is_bounded(rows: [Row], column: Int) {
   }
 
   claim 0 <= column_sum(rows, column) <= rows.size * (1 << 63)
-}
-
-proof fn more_marks_add_up(
-  kind: Kind,
-  runs: [[Row]],
-  fewer: [Bool],
-  more: [Bool],
-  column: Int,
-  end: Int,
-) {
-  require can_add_up(runs, kind),
-    0 <= end <= runs.size,
-    fewer.size == runs.size,
-    more.size == runs.size
-  require every at in 0..runs.size {
-    if fewer[at] { more[at] }
-  }
-
-  claim chosen_sum(runs, fewer, column, end) <= chosen_sum(runs, more, column, end)
-
-  if end > 0 {
-    more_marks_add_up(kind, runs, fewer, more, column, end - 1)
-    column_is_bounded(runs[end - 1], column)
-  }
 }
 
 // A line that would fall with no pin freed shows that what was folded has shrunk.
@@ -195,12 +141,9 @@ proof fn safe_can_spare(
 
   prove every column in 0..columns {
     chosen_sum(runs, were_folded(runs, last), column, runs.size) <= counts[column]
-  } by {
-    more_marks_add_up(kind, runs, were_folded(runs, last), unfreed, column, runs.size)
   }
 
   if every column in 0..columns { last.overflow[column] <= counts[column] } {
-    prove every end in 0..=columns { last.overflow[..end].sum() <= counts[..end].sum() }
     prove every end in 1..=columns {
       baseline.last.totals[end - 1] <= baseline.unfreed.totals[end - 1]
     }
