@@ -144,17 +144,18 @@ A family has the pins of all its declarations, and a repeat counts once. In both
 - **A busy pin may stay folded for a long time.** If it's safe to free all of a family's folded pins that are present, they're all freed. Otherwise they're taken in label order, and each is freed if that's safe together with those already freed. The rest are tried again on the next page. To give one a line at once, pass an empty memory, and the overflow series may fall once.
 
 ## What's proved
-These follow from the claims on `render` and `render_with_memory`, and cover both unless they name one. They go from the components' samples to the page's text and report, and `Component.add` is proved to keep all that it's given. The terms that they use are in rules/, names.stet and series.stet, and the lemmas are in proofs/.
+These follow from the claims on `render` and `render_with_memory`, and cover both unless they name one. They go from the components' samples to the page's text and report, and `Component.add` is proved to keep all that it's given. The terms that they use are in rules/, declarations.stet, names.stet and series.stet, and the lemmas are in proofs/.
 - **No series appears twice.** No two lines of the text have the same name and labels. For a histogram, this supposes that Stet prints different bounds differently, which is only tested.
 - **Each family's lines stay together,** with its `# HELP` and `# TYPE` lines. No name, label value or help text adds a line.
 - **Names that clean to one spelling never give a page.** That covers families, a histogram's `_bucket`, `_sum` and `_count` names, and the labels of one family. If nothing else is wrong, the Problem is a conflict, and a conflict that's reported has two different names that were declared, and the spelling that they'd share.
 - **Input is refused just for the reasons above,** under Merging and Problems. Anything else gets a page.
 - **No count is lost or invented.** For an integer counter and for each bucket, a family's series add up to exactly what its components' samples do. A series that's kept has just its own samples' counts, and each label value is under the label that it was given for.
 - **Each bucket line is the running total** up to its bound, and the last one equals `_count`.
-- **A family keeps to its limit,** which is the lowest that's declared, or else the page's. `render` folds nothing unless it's over. Each combination of label values that's present is either kept or reported as folded, once and in order, and no other is.
-- **Pins go first.** A family has just the pins that its declarations list, each value under the label that it was given for. `render` keeps the pinned combinations and then the others, each in label order. With a memory, a pinned combination is only folded if every place went to an earlier pin, or if the memory has it as folded already. It's only tested that the memory never marks a combination as folded by mistake.
+- **A family keeps to its limit,** which is the lowest that's declared, or else one that the memory keeps in force, or else the page's. The report gives that limit. `render` folds nothing unless it's over. Each combination of label values that's present is either kept or reported as folded, once and in order, and no other is.
+- **Pins go first.** A family has just the pins that its declarations list, each value under the label that it was given for, and those that the memory keeps in force. `render` keeps the pinned combinations and then the others, each in label order. With a memory, a pinned combination is only folded if every place went to an earlier pin, or if the memory has it as folded already. It's only tested that the memory never marks a combination as folded by mistake.
+- **With a memory, a pin or a family's limit lasts for the wait.** On a page that has the family, one that's left out is in force just if the memory has it with fewer absences than the wait, and for a limit, no other is declared. The next memory has it with one more absence, or with none if it was declared. Pages that lack the whole family, and a change of its labels, are only tested.
 - **With a memory, folded stays folded unless it's pinned.** Take two pages in a row, where the second is given the first's memory, and a family with the same labels on both. What the first folded has no line of its own on the second, unless it's pinned there.
-- **With a memory, no integer line falls while the samples only grow.** Take two such pages, and a family with the same labels, kind and bounds on both. If its combinations all stay and none of their counts falls, then no integer counter, bucket or `_count` line is lower on the second, whatever the limits, waits and pins. A combination's line may go, if it's folded, but the overflow series only goes if its counts were all zero. Float counters and `_sum` lines aren't covered. The claim is in proved.stet.
+- **With a memory, no integer line falls while the samples only grow.** Take two such pages, and a family with the same labels, kind and bounds on both. If its combinations all stay and none of their counts falls, then no integer counter, bucket or `_count` line is lower on the second, whatever the limits, waits and pins. A combination's line may go, if it's folded, but the overflow series only goes if its counts were all zero. Float counters are only tested, and `_sum` lines aren't covered. The claim is in proved.stet.
 - **The page has each declared family once,** in order of clean name, and nothing else. Names are cleaned as described above.
 - **No input makes either call panic,** as long as there's enough RAM and Stet's own libraries work as they say. One check is left to run time: that a series' counts add up within 128 bits. To fail it, you'd have to pass in 2^64 separate counts. A limit below 1 isn't a `SeriesLimit`, and a negative wait isn't a `Wait`, so check one that comes from a setting with `SeriesLimit.of` or `Wait.of`.
 
@@ -164,9 +165,11 @@ The proofs stop at the text, and take its format from rules/lines.stet. They don
 - The values of gauges, float counters and histograms' sums: that each line has just its own samples, how those are combined, that a sum is rounded once, and that a float or a bound reads back exactly.
 - That the order of the input doesn't change the page, the report or the next memory.
 - With a memory, which unpinned combinations get places. That includes that a holder keeps its line, and that nothing is folded without need.
-- That a folded pin is freed when it may be, what's in the report's `lost`, and what the memory forgets.
+- That no float counter's line falls while its samples only grow, and that freeing pins is safe on a page where some samples shrink or go.
+- That leaving out a pin or a limit for no longer than the wait changes no page.
+- Which folded pins are freed, what's in the report's `lost`, and which places the memory forgets.
 - That both calls give the very same Problem. It's proved that they refuse the same input.
 - That a family's help comes from its components, and how their texts are joined.
 - A Problem's component and wording, and that it doesn't depend on label values. Its family and reason are only proved for a conflict.
 
-The tests compare generated pages, and runs of pages, with a plain model, and read them back with a strict reader of their own. No real collector has read one. test/large.stet renders a million series, which takes a little over a second, or two to three with a memory of as many. A thousand pins add about a tenth.
+The tests compare generated pages, and runs of pages, with a plain model, and read them back with a strict reader of their own. No real collector has read one. test/large.stet renders a million series, which takes a little over a second, or two to three with a memory of as many. A thousand pins add about a tenth, even if they're late and are tried one by one.

@@ -81,10 +81,10 @@ fn free_in_order(
   proved require baseline.allows(overflow_of(kind, runs, overflow.is_folded))
   claim is_in_order(result, contenders) and drops_only_late_pins(result, queue)
   claim behind(result, room + 1, runs.size).has(true)
-
   claim baseline.allows(overflow_of(kind, runs, behind(result, room, runs.size)))
 
-  // The turn of a pin that stays folded. If no earlier one does, the last has to.
+  // The turn of a pin that stays folded. If no earlier one does, the last has to. The tally can't
+  // show that, as it doesn't know that the overflow series may vanish once they're all freed.
   var held = queue.find_last_where(applicant => applicant.was_folded)
   var front = List<Applicant>(), rest = others[..]
 
