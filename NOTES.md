@@ -1,8 +1,5 @@
 # Notes
 
-## Open questions
-None.
-
 ## Rules that must always hold
 These cover pages with and without a memory.
 1. No series appears twice on a page.
@@ -17,20 +14,15 @@ These cover pages with and without a memory.
 10. Freeing a folded pin never leaves a counter's, a bucket's or a count's overflow line lower than on the last page, unless that line would be lower with none freed.
 
 ## Other rules
-- A Problem names a bad sample by its position, and never quotes label values, which may be private.
+- A Problem names a bad sample or pin by its position in its own declaration, counted from 0, and never quotes label values, which may be private.
 - Help text is trimmed. If components word it differently, the page has each wording, sorted and joined by ` / `.
 - A family with no samples still gets its `# HELP` and `# TYPE` lines.
 - A gauge or a histogram's sum may be NaN or infinite, and one NaN makes its whole series NaN. A float counter may be `+Inf`, as is any sum that's too large for a float. Negative zero is written as `0`.
-- One bad sample or conflict costs the whole page, and only the first Problem is reported.
 - Labels of different families never conflict, so `a.b` in one and `a-b` in another are both written as `a_b`.
 - The format is Prometheus text 0.0.4, whose lines end only at a line feed. A carriage return in a label value or in help is written as it is.
 - The newcomers of one page count as getting their places in the order in which they were dealt, so the smallest is the first to lose its place.
-- A family that changes its kind or its bounds keeps its places, its pins and its limit, since the memory knows it by its names alone.
-- No limit applies to a missing family's saved places, so only the wait forgets them.
-- Each change of a family's labels starts it afresh, even a change back.
-- A place, a pin or a limit that one page's wait has ended doesn't come back if a later page has a longer wait.
-- Pins don't raise a limit. If more are present than there are places, the last in label order are folded.
-- A freed pin goes with the other pins, so it's still folded if earlier ones have every place.
-- On a page that changes how many integer counts a family's series have, as a new bound does, its folded pins stay folded, since the lines can't be compared. After any other change of kind or bounds, the overflow lines are compared in order, so a gauge that becomes a float counter is held to its last value.
 - Pinning a holder doesn't change when it got its place, and a pinned holder that's absent ranks as any absent holder does.
-- A Problem names a bad pin by its position in its own declaration, counted from 0 as samples are.
+- A freed pin goes with the other pins, so it's still folded if earlier ones have every place.
+- No limit applies to a missing family's saved places, so only the wait forgets them.
+- A place, a pin or a limit that the memory has forgotten doesn't come back, even if a later page has a longer wait or changes the family's labels back.
+- A family that changes its kind or its bounds keeps its places, its pins and its limit. If that changes how many integer counts its series have, as one more bound does, its folded pins stay folded on that page, since the lines can't be compared. Otherwise the overflow lines are compared in order, so a gauge that becomes a float counter is held to its last value.
