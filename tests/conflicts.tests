@@ -1,5 +1,5 @@
 import metricspage { Conflict, Problem }
-import ./helpers { component, count, counter, refusal, text_of }
+import ./helpers { component, count, counter, lines, refusal, text_of }
 
 test "families that clean to one spelling conflict, in either order" {
   web = component("web", counter("db.queries"), [count([], 1)])
@@ -34,6 +34,17 @@ test "a conflict has the two names that clash, and not their neighbors" {
 test "a leading digit can cause a conflict" {
   expect refusal([component("a", counter("5xx")), component("b", counter("_5xx"))])
     == `family "_5xx" of component "b": the names "5xx" and "_5xx" would both be written as _5xx`
+}
+
+test "names that are wholly outside ASCII clean to underscores, and so can conflict" {
+  var web = component("web", counter("请求"), [count([], 1)])
+  expect text_of([web]) == lines(["# TYPE __ counter", "__ 1"])
+  web.add(counter("错误"), [])
+  expect text_of([web]) fails Problem {
+    component: "web",
+    family: "错误",
+    reason: :name_conflict(Conflict { first: "请求", second: "错误", spelling: "__" }),
+  }
 }
 
 test "labels that clean to one spelling conflict, in one component or across two" {

@@ -84,6 +84,12 @@ test "help and label values can't forge a line" {
   ])
 }
 
+test "a carriage return in help or in a label value is written as it is" {
+  family = Family { name: "hits", kind: :counter, help: "one\rtwo", labels: ["path"] }
+  expect text_of([component("web", family, [count(["x\ry"], 1)])])
+    == "# HELP hits one\rtwo\n# TYPE hits counter\nhits\{path=\"x\ry\"} 1\n"
+}
+
 test "a bad sample is refused, with where it came from" {
   hits = counter("web.hits", ["path"])
   expect text_of([

@@ -2,7 +2,7 @@
 
 import metricspage { Component, Family, Memory, SeriesLimit }
 import ./helpers { component, counter }
-import ./scraper { Scraper, counts, hits, pinned, summary }
+import ./scraper { Scraper, counts, hits, numbers, pinned, summary }
 
 const four = "a=9 b=8 c=7 d=6"
 
@@ -32,6 +32,17 @@ test "a limit that's declared replaces the last one at once" {
     == "a=9 b=8 e=5 overflow=13 | folded c d"
 }
 
+test "a higher limit applies at once if the component with the lowest misses a page" {
+  var run = Scraper {}
+  strict = component("strict", limited(2))
+  expect summary(run.page([strict, component("web", limited(5), counts("a=9 b=8"))])) == "a=9 b=8"
+  web = component("web", limited(5), counts("a=9 b=8 c=7"))
+  expect summary(run.page([web])) == "a=9 b=8 c=7"
+  page = run.page([strict, web])
+  expect summary(page) == "a=9 overflow=15 | folded b c | lost b c"
+  expect page.folds.map(fold => fold.max_series) == [2]
+}
+
 test "a pin stays in force for the wait" {
   var run = Scraper {}
   expect summary(run.page(apart(pinned("pay"), "a=9 b=8"))) == "a=9 b=8"
@@ -59,6 +70,28 @@ test "pages that lack the whole family count toward the wait" {
   _ = run.scrape("", pinned("d", limited(2)))
   for _ in 0..missing { _ = run.page([]) }
   expect run.scrape(four) == expected
+}
+
+test "a longer wait doesn't bring back a limit or a pin that has been forgotten" {
+  (wait, expected, limit) =
+    each((0, "a=9 b=8 overflow=13 | folded c d", 3), (1, "d=6 overflow=24 | folded a b c", 2))
+
+  var run = Scraper {}
+  _ = run.scrape("", pinned("d", limited(2)))
+  run.wait = wait
+  _ = run.scrape("")
+  run.wait = 9
+  page = run.page([component("web", hits, counts(four))])
+  expect summary(page) == expected
+  expect page.folds.map(fold => fold.max_series) == [limit]
+}
+
+test "a family that changes its kind keeps its limit and its pins" {
+  var run = Scraper {}
+  _ = run.scrape("", pinned("d", limited(2)))
+  page = run.page([component("web", Family { ..hits, kind: :gauge(:max) }, numbers(four))])
+  expect summary(page) == "d=6 overflow=9 | folded a b c"
+  expect page.folds.map(fold => fold.max_series) == [2]
 }
 
 test "a family whose labels change forgets its limit and its pins" {

@@ -3,7 +3,7 @@
 import metricspage { Component, Family, Page, Sample }
 import ./collector { collect, read_number }
 import ./helpers { buckets, component, count, histogram, number }
-import ./scraper { Scraper, hits, pinned }
+import ./scraper { Scraper, hits, pinned, summary }
 
 const spent = Family { ..hits, kind: :float_counter }
 
@@ -38,6 +38,23 @@ test "a histogram's late pin may lower its sum, and a line that would fall anywa
   // The first bucket's line falls either way. The count's would go from 4 to 6 or 5.
   page = run.page([component("web", pinned("z", wait), others + [buckets(["z"], [2, 4], 99.0)])])
   expect overflow_lines(page) == [0.0, 5.0, 0.0, 5.0]
+}
+
+test "after a bound is moved, a late pin is judged by the bucket lines in order" {
+  var run = Scraper { limit: 1 }
+  samples = [buckets(["a"], [2, 0], 0.0), buckets(["z"], [0, 1], 0.0)]
+  first = run.page([component("web", histogram("wait", [1.0], ["queue"]), samples)])
+  expect folded_paths(first) == ["a", "z"] and overflow_lines(first) == [2.0, 3.0, 0.0, 3.0]
+
+  // Each series has two buckets, a sum and a count.
+  overflow = "overflow=3 overflow=3 overflow=0 overflow=3"
+  (low, expected) =
+    each((3, "z,5=1 z,+Inf=1 z=0 z=1 {overflow} | folded a"), (2, "{overflow} | folded a z"))
+
+  run.limit = 3
+  moved = pinned("z", histogram("wait", [5.0], ["queue"]))
+  later = [buckets(["a"], [low, 0], 0.0), buckets(["z"], [1, 0], 0.0)]
+  expect summary(run.page([component("web", moved, later)])) == expected
 }
 
 test "a gauge that becomes a float counter is held to its last overflow line" {
@@ -94,6 +111,23 @@ test "the last late pin stays folded if the overflow series would vanish with it
   expect run.scrape("x=0 y=1") == "overflow=1 | folded x y"
   run.limit = 3
   expect run.scrape("a=50 x=0 y=1", pinned("x y")) == "a=50 x=0 overflow=1 | folded y"
+}
+
+test "a late pin can be freed on a page that leaves it out, while it's still in force" {
+  var run = Scraper {}
+  expect run.scrape("a=1 b=1") == "a=1 b=1"
+  expect run.scrape("a=1 b=1 c=1 pay=500") == "a=1 b=1 overflow=501 | folded c pay"
+  expect run.scrape("a=1 b=1 c=1 pay=500", pinned("pay")) == "a=1 b=1 overflow=501 | folded c pay"
+  expect run.scrape("a=1 b=1 c=500 pay=500") == "a=1 pay=500 overflow=501 | folded b c | lost b"
+}
+
+test "a late pin that's safe to free is still folded while earlier pins have every place" {
+  var run = Scraper {}
+  samples = "a=9 b=8 c=2 z=0"
+  expect run.scrape(samples, pinned("a b")) == "a=9 b=8 overflow=2 | folded c z"
+  expect run.scrape(samples, pinned("a b z")) == "a=9 b=8 overflow=2 | folded c z"
+  run.limit = 4
+  expect run.scrape(samples, pinned("a b z")) == "a=9 b=8 z=0 overflow=2 | folded c"
 }
 
 test "a float counter's late pins are judged by the lines as they're written" {

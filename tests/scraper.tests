@@ -31,7 +31,7 @@ pub fn counts(samples: Str) -> List<Sample> {
   })
 }
 
-fn numbers(samples: Str) -> List<Sample> {
+pub fn numbers(samples: Str) -> List<Sample> {
   samples.words().map(word => {
     (value, digits) = word.cut('=')
     number([value], read_number(digits else panic("no number")))
