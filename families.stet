@@ -8,7 +8,7 @@ import ./problem { Conflict, Problem, Reason }
 import ./proofs/distinct
 import ./rules/input
 import ./rules/merging
-import ./series { Row, count_columns }
+import ./totals { Row, count_columns }
 
 // A family with all its components' samples. Its names are clean, its labels are in order of name,
 // and each row and pin has its label values in that same order. A pin may be there several times.

@@ -15,6 +15,7 @@ import ./rules/lines
 import ./rules/reading
 import ./series { Limited }
 import ./text_format
+import ./totals
 
 pub type Problem = problem.Problem
 pub type Reason = problem.Reason
@@ -104,7 +105,7 @@ pub fn render(components: [Component], max_series: SeriesLimit) -> Page fails Pr
   spec metrics = input.metrics_of(components)
 
   // The exception is for an i128 overflow, which would take 2^64 counts in one series.
-  claim never panics except [text_format.running_totals]
+  claim never panics except [totals.running_totals]
 
   // Different names never share a spelling on a page, and sound input always gets one.
   claim succeeds == (input.is_well_formed(metrics) and not input.has_conflict(metrics))
@@ -170,7 +171,7 @@ pub fn render_with_memory(
   spec metrics = input.metrics_of(components)
 
   // The exceptions are for i128 overflows, which would take 2^64 counts in one series.
-  claim never panics except [text_format.running_totals, series.count_in_all_columns]
+  claim never panics except [totals.running_totals, totals.count_in_all_columns]
 
   // The same input is refused as by `render`, whatever the memory.
   claim succeeds == (input.is_well_formed(metrics) and not input.has_conflict(metrics))

@@ -6,7 +6,8 @@ import ./families { MergedFamily }
 import ./metricspage { Kind }
 import ./names { bound_label, overflow_label }
 import ./rules/lines { Entry, Pair, as_text }
-import ./series { Limited, Total, count_columns, has_every_column }
+import ./series { Limited, has_every_column }
+import ./totals { Total, count_columns, running_totals }
 
 const special_in_help = ascii_set("\\\n")
 const special_in_label = ascii_set("\\\n\"")
@@ -122,19 +123,6 @@ fn write_histogram(
   out.add("{name}_count{labels} {running[running.size - 1]}\n")
   prove lines.texts(buckets + last_lines)
     == lines.texts(buckets) + [lines.line_text(last_lines[0]), lines.line_text(last_lines[1])]
-}
-
-internal fn running_totals(counts: [i128]) -> List<i128> {
-  claim result.size == counts.size
-  claim every at, total in result { total == counts[..at + 1].sum() }
-
-  var totals = List<i128>(), total: i128 = 0
-  for count in counts {
-    total += count
-    totals.push(total)
-  }
-
-  totals
 }
 
 // The upper bound of each bucket, if the kind has any.

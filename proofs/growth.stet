@@ -7,9 +7,8 @@ import ../rules/history { Scrape, is_no_lower, only_grows, samples_of, total_for
 import ../rules/input
 import ../rules/layout { Layout, Section, total_in }
 import ../rules/merging { Reading, readings_in }
-import ../series {
-  Limited, Row, Total, count_columns, count_in, is_rising, overflow_count, overflow_line,
-}
+import ../series { Limited, count_in, is_rising, overflow_count, overflow_line }
+import ../totals { Row, Total, count_columns }
 
 pub proof fn pages_have_no_fall(
   first: Scrape,

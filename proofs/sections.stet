@@ -5,7 +5,8 @@ import ../metricspage { Metric }
 import ../rules/layout { Section, total_in }
 import ../rules/lines { as_text }
 import ../rules/merging { Reading, readings_in }
-import ../series { Row, column_sum, count_columns, is_folding_of }
+import ../series { column_sum, is_folding_of }
+import ../totals { Row, count_columns }
 
 // A family's rows have the same totals as the samples that they came from.
 pub proof fn totals_reach_samples(section: Section, metrics: [Metric]) {

@@ -2,7 +2,8 @@
 
 import ../memory { Memory }
 import ../metricspage { Metric, Page, SeriesLimit, Wait }
-import ../series { Limited, Total, count_columns, frees_only_pins, puts_pins_first }
+import ../series { Limited, frees_only_pins, puts_pins_first }
+import ../totals { Total, count_columns }
 import ./layout { Layout, Section, is_layout_of, shows, total_in }
 import ./merging { Reading, readings_of, written_as }
 

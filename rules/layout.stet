@@ -2,7 +2,8 @@
 
 import ../families { MergedFamily }
 import ../metricspage { Fold, Metric, Page, SeriesLimit }
-import ../series { Limited, count_columns, count_in, folds_the_last, is_folding_of }
+import ../series { Limited, count_in, folds_the_last, is_folding_of }
+import ../totals { count_columns }
 import ./lines { as_text, family_lines }
 import ./merging { Reading, are_merged_from, readings_of, written_as }
 

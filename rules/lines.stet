@@ -2,7 +2,8 @@
 
 import ../families { MergedFamily }
 import ../metricspage { Metric }
-import ../series { Limited, Total }
+import ../series { Limited }
+import ../totals { Total }
 
 // A label and its value, before any escaping.
 pub spec data Pair { label: [u8], value: [u8] }

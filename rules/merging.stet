@@ -3,7 +3,7 @@
 import ../families { MergedFamily }
 import ../metricspage { Family, Metric, Sample, SeriesLimit, Value }
 import ../names { family_spelling, label_spelling }
-import ../series { Row }
+import ../totals { Row }
 import ./input { share_a_name }
 
 // Each declared family is there once, in order of name, and no other is.
