@@ -8,6 +8,7 @@ import ./problem
 import ./proofs/reading_back
 import ./proofs/repeats
 import ./proofs/sections as lemmas
+import ./rules/folding
 import ./rules/history { Scrape }
 import ./rules/input
 import ./rules/layout { Section }
@@ -243,7 +244,7 @@ pub fn render_with_memory(
 }
 
 fn Page.add_family(edit self, family: MergedFamily, limited: Limited, limit: SeriesLimit) {
-  proved require series.has_every_column(limited, family.kind)
+  proved require folding.has_every_column(limited, family.kind)
   proved require every kept in limited.kept { kept.labels.size == family.labels.size }
 
   text_format.write_family(edit @text, family, limited)

@@ -5,6 +5,12 @@ part late_pins, proofs/freeing, proofs/runs
 import math { ExactSum }
 import ./metricspage { Kind, SeriesLimit, Wait }
 import ./places { Applicant, Contender, Deal, Outcome, Places, are_folded, behind, left_out }
+import ./rules/choosing {
+  can_spare, folds_the_last, frees_only_pins, overflow_line, puts_pins_first, still_folded,
+}
+import ./rules/folding {
+  column_sum, count_in, has_every_column, has_own_counts, is_folding_of, is_rising, overflow_count,
+}
 import ./totals {
   Row, Total, add_column, count_columns, count_in_all_columns, running_totals, size_of, total_of,
 }
@@ -213,116 +219,6 @@ fn fold_runs(kind: Kind, runs: [[Row]], outcomes: [Outcome]) -> Limited {
   limited
 }
 
-// What `merge_and_fold` promises of which series it keeps: nothing is folded unless it has to be,
-// and then it's the last ones, where the pinned ones count as coming first.
-pub spec fn folds_the_last(limited: Limited, pins: [[[u8]]], limit: Int) -> Bool {
-  present = limited.kept.size + limited.folded.size
-  limited.kept.size == (if present <= limit { present } else { limit - 1 })
-    and limited.lost.is_empty()
-    and every series in limited.kept {
-      every labels in limited.folded { goes_before(series.labels, labels, pins) }
-    }
-}
-
-pub spec fn goes_before(first: [[u8]], second: [[u8]], pins: [[[u8]]]) -> Bool {
-  if pins.has(first) == pins.has(second) { first < second } else { pins.has(first) }
-}
-
-// A pinned combination is only folded if it was on the last page, or if every place has gone to a
-// pinned one that's earlier.
-pub spec fn puts_pins_first(limited: Limited, pins: [[[u8]]], limit: Int, last: Places) -> Bool {
-  every labels in limited.folded {
-    if pins.has(labels) and not last.has_folded(labels) {
-      limited.kept.size == limit - 1
-        and every series in limited.kept { pins.has(series.labels) and series.labels < labels }
-    }
-  }
-}
-
-// Nothing that was folded on the last page has its own line, unless it's pinned and the overflow
-// series can spare it.
-pub spec fn frees_only_pins(
-  limited: Limited,
-  kind: Kind,
-  rows: [Row],
-  pins: [[[u8]]],
-  last: Places,
-) -> Bool {
-  every series in limited.kept {
-    if last.has_folded(series.labels) {
-      pins.has(series.labels) and can_spare(limited, kind, rows, last)
-    }
-  }
-}
-
-// None of the overflow series' lines is lower than on the last page, or else what that page folded
-// has shrunk.
-pub spec fn can_spare(limited: Limited, kind: Kind, rows: [Row], last: Places) -> Bool {
-  columns = count_columns(kind)
-  last.overflow.size == columns
-    and ((every end in 0..=columns { last.overflow[..end].sum() <= overflow_line(limited, end) })
-      or any column in 0..columns { still_folded(rows, last, column) < last.overflow[column] })
-}
-
-// The running total of the first buckets, which is zero if there's no overflow series.
-pub spec fn overflow_line(limited: Limited, buckets: Int) -> Int {
-  if limited.overflow is some(total) { total.counts.first_items(max(buckets, 0)).sum() } else { 0 }
-}
-
-pub spec fn still_folded(rows: [Row], last: Places, column: Int) -> Int {
-  rows.sum(row => if last.has_folded(row.labels) { row.counts.get(column) else 0 } else { 0 })
-}
-
-pub spec fn is_rising(combinations: [[[u8]]]) -> Bool {
-  every later in 0..combinations.size {
-    every earlier in 0..later { combinations[earlier] < combinations[later] }
-  }
-}
-
-// What holds whichever series are kept, named so that both ways to render can promise it too.
-pub spec fn is_folding_of(limited: Limited, kind: Kind, rows: [Row], limit: Int) -> Bool {
-  kept = limited.kept.map(series => series.labels)
-  listed = kept + limited.folded
-
-  // The limit is kept, counting the overflow series.
-  keeps_limit = (limited.overflow is none) == limited.folded.is_empty()
-    and limited.kept.size <= if limited.folded.is_empty() { limit } else { limit - 1 }
-
-  // Each combination is either kept or reported as folded, just once and in order.
-  is_in_order = is_rising(kept)
-    and is_rising(limited.folded)
-    and every labels in kept { not limited.folded.has(labels) }
-
-  lists_each = every row in rows { listed.has(row.labels) }
-  lists_no_other = every labels in listed {
-    any row in rows { row.labels == labels }
-  }
-
-  // No count is lost or invented.
-  keeps_totals = every column in 0..count_columns(kind) {
-    limited.kept.sum(series => count_in(series.total, column)) + overflow_count(limited, column)
-      == column_sum(rows, column)
-  }
-
-  keeps_own_counts = every series in limited.kept { has_own_counts(series, kind, rows) }
-
-  keeps_limit
-    and is_in_order
-    and lists_each
-    and lists_no_other
-    and keeps_totals
-    and keeps_own_counts
-    and has_every_column(limited, kind)
-}
-
-// A series that's kept has exactly its own rows' counts.
-pub spec fn has_own_counts(series: Series, kind: Kind, rows: [Row]) -> Bool {
-  every column in 0..count_columns(kind) {
-    count_in(series.total, column)
-      == column_sum(rows.filter(row => row.labels == series.labels), column)
-  }
-}
-
 // Returns the runs of rows that have the same label values.
 fn split_by_labels(sorted: [Row]) -> List<[Row]> {
   proved require every later in 0..sorted.size {
@@ -334,29 +230,4 @@ fn split_by_labels(sorted: [Row]) -> List<[Row]> {
   runs = sorted.chunks_by(row => row.labels[..])
   proof rising_throughout(runs)
   runs
-}
-
-pub spec fn column_sum(rows: [Row], column: Int) -> Int {
-  rows.sum(row => row.counts.get(column) else 0)
-}
-
-pub spec fn count_in(total: Total, column: Int) -> Int { total.counts.get(column) else 0 }
-
-pub spec fn overflow_count(limited: Limited, column: Int) -> Int {
-  if limited.overflow is some(total) { count_in(total, column) } else { 0 }
-}
-
-spec fn are_runs_of(runs: [[Row]], sorted: [Row]) -> Bool {
-  identical(runs.flat_map(run => run), sorted)
-    and (every run in runs {
-      run.size > 0 and every row in run { row.labels == run[0].labels }
-    })
-    and every later in 0..runs.size {
-      every earlier in 0..later { runs[earlier][0].labels < runs[later][0].labels }
-    }
-}
-
-pub spec fn has_every_column(limited: Limited, kind: Kind) -> Bool {
-  (every series in limited.kept { series.total.counts.size == count_columns(kind) })
-    and if limited.overflow is some(total) { total.counts.size == count_columns(kind) }
 }

@@ -5,8 +5,9 @@ part proofs/writing
 import ./families { MergedFamily }
 import ./metricspage { Kind }
 import ./names { bound_label, overflow_label }
+import ./rules/folding { has_every_column }
 import ./rules/lines { Entry, Pair, as_text }
-import ./series { Limited, has_every_column }
+import ./series { Limited }
 import ./totals { Total, count_columns, running_totals }
 
 const special_in_help = ascii_set("\\\n")

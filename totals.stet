@@ -2,7 +2,7 @@
 
 import math
 import ./metricspage { Combine, Kind, Value }
-import ./series { column_sum, count_in }
+import ./rules/folding { column_sum, count_in }
 
 // A sample, with its label values in the page's order. An integer counter has one count. A
 // histogram has one for each bucket, with its sum in `number`. The other kinds use only `number`.

@@ -3,11 +3,13 @@
 import ../memory { Memory }
 import ../metricspage { Metric }
 import ../places { Places }
+import ../rules/choosing { overflow_line, still_folded }
+import ../rules/folding { count_in, is_rising, overflow_count }
 import ../rules/history { Scrape, is_no_lower, only_grows, samples_of, total_for }
 import ../rules/input
 import ../rules/layout { Layout, Section, total_in }
 import ../rules/merging { Reading, readings_in }
-import ../series { Limited, count_in, is_rising, overflow_count, overflow_line }
+import ../series { Limited }
 import ../totals { Row, Total, count_columns }
 
 pub proof fn pages_have_no_fall(
@@ -161,7 +163,7 @@ proof fn leaves_nothing_lower(
   if earlier.limited.overflow is some(total) {
     places = middle.recall(later.family).places
     prove every column in 0..columns {
-      places.overflow[column] <= series.still_folded(later.family.rows, places, column)
+      places.overflow[column] <= still_folded(later.family.rows, places, column)
     } by {
       folded_has_grown(
         earlier.limited,
@@ -191,7 +193,7 @@ proof fn still_folded_has_all(
   require is_permutation(readings_in(rows), samples), has_no_negative(samples)
   require every values in folded { places.has_folded(values) }
   claim samples.sum(sample => count_among(sample, folded, column))
-    <= series.still_folded(rows, places, column)
+    <= still_folded(rows, places, column)
 
   permutation_sum(readings_in(rows), samples, sample => count_among(sample, folded, column))
   sum_le(

@@ -3,12 +3,12 @@
 import ../families { MergedFamily, has_full_rows }
 import ../metricspage { Metric }
 import ../names { names_taken }
+import ../rules/folding { is_folding_of }
 import ../rules/input
 import ../rules/layout { Section, page_lines }
 import ../rules/lines { Line, Pair, as_text, entry_lines }
 import ../rules/merging
 import ../rules/reading { is_comment, series_in }
-import ../series { is_folding_of }
 import ./distinct
 import ./reading_back { is_clean, is_writable, sample_lines }
 import ./unambiguous

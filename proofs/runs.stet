@@ -2,6 +2,16 @@
 
 part of series
 
+spec fn are_runs_of(runs: [[Row]], sorted: [Row]) -> Bool {
+  identical(runs.flat_map(run => run), sorted)
+    and (every run in runs {
+      run.size > 0 and every row in run { row.labels == run[0].labels }
+    })
+    and every later in 0..runs.size {
+      every earlier in 0..later { runs[earlier][0].labels < runs[later][0].labels }
+    }
+}
+
 proof fn rising_throughout(runs: [[Row]]) {
   require every run in runs { run.size > 0 }
   require every at in 1..runs.size { runs[at - 1][0].labels < runs[at][0].labels }

@@ -2,10 +2,10 @@
 
 import ../families
 import ../metricspage { Metric }
+import ../rules/folding { column_sum, is_folding_of }
 import ../rules/layout { Section, total_in }
 import ../rules/lines { as_text }
 import ../rules/merging { Reading, readings_in }
-import ../series { column_sum, is_folding_of }
 import ../totals { Row, count_columns }
 
 // A family's rows have the same totals as the samples that they came from.

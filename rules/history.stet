@@ -2,8 +2,9 @@
 
 import ../memory { Memory }
 import ../metricspage { Metric, Page, SeriesLimit, Wait }
-import ../series { Limited, frees_only_pins, puts_pins_first }
+import ../series { Limited }
 import ../totals { Total, count_columns }
+import ./choosing { frees_only_pins, puts_pins_first }
 import ./layout { Layout, Section, is_layout_of, shows, total_in }
 import ./merging { Reading, readings_of, written_as }
 

@@ -2,8 +2,10 @@
 
 import ../families { MergedFamily }
 import ../metricspage { Fold, Metric, Page, SeriesLimit }
-import ../series { Limited, count_in, folds_the_last, is_folding_of }
+import ../series { Limited }
 import ../totals { count_columns }
+import ./choosing { folds_the_last }
+import ./folding { count_in, is_folding_of }
 import ./lines { as_text, family_lines }
 import ./merging { Reading, are_merged_from, readings_of, written_as }
 
