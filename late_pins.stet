@@ -1,7 +1,16 @@
 // Decides which late pins are freed. Those are the pins that were folded on the last page, and
 // whose counts would leave the overflow series with them.
 
-part of series
+part proofs/freeing
+
+import math { ExactSum }
+import ./metricspage { Kind, SeriesLimit }
+import ./places { Applicant, Contender, Outcome, Places, are_folded, behind, left_out }
+import ./proofs/runs { are_full_runs, are_runs_of, chosen_sum }
+import ./rules/choosing { can_spare, overflow_line, still_folded }
+import ./rules/folding { column_sum, has_every_column, overflow_count }
+import ./series { Limited }
+import ./totals { Row, add_column, count_columns, running_totals }
 
 // The overflow lines that mustn't fall, as a collector would take that for a restart. `totals` are
 // the running totals of the counts. `number` is a float counter's value, and is 0 for other kinds.
@@ -11,7 +20,7 @@ data Lines { totals: List<i128>, number: F64 }
 data Baseline { last: Lines, unfreed: Lines } where last.totals.size == unfreed.totals.size
 
 // Returns the queue without the late pins that have to stay folded.
-fn free_late_pins(
+internal fn free_late_pins(
   kind: Kind,
   runs: [[Row]],
   contenders: ProofOnly<[Contender]>,

@@ -17,6 +17,8 @@ import ./rules/reading
 import ./series { Limited }
 import ./text_format
 import ./totals
+import ./with_memory
+import ./without_memory
 
 pub type Problem = problem.Problem
 pub type Reason = problem.Reason
@@ -145,7 +147,7 @@ pub fn render(components: [Component], max_series: SeriesLimit) -> Page fails Pr
     invariant every section in sections { layout.is_folded_in_order(section, max_series) }
 
     limit = family.max_series else max_series
-    limited = series.merge_and_fold(family.kind, family.rows, family.pins, limit)
+    limited = without_memory.merge_and_fold(family.kind, family.rows, family.pins, limit)
     spec section = Section { family, limit, pins: family.pins, limited }
     proof lemmas.totals_reach_samples(section, metrics)
     proof lemmas.one_more_section(sections, section)
@@ -220,7 +222,7 @@ pub fn render_with_memory(
     limit = in_force.limit(of_page: max_series)
     pins = in_force.pin_list()
     (limited, places) =
-      series.merge_and_deal(family.kind, family.rows, pins, limit, last.places, wait)
+      with_memory.merge_and_deal(family.kind, family.rows, pins, limit, last.places, wait)
     spec section = Section { family, limit, pins, limited }
     proof lemmas.totals_reach_samples(section, metrics)
     prove history.is_in_force(section, memory, max_series, wait)

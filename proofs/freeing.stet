@@ -1,6 +1,39 @@
 // Terms and lemmas about freeing late pins.
 
-part of series
+part of late_pins
+
+pub spec fn are_contenders_of(contenders: [Contender], runs: [[Row]]) -> Bool {
+  contenders.size == runs.size
+    and every at, run in runs { run.size > 0 and contenders[at].values == run[0].labels }
+}
+
+// The runs have every column and no negative count, and are too few rows to overflow an i128.
+pub spec fn can_add_up(runs: [[Row]], kind: Kind) -> Bool {
+  are_full_runs(runs, kind) and runs.sum(run => run.size) <= 1 << 56 and every run in runs {
+    every row in run {
+      every count in row.counts { count >= 0 }
+    }
+  }
+}
+
+spec fn were_folded(runs: [[Row]], last: Places) -> [Bool] {
+  runs.map(run => run.size > 0 and last.has_folded(run[0].labels))
+}
+
+spec fn overflow_of(kind: Kind, runs: [[Row]], is_folded: [Bool]) -> [Int] {
+  range_list(0, count_columns(kind)).map(column => chosen_sum(runs, is_folded, column, runs.size))
+}
+
+// What `can_spare` says, before the runs are folded.
+pub spec fn runs_can_spare(kind: Kind, runs: [[Row]], is_folded: [Bool], last: Places) -> Bool {
+  columns = count_columns(kind)
+  overflow = overflow_of(kind, runs, is_folded)
+  last.overflow.size == columns
+    and ((every end in 0..=columns { last.overflow[..end].sum() <= overflow[..end].sum() })
+      or any column in 0..columns {
+        chosen_sum(runs, were_folded(runs, last), column, runs.size) < last.overflow[column]
+      })
+}
 
 spec fn is_in_order(queue: [Applicant], contenders: [Contender]) -> Bool {
   places.is_queue_for(queue, contenders.size)
@@ -148,4 +181,46 @@ proof fn safe_can_spare(
       baseline.last.totals[end - 1] <= baseline.unfreed.totals[end - 1]
     }
   }
+}
+
+pub proof fn spared_in_rows(
+  limited: Limited,
+  kind: Kind,
+  rows: [Row],
+  sorted: [Row],
+  runs: [[Row]],
+  outcomes: [Outcome],
+  last: Places,
+) {
+  require is_permutation(sorted, rows), are_runs_of(runs, sorted), has_every_column(limited, kind)
+  require every column in 0..count_columns(kind) {
+    overflow_count(limited, column) == chosen_sum(runs, are_folded(outcomes), column, runs.size)
+  }
+
+  claim if runs_can_spare(kind, runs, are_folded(outcomes), last) {
+    can_spare(limited, kind, rows, last)
+  }
+
+  prove every column in 0..count_columns(kind) {
+    chosen_sum(runs, were_folded(runs, last), column, runs.size) == still_folded(rows, last, column)
+  } by {
+    still_folded_by_runs(runs, last, column, runs.size)
+  }
+
+  overflow = overflow_of(kind, runs, are_folded(outcomes))
+  prove every end in 0..=count_columns(kind) {
+    overflow[..end].sum() == overflow_line(limited, end)
+  }
+}
+
+proof fn still_folded_by_runs(runs: [[Row]], last: Places, column: Int, end: Int) {
+  require 0 <= end <= runs.size
+  require every run in runs {
+    run.size > 0 and every row in run { row.labels == run[0].labels }
+  }
+
+  claim chosen_sum(runs, were_folded(runs, last), column, end)
+    == still_folded(runs[..end].flat_map(run => run), last, column)
+
+  if end > 0 { still_folded_by_runs(runs, last, column, end - 1) }
 }

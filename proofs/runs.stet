@@ -1,8 +1,14 @@
 // Lemmas about sorted rows that are split into runs, one for each combination of label values.
 
-part of series
+import ../metricspage { Kind }
+import ../places { Outcome }
+import ../rules/folding {
+  column_sum, count_in, has_every_column, has_own_counts, is_folding_of, is_rising, overflow_count,
+}
+import ../series { Limited, Series }
+import ../totals { Row, count_columns }
 
-spec fn are_runs_of(runs: [[Row]], sorted: [Row]) -> Bool {
+pub spec fn are_runs_of(runs: [[Row]], sorted: [Row]) -> Bool {
   identical(runs.flat_map(run => run), sorted)
     and (every run in runs {
       run.size > 0 and every row in run { row.labels == run[0].labels }
@@ -12,7 +18,7 @@ spec fn are_runs_of(runs: [[Row]], sorted: [Row]) -> Bool {
     }
 }
 
-proof fn rising_throughout(runs: [[Row]]) {
+pub proof fn rising_throughout(runs: [[Row]]) {
   require every run in runs { run.size > 0 }
   require every at in 1..runs.size { runs[at - 1][0].labels < runs[at][0].labels }
   claim every later in 0..runs.size {
@@ -22,7 +28,7 @@ proof fn rising_throughout(runs: [[Row]]) {
   if runs.size > 0 { rising_throughout(runs[..runs.size - 1]) }
 }
 
-proof fn rest_is_later_runs(sorted: [Row], runs: [[Row]], count: Int) {
+pub proof fn rest_is_later_runs(sorted: [Row], runs: [[Row]], count: Int) {
   require identical(runs.flat_map(run => run), sorted), 0 <= count <= runs.size
 
   spec start = runs[..count].sum(run => run.size)
@@ -33,7 +39,7 @@ proof fn rest_is_later_runs(sorted: [Row], runs: [[Row]], count: Int) {
   prove runs[..count].flat_map(run => run).size == start
 }
 
-proof fn runs_cover_rows(rows: [Row], sorted: [Row], runs: [[Row]]) {
+pub proof fn runs_cover_rows(rows: [Row], sorted: [Row], runs: [[Row]]) {
   require is_permutation(sorted, rows), are_runs_of(runs, sorted)
   claim every row in rows {
     any run in runs { run[0].labels == row.labels }
@@ -44,7 +50,7 @@ proof fn runs_cover_rows(rows: [Row], sorted: [Row], runs: [[Row]]) {
   }
 }
 
-proof fn runs_add_up(rows: [Row], sorted: [Row], runs: [[Row]], count: Int, column: Int) {
+pub proof fn runs_add_up(rows: [Row], sorted: [Row], runs: [[Row]], count: Int, column: Int) {
   require is_permutation(sorted, rows),
     identical(runs.flat_map(run => run), sorted),
     0 <= count <= runs.size
@@ -82,14 +88,14 @@ proof fn run_has_its_rows(rows: [Row], sorted: [Row], runs: [[Row]], at: Int, co
   prove identical(sorted.filter(row => row.labels == labels), runs[at])
 }
 
-spec fn are_full_runs(runs: [[Row]], kind: Kind) -> Bool {
+pub spec fn are_full_runs(runs: [[Row]], kind: Kind) -> Bool {
   every run in runs {
     run.size > 0 and every row in run { row.counts.size == count_columns(kind) }
   }
 }
 
 // Each run is where its outcome says, in order.
-spec fn is_split_of(limited: Limited, kind: Kind, runs: [[Row]], outcomes: [Outcome]) -> Bool {
+pub spec fn is_split_of(limited: Limited, kind: Kind, runs: [[Row]], outcomes: [Outcome]) -> Bool {
   kept = limited.kept.map(series => series.labels)
   runs.size == outcomes.size
     and (every run in runs { run.size > 0 })
@@ -112,13 +118,13 @@ spec fn is_split_of(limited: Limited, kind: Kind, runs: [[Row]], outcomes: [Outc
     }
 }
 
-spec fn is_series_of(series: Series, kind: Kind, run: [Row]) -> Bool {
+pub spec fn is_series_of(series: Series, kind: Kind, run: [Row]) -> Bool {
   run.size > 0 and series.labels == run[0].labels and every column in 0..count_columns(kind) {
     count_in(series.total, column) == column_sum(run, column)
   }
 }
 
-proof fn split_is_folding(
+pub proof fn split_is_folding(
   limited: Limited,
   kind: Kind,
   rows: [Row],
@@ -148,7 +154,7 @@ proof fn split_is_folding(
   }
 }
 
-proof fn series_has_its_rows(
+pub proof fn series_has_its_rows(
   series: Series,
   kind: Kind,
   rows: [Row],
@@ -168,12 +174,12 @@ proof fn series_has_its_rows(
   }
 }
 
-proof fn rising_in_parts(first: [[[u8]]], second: [[[u8]]]) {
+pub proof fn rising_in_parts(first: [[[u8]]], second: [[[u8]]]) {
   require is_rising(first + second)
   claim is_rising(first) and is_rising(second) and every labels in first { not second.has(labels) }
 }
 
-spec fn adds_up(limited: Limited, kind: Kind, runs: [[Row]]) -> Bool {
+pub spec fn adds_up(limited: Limited, kind: Kind, runs: [[Row]]) -> Bool {
   (limited.overflow is none) == limited.folded.is_empty()
     and has_every_column(limited, kind)
     and every column in 0..count_columns(kind) {
@@ -182,90 +188,15 @@ spec fn adds_up(limited: Limited, kind: Kind, runs: [[Row]]) -> Bool {
     }
 }
 
-spec fn are_rising(runs: [[Row]]) -> Bool {
+pub spec fn are_rising(runs: [[Row]]) -> Bool {
   (every run in runs { run.size > 0 }) and every later in 0..runs.size {
     every earlier in 0..later { runs[earlier][0].labels < runs[later][0].labels }
   }
 }
 
 // Adds up a column of the chosen runs that come before `end`.
-spec fn chosen_sum(runs: [[Row]], is_chosen: [Bool], column: Int, end: Int) -> Int {
+pub spec fn chosen_sum(runs: [[Row]], is_chosen: [Bool], column: Int, end: Int) -> Int {
   if end <= 0 or end > runs.size or end > is_chosen.size { return 0 }
   chosen_sum(runs, is_chosen, column, end - 1)
     + if is_chosen[end - 1] { column_sum(runs[end - 1], column) } else { 0 }
-}
-
-spec fn were_folded(runs: [[Row]], last: Places) -> [Bool] {
-  runs.map(run => run.size > 0 and last.has_folded(run[0].labels))
-}
-
-spec fn overflow_of(kind: Kind, runs: [[Row]], is_folded: [Bool]) -> [Int] {
-  range_list(0, count_columns(kind)).map(column => chosen_sum(runs, is_folded, column, runs.size))
-}
-
-// What `can_spare` says, before the runs are folded.
-spec fn runs_can_spare(kind: Kind, runs: [[Row]], is_folded: [Bool], last: Places) -> Bool {
-  columns = count_columns(kind)
-  overflow = overflow_of(kind, runs, is_folded)
-  last.overflow.size == columns
-    and ((every end in 0..=columns { last.overflow[..end].sum() <= overflow[..end].sum() })
-      or any column in 0..columns {
-        chosen_sum(runs, were_folded(runs, last), column, runs.size) < last.overflow[column]
-      })
-}
-
-proof fn spared_in_rows(
-  limited: Limited,
-  kind: Kind,
-  rows: [Row],
-  sorted: [Row],
-  runs: [[Row]],
-  outcomes: [Outcome],
-  last: Places,
-) {
-  require is_permutation(sorted, rows), are_runs_of(runs, sorted), has_every_column(limited, kind)
-  require every column in 0..count_columns(kind) {
-    overflow_count(limited, column) == chosen_sum(runs, are_folded(outcomes), column, runs.size)
-  }
-
-  claim if runs_can_spare(kind, runs, are_folded(outcomes), last) {
-    can_spare(limited, kind, rows, last)
-  }
-
-  prove every column in 0..count_columns(kind) {
-    chosen_sum(runs, were_folded(runs, last), column, runs.size) == still_folded(rows, last, column)
-  } by {
-    still_folded_by_runs(runs, last, column, runs.size)
-  }
-
-  overflow = overflow_of(kind, runs, are_folded(outcomes))
-  prove every end in 0..=count_columns(kind) {
-    overflow[..end].sum() == overflow_line(limited, end)
-  }
-}
-
-proof fn still_folded_by_runs(runs: [[Row]], last: Places, column: Int, end: Int) {
-  require 0 <= end <= runs.size
-  require every run in runs {
-    run.size > 0 and every row in run { row.labels == run[0].labels }
-  }
-
-  claim chosen_sum(runs, were_folded(runs, last), column, end)
-    == still_folded(runs[..end].flat_map(run => run), last, column)
-
-  if end > 0 { still_folded_by_runs(runs, last, column, end - 1) }
-}
-
-spec fn are_contenders_of(contenders: [Contender], runs: [[Row]]) -> Bool {
-  contenders.size == runs.size
-    and every at, run in runs { run.size > 0 and contenders[at].values == run[0].labels }
-}
-
-// The runs have every column and no negative count, and are too few rows to overflow an i128.
-spec fn can_add_up(runs: [[Row]], kind: Kind) -> Bool {
-  are_full_runs(runs, kind) and runs.sum(run => run.size) <= 1 << 56 and every run in runs {
-    every row in run {
-      every count in row.counts { count >= 0 }
-    }
-  }
 }
