@@ -42,8 +42,9 @@ internal fn free_late_pins(
   // After a change of kind or bounds, there's no telling which lines would fall.
   if last.overflow.size != count_columns(kind) { return others }
 
-  // While any pin stays folded, the overflow series takes a place.
-  unfreed = Tally(kind, runs, places.outcomes_of(others, limit - 1, runs.size))
+  // While any pin stays folded, there's an overflow series.
+  room = places.room_under(limit, has_overflow: true)
+  unfreed = Tally(kind, runs, places.outcomes_of(others, room, runs.size))
   baseline = Baseline {
     last: Lines { totals: running_totals(last.overflow), number: last.overflow_number },
     unfreed: unfreed.lines(),
@@ -55,11 +56,11 @@ internal fn free_late_pins(
 
   spec whole = queue
   spec unfreed_marks = unfreed.is_folded
-  all_freed = Tally(kind, runs, places.settle(queue, limit, runs.size))
+  all_freed = Tally(kind, runs, places.settle(queue, limit, runs.size).outcomes)
   chosen = if baseline.is_safe(all_freed.lines()) {
     queue
   } else {
-    free_in_order(queue, others, limit - 1, unfreed, baseline, contenders)
+    free_in_order(queue, others, room, unfreed, baseline, contenders)
   }
 
   spec marks = left_out(chosen, limit, runs.size)

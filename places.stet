@@ -1,5 +1,4 @@
-// Decides which of a family's combinations of label values have their own lines, given which had
-// them on the last page.
+// Deals places, which decide which of a family's combinations of label values have their own lines.
 
 part proofs/queue
 
@@ -38,6 +37,19 @@ pub data Applicant {
   was_folded: Bool = false,
 }
 
+// Each contender's outcome, and how many places there were to deal.
+pub data Settlement { outcomes: List<Outcome>, room: Int }
+
+// How many places a limit leaves for combinations. The overflow series takes one, if there is one.
+pub fn room_under(limit: SeriesLimit, has_overflow: Bool) -> Int {
+  if has_overflow { limit - 1 } else { limit }
+}
+
+// With no memory, there's only an overflow series if more are present than the limit.
+pub fn count_kept(present: Size, limit: SeriesLimit) -> Int {
+  min(present, room_under(limit, has_overflow: present > limit))
+}
+
 // Deals the places of a page with no memory. Takes whether each combination is pinned, in label
 // order.
 pub fn deal_in_order(is_pinned: [Bool], limit: SeriesLimit) -> List<Outcome> {
@@ -46,7 +58,7 @@ pub fn deal_in_order(is_pinned: [Bool], limit: SeriesLimit) -> List<Outcome> {
   claim not result.has(:lost)
   claim are_in_order(result, is_pinned)
 
-  places: Int = if is_pinned.size <= limit { is_pinned.size } else { limit - 1 }
+  places = count_kept(is_pinned.size, limit)
   for_pins = min(is_pinned.count(pinned => pinned), places)
   for_others = places - for_pins
   var outcomes = List<Outcome>(), pins = 0
@@ -70,18 +82,17 @@ internal fn deal(
   limit: SeriesLimit,
 ) -> Deal {
   proved require is_queue_for(queue, present.size)
-  claim result.outcomes == settle(queue, limit, present.size)
+  claim result.outcomes == settle(queue, limit, present.size).outcomes
 
   // The next page is told of all that this one folds.
   claim every at, contender in present {
     result.outcomes[at] == :kept or result.next.has_folded(contender.values)
   }
 
-  outcomes = settle(queue, limit, present.size)
-  places = if outcomes.all(outcome => outcome == :kept) { Int(limit) } else { limit - 1 }
+  Settlement { outcomes, room } = settle(queue, limit, present.size)
 
   // An absence doesn't cost a holder its seniority. The sort is stable, so newcomers stay in order.
-  winners = queue.first_items(places).sorted_by(winner => winner.seniority else last.holders.size)
+  winners = queue.first_items(room).sorted_by(winner => winner.seniority else last.holders.size)
   holders = winners.map(winner => Holder { values: winner.values, absences: winner.absences })
   var folded = Set<Combination>()
   for at, contender in present {
@@ -153,22 +164,27 @@ internal fn queue_for_places(last: Places, present: [Contender], wait: Wait) -> 
   queue
 }
 
-// Returns each contender's outcome.
-internal fn settle(queue: [Applicant], limit: SeriesLimit, contenders: Size) -> List<Outcome> {
+// Leaves a place for the overflow series only if some contender would be folded even without it.
+internal fn settle(queue: [Applicant], limit: SeriesLimit, contenders: Size) -> Settlement {
   proved require is_queue_for(queue, contenders)
-  claim result.size == contenders and keeps_limit(result, limit)
-  claim every at, outcome in result {
+  claim result.outcomes.size == contenders and keeps_limit(result.outcomes, limit)
+  claim every at, outcome in result.outcomes {
     if outcome == :kept {
       any applicant in queue { applicant.at == at }
     }
   }
 
-  claim result.all(outcome => outcome == :kept) or is_front_of(result, queue, limit - 1)
-  claim are_folded(result) == left_out(queue, limit, contenders)
+  claim result.outcomes.all(outcome => outcome == :kept)
+    or is_front_of(result.outcomes, queue, limit - 1)
+  claim are_folded(result.outcomes) == left_out(queue, limit, contenders)
+  claim result.room
+    == if result.outcomes.all(outcome => outcome == :kept) { limit } else { limit - 1 }
 
-  outcomes = outcomes_of(queue, limit, contenders)
-  if outcomes.all(outcome => outcome == :kept) { return outcomes }
-  outcomes_of(queue, limit - 1, contenders)  // The overflow series takes a place.
+  whole = room_under(limit, has_overflow: false)
+  outcomes = outcomes_of(queue, whole, contenders)
+  if outcomes.all(outcome => outcome == :kept) { return Settlement { outcomes, room: whole } }
+  room = room_under(limit, has_overflow: true)
+  Settlement { outcomes: outcomes_of(queue, room, contenders), room }
 }
 
 internal fn outcomes_of(queue: [Applicant], places: Int, contenders: Size) -> List<Outcome> {

@@ -28,7 +28,7 @@ pub fn merge_and_fold(kind: Kind, rows: [Row], pins: [List<Str>], limit: SeriesL
   }
 
   // With no pins, the folded rows are all together at the end, so they needn't be copied.
-  kept_count = if runs.size <= limit { runs.size } else { limit - 1 }
+  kept_count = places.count_kept(runs.size, limit)
   proof lemmas.rest_is_later_runs(sorted, runs, kept_count)
   folded_rows = sorted[runs[..kept_count].sum(run => run.size)..]
 
