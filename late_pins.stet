@@ -4,6 +4,7 @@
 part proofs/freeing
 
 import math { ExactSum }
+import ./memory { Remembered }
 import ./metricspage { Kind, SeriesLimit }
 import ./places { Applicant, Contender, Outcome, Places, are_folded, behind, left_out }
 import ./proofs/runs { are_full_runs, are_runs_of, chosen_sum }
@@ -26,13 +27,13 @@ internal fn free_late_pins(
   contenders: ProofOnly<[Contender]>,
   take queue: List<Applicant>,
   limit: SeriesLimit,
-  last: Places,
+  last: Remembered,
 ) -> List<Applicant> {
   proved require can_add_up(runs, kind), are_contenders_of(contenders, runs)
-  proved require is_sound_queue(queue, last, contenders),
+  proved require is_sound_queue(queue, last.places, contenders),
     queue.any(applicant => applicant.was_folded)
   claim never panics except [running_totals]
-  claim is_sound_queue(result, last, contenders)
+  claim is_sound_queue(result, last.places, contenders)
   claim if result.any(applicant => applicant.was_folded) {
     runs_can_spare(kind, runs, left_out(result, limit, runs.size), last)
   }
@@ -40,13 +41,13 @@ internal fn free_late_pins(
   others = queue.filter(applicant => not applicant.was_folded)
 
   // After a change of kind or bounds, there's no telling which lines would fall.
-  if last.overflow.size != count_columns(kind) { return others }
+  if last.overflow.counts.size != count_columns(kind) { return others }
 
   // While any pin stays folded, there's an overflow series.
   room = places.room_under(limit, has_overflow: true)
   unfreed = Tally(kind, runs, places.outcomes_of(others, room, runs.size))
   baseline = Baseline {
-    last: Lines { totals: running_totals(last.overflow), number: last.overflow_number },
+    last: Lines { totals: running_totals(last.overflow.counts), number: last.overflow.number },
     unfreed: unfreed.lines(),
   }
 
@@ -64,7 +65,7 @@ internal fn free_late_pins(
   }
 
   spec marks = left_out(chosen, limit, runs.size)
-  proof dropping_is_sound(chosen, whole, last, contenders)
+  proof dropping_is_sound(chosen, whole, last.places, contenders)
   proof safe_can_spare(kind, runs, marks, unfreed_marks, baseline, last)
   chosen
 }

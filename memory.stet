@@ -4,12 +4,20 @@ import ./declarations { InForce }
 import ./families { MergedFamily }
 import ./metricspage { Wait }
 import ./places { Places }
+import ./totals { Total }
 
 // Has an entry for each family that has anything to remember, under its clean name.
 pub type Memory { families: Map<Text, Remembered> }
 
-// `labels` are clean and in order, so it doesn't matter how they were declared.
-pub data Remembered { labels: List<Text>, in_force: InForce, places: Places }
+// What's known of one family from the last page.
+pub data Remembered {
+  // These are clean and in order, so it doesn't matter how they were declared.
+  labels: List<Text>,
+  in_force: InForce,
+  places: Places,
+  // The overflow series, which has no counts and is zero if nothing was folded.
+  overflow: Total = Total {},
+}
 
 Memory is Equal
 
@@ -25,8 +33,17 @@ internal fn Memory.recall(self, family: MergedFamily) -> read Remembered {
 }
 
 internal fn Memory.remember(edit self, name: Str, take next: Remembered) {
-  has_places = not next.places.holders.is_empty() or not next.places.folded.is_empty()
-  if has_places or not next.in_force.is_empty() { @families[name] = next }
+  if not next.is_empty() { @families[name] = next }
+}
+
+// There's no overflow series unless the places have something folded.
+fn Remembered.is_empty(self) -> Bool { @places.is_empty() and @in_force.is_empty() }
+
+// Returns an overflow series as it's remembered. A NaN would make the memory unequal to itself.
+// Zero does as well, since a counter is never lower than either.
+internal fn overflow_to_remember(overflow: Total?) -> Total {
+  total = overflow else return Total {}
+  Total { counts: total.counts, number: if total.number.is_nan() { 0.0 } else { total.number } }
 }
 
 // Returns what the next memory has of the families that this page lacks.
@@ -55,5 +72,5 @@ internal spec fn Memory.has_folded(self, name: Str, labels: [Text], values: [[u8
 }
 
 internal spec fn Memory.has_overflow(self, name: Str, counts: [i128]) -> Bool {
-  @families.get(name) is some(last) and last.places.overflow == counts
+  @families.get(name) is some(last) and last.overflow.counts == counts
 }

@@ -222,7 +222,7 @@ pub fn render_with_memory(
     limit = in_force.limit(of_page: max_series)
     pins = in_force.pin_list()
     (limited, places) =
-      with_memory.merge_and_deal(family.kind, family.rows, pins, limit, last.places, wait)
+      with_memory.merge_and_deal(family.kind, family.rows, pins, limit, last, wait)
     spec section = Section { family, limit, pins, limited }
     proof lemmas.totals_reach_samples(section, metrics)
     prove history.is_in_force(section, memory, max_series, wait)
@@ -231,7 +231,8 @@ pub fn render_with_memory(
 
     page.add_family(family, limited, limit)
     prove limited.overflow is none or places.has_folded(limited.folded[0])
-    next.remember(family.name, Remembered { labels: family.labels, in_force, places })
+    overflow = memories.overflow_to_remember(limited.overflow)
+    next.remember(family.name, Remembered { labels: family.labels, in_force, places, overflow })
     prove if limited.overflow is some(total) { next.has_overflow(family.name, total.counts) }
     prove history.is_noted(section, next)
     prove every earlier in sections { history.is_noted(earlier, next) }

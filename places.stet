@@ -7,13 +7,9 @@ import ./metricspage { SeriesLimit, Wait }
 pub type Combination = List<Text>
 
 // What one page leaves for the next. The holders are in the order in which they got their places.
-// `overflow` and `overflow_number` are the overflow series' counts and float, if there was one.
-pub data Places {
-  holders: List<Holder> = [],
-  folded: Set<Combination> = Set(),
-  overflow: List<i128> = [],
-  overflow_number: F64 = 0.0,
-}
+pub data Places { holders: List<Holder> = [], folded: Set<Combination> = Set() }
+
+pub fn Places.is_empty(self) -> Bool { @holders.is_empty() and @folded.is_empty() }
 
 // `absences` is how many pages in a row have had no sample for it.
 pub data Holder { values: Combination, absences: Int = 0 }
@@ -24,7 +20,7 @@ pub data Contender { values: Combination, size: (i128, F64), is_pinned: Bool = f
 // `lost` is for a holder that this page folds.
 pub type Outcome = kept | folded | lost
 
-// Has an outcome for each contender. The overflow series is left for the caller to add to `next`.
+// An outcome for each contender, and the places for the next page.
 pub data Deal { outcomes: List<Outcome>, next: Places }
 
 // A combination that's in the queue for places. `at` is its position among the contenders, if it's

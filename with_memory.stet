@@ -1,6 +1,7 @@
 // Chooses a family's series for `render_with_memory`, by dealing its places.
 
 import ./late_pins { are_contenders_of, can_add_up, free_late_pins, runs_can_spare }
+import ./memory { Remembered }
 import ./metricspage { Kind, SeriesLimit, Wait }
 import ./places { Contender, Deal, Places, are_folded }
 import ./proofs/runs as lemmas { are_rising }
@@ -16,7 +17,7 @@ pub fn merge_and_deal(
   rows: [Row],
   pins: [List<Str>],
   limit: SeriesLimit,
-  last: Places,
+  last: Remembered,
   wait: Wait,
 ) -> (Limited, Places) {
   from rows, kind
@@ -26,24 +27,16 @@ pub fn merge_and_deal(
   claim is_folding_of(result.0, kind, rows, limit)
   claim puts_pins_first(result.0, pins, limit, last)
   claim frees_only_pins(result.0, kind, rows, pins, last)
-  claim if result.0.overflow is some(total) { result.1.overflow == total.counts }
   claim every labels in result.0.folded { result.1.has_folded(labels) }
 
   sorted = rows.sorted_by(row => row.labels[..])
   runs = split_by_labels(sorted)
   proof lemmas.rest_is_later_runs(sorted, runs, runs.size)
   contenders = contenders_of(kind, runs, pins)
-  var dealt = deal_runs(kind, runs, contenders, limit, last, wait)
+  dealt = deal_runs(kind, runs, contenders, limit, last, wait)
   limited = fold_runs(kind, runs, dealt.outcomes)
   proof lemmas.split_is_folding(limited, kind, rows, sorted, runs, dealt.outcomes, limit)
   proof late_pins.spared_in_rows(limited, kind, rows, sorted, runs, dealt.outcomes, last)
-  if limited.overflow is some(total) {
-    dealt.next.overflow = total.counts
-
-    // A NaN would make the memory unequal to itself, and no counter is lower than one.
-    if not total.number.is_nan() { dealt.next.overflow_number = total.number }
-  }
-
   (limited, dealt.next)
 }
 
@@ -70,28 +63,28 @@ fn deal_runs(
   runs: [[Row]],
   contenders: [Contender],
   limit: SeriesLimit,
-  last: Places,
+  last: Remembered,
   wait: Wait,
 ) -> Deal {
   proved require can_add_up(runs, kind), are_contenders_of(contenders, runs)
   claim never panics except [running_totals]
   claim result.outcomes.size == runs.size and places.keeps_limit(result.outcomes, limit)
-  claim places.serves_pins(result.outcomes, last, contenders, limit)
+  claim places.serves_pins(result.outcomes, last.places, contenders, limit)
   claim every at, contender in contenders {
     if result.outcomes[at] != :kept {
       result.next.has_folded(contender.values)
-    } else if last.has_folded(contender.values) {
+    } else if last.places.has_folded(contender.values) {
       contender.is_pinned and runs_can_spare(kind, runs, are_folded(result.outcomes), last)
     }
   }
 
-  var queue = places.queue_for_places(last, contenders, wait)
+  var queue = places.queue_for_places(last.places, contenders, wait)
   if queue.any(applicant => applicant.was_folded) {
     queue = free_late_pins(kind, runs, proof_only(contenders), queue, limit, last)
   }
 
-  prove places.pins_lead(queue, contenders) and places.has_pins(queue, last, contenders)
-  dealt = places.deal(last, contenders, queue, limit)
-  proof places.front_serves_pins(dealt.outcomes, queue, last, contenders, limit)
+  prove places.pins_lead(queue, contenders) and places.has_pins(queue, last.places, contenders)
+  dealt = places.deal(last.places, contenders, queue, limit)
+  proof places.front_serves_pins(dealt.outcomes, queue, last.places, contenders, limit)
   dealt
 }

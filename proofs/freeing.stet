@@ -16,8 +16,8 @@ pub spec fn can_add_up(runs: [[Row]], kind: Kind) -> Bool {
   }
 }
 
-spec fn were_folded(runs: [[Row]], last: Places) -> [Bool] {
-  runs.map(run => run.size > 0 and last.has_folded(run[0].labels))
+spec fn were_folded(runs: [[Row]], last: Remembered) -> [Bool] {
+  runs.map(run => run.size > 0 and last.places.has_folded(run[0].labels))
 }
 
 spec fn overflow_of(kind: Kind, runs: [[Row]], is_folded: [Bool]) -> [Int] {
@@ -25,13 +25,13 @@ spec fn overflow_of(kind: Kind, runs: [[Row]], is_folded: [Bool]) -> [Int] {
 }
 
 // What `can_spare` says, before the runs are folded.
-pub spec fn runs_can_spare(kind: Kind, runs: [[Row]], is_folded: [Bool], last: Places) -> Bool {
+pub spec fn runs_can_spare(kind: Kind, runs: [[Row]], is_folded: [Bool], last: Remembered) -> Bool {
   columns = count_columns(kind)
   overflow = overflow_of(kind, runs, is_folded)
-  last.overflow.size == columns
-    and ((every end in 0..=columns { last.overflow[..end].sum() <= overflow[..end].sum() })
+  last.overflow.counts.size == columns
+    and ((every end in 0..=columns { last.overflow.counts[..end].sum() <= overflow[..end].sum() })
       or any column in 0..columns {
-        chosen_sum(runs, were_folded(runs, last), column, runs.size) < last.overflow[column]
+        chosen_sum(runs, were_folded(runs, last), column, runs.size) < last.overflow.counts[column]
       })
 }
 
@@ -154,19 +154,19 @@ proof fn safe_can_spare(
   is_folded: [Bool],
   unfreed: [Bool],
   baseline: Baseline,
-  last: Places,
+  last: Remembered,
 ) {
   spec columns = count_columns(kind)
   spec counts = overflow_of(kind, runs, unfreed)
 
-  require can_add_up(runs, kind), last.overflow.size == columns, unfreed.size == runs.size
+  require can_add_up(runs, kind), last.overflow.counts.size == columns, unfreed.size == runs.size
   require every at, was_folded in were_folded(runs, last) {
     if was_folded { unfreed[at] }
   }
 
   require baseline.allows(overflow_of(kind, runs, is_folded))
   require every at in 0..columns {
-    baseline.last.totals[at] == last.overflow[..at + 1].sum()
+    baseline.last.totals[at] == last.overflow.counts[..at + 1].sum()
       and baseline.unfreed.totals[at] == counts[..at + 1].sum()
   }
 
@@ -176,7 +176,7 @@ proof fn safe_can_spare(
     chosen_sum(runs, were_folded(runs, last), column, runs.size) <= counts[column]
   }
 
-  if every column in 0..columns { last.overflow[column] <= counts[column] } {
+  if every column in 0..columns { last.overflow.counts[column] <= counts[column] } {
     prove every end in 1..=columns {
       baseline.last.totals[end - 1] <= baseline.unfreed.totals[end - 1]
     }
@@ -190,7 +190,7 @@ pub proof fn spared_in_rows(
   sorted: [Row],
   runs: [[Row]],
   outcomes: [Outcome],
-  last: Places,
+  last: Remembered,
 ) {
   require is_permutation(sorted, rows), are_runs_of(runs, sorted), has_every_column(limited, kind)
   require every column in 0..count_columns(kind) {
@@ -213,7 +213,7 @@ pub proof fn spared_in_rows(
   }
 }
 
-proof fn still_folded_by_runs(runs: [[Row]], last: Places, column: Int, end: Int) {
+proof fn still_folded_by_runs(runs: [[Row]], last: Remembered, column: Int, end: Int) {
   require 0 <= end <= runs.size
   require every run in runs {
     run.size > 0 and every row in run { row.labels == run[0].labels }

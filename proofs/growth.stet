@@ -1,8 +1,7 @@
 // Lemmas that show that no line falls while a family's samples only grow.
 
-import ../memory { Memory }
+import ../memory { Memory, Remembered }
 import ../metricspage { Metric }
-import ../places { Places }
 import ../rules/choosing { overflow_line, still_folded }
 import ../rules/folding { count_in, is_rising, overflow_count }
 import ../rules/history { Scrape, is_no_lower, only_grows, samples_of, total_for }
@@ -161,9 +160,9 @@ proof fn leaves_nothing_lower(
     or has_no_lower_overflow(earlier.limited, later.limited, columns)
 
   if earlier.limited.overflow is some(total) {
-    places = middle.recall(later.family).places
+    last = middle.recall(later.family)
     prove every column in 0..columns {
-      places.overflow[column] <= still_folded(later.family.rows, places, column)
+      last.overflow.counts[column] <= still_folded(later.family.rows, last, column)
     } by {
       folded_has_grown(
         earlier.limited,
@@ -176,7 +175,7 @@ proof fn leaves_nothing_lower(
         earlier.limited.folded,
         later.family.rows,
         samples_of(later, second.metrics),
-        places,
+        last,
         column,
       )
     }
@@ -187,19 +186,19 @@ proof fn still_folded_has_all(
   folded: [[[u8]]],
   rows: [Row],
   samples: [Reading],
-  places: Places,
+  last: Remembered,
   column: Int,
 ) {
   require is_permutation(readings_in(rows), samples), has_no_negative(samples)
-  require every values in folded { places.has_folded(values) }
+  require every values in folded { last.places.has_folded(values) }
   claim samples.sum(sample => count_among(sample, folded, column))
-    <= still_folded(rows, places, column)
+    <= still_folded(rows, last, column)
 
   permutation_sum(readings_in(rows), samples, sample => count_among(sample, folded, column))
   sum_le(
     rows,
     row => count_among(Reading { values: row.labels, counts: row.counts }, folded, column),
-    row => if places.has_folded(row.labels) { row.counts.get(column) else 0 } else { 0 },
+    row => if last.places.has_folded(row.labels) { row.counts.get(column) else 0 } else { 0 },
   )
 }
 

@@ -1,7 +1,7 @@
 // Says which of a family's series are kept, with and without a memory. Only claims use this.
 
+import ../memory { Remembered }
 import ../metricspage { Kind }
-import ../places { Places }
 import ../series { Limited }
 import ../totals { Row, count_columns }
 
@@ -22,9 +22,14 @@ pub spec fn goes_before(first: [[u8]], second: [[u8]], pins: [[[u8]]]) -> Bool {
 
 // A pinned combination is only folded if it was on the last page, or if every place has gone to a
 // pinned one that's earlier.
-pub spec fn puts_pins_first(limited: Limited, pins: [[[u8]]], limit: Int, last: Places) -> Bool {
+pub spec fn puts_pins_first(
+  limited: Limited,
+  pins: [[[u8]]],
+  limit: Int,
+  last: Remembered,
+) -> Bool {
   every labels in limited.folded {
-    if pins.has(labels) and not last.has_folded(labels) {
+    if pins.has(labels) and not last.places.has_folded(labels) {
       limited.kept.size == limit - 1
         and every series in limited.kept { pins.has(series.labels) and series.labels < labels }
     }
@@ -38,10 +43,10 @@ pub spec fn frees_only_pins(
   kind: Kind,
   rows: [Row],
   pins: [[[u8]]],
-  last: Places,
+  last: Remembered,
 ) -> Bool {
   every series in limited.kept {
-    if last.has_folded(series.labels) {
+    if last.places.has_folded(series.labels) {
       pins.has(series.labels) and can_spare(limited, kind, rows, last)
     }
   }
@@ -49,11 +54,15 @@ pub spec fn frees_only_pins(
 
 // None of the overflow series' lines is lower than on the last page, or else what that page folded
 // has shrunk.
-pub spec fn can_spare(limited: Limited, kind: Kind, rows: [Row], last: Places) -> Bool {
+pub spec fn can_spare(limited: Limited, kind: Kind, rows: [Row], last: Remembered) -> Bool {
   columns = count_columns(kind)
-  last.overflow.size == columns
-    and ((every end in 0..=columns { last.overflow[..end].sum() <= overflow_line(limited, end) })
-      or any column in 0..columns { still_folded(rows, last, column) < last.overflow[column] })
+  last.overflow.counts.size == columns
+    and ((every end in 0..=columns {
+      last.overflow.counts[..end].sum() <= overflow_line(limited, end)
+    })
+      or any column in 0..columns {
+        still_folded(rows, last, column) < last.overflow.counts[column]
+      })
 }
 
 // The running total of the first buckets, which is zero if there's no overflow series.
@@ -61,6 +70,10 @@ pub spec fn overflow_line(limited: Limited, buckets: Int) -> Int {
   if limited.overflow is some(total) { total.counts.first_items(max(buckets, 0)).sum() } else { 0 }
 }
 
-pub spec fn still_folded(rows: [Row], last: Places, column: Int) -> Int {
-  rows.sum(row => if last.has_folded(row.labels) { row.counts.get(column) else 0 } else { 0 })
+pub spec fn still_folded(rows: [Row], last: Remembered, column: Int) -> Int {
+  rows.sum(row => if last.places.has_folded(row.labels) {
+    row.counts.get(column) else 0
+  } else {
+    0
+  })
 }

@@ -49,17 +49,11 @@ pub spec fn is_in_force(
 
 pub spec fn follows(section: Section, last: Memory) -> Bool {
   family = section.family
-  frees_only_pins(
-    section.limited,
-    family.kind,
-    family.rows,
-    section.pins,
-    last.recall(family).places,
-  )
+  frees_only_pins(section.limited, family.kind, family.rows, section.pins, last.recall(family))
 }
 
 pub spec fn serves_pins(section: Section, last: Memory) -> Bool {
-  puts_pins_first(section.limited, section.pins, section.limit, last.recall(section.family).places)
+  puts_pins_first(section.limited, section.pins, section.limit, last.recall(section.family))
 }
 
 pub spec fn carries_on(section: Section, last: Memory, next: Memory, wait: Wait) -> Bool {
