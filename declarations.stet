@@ -12,7 +12,7 @@ pub data OwnLimit { max_series: SeriesLimit, absences: Int = 0 }
 
 // Returns what's in force on the next page, given what that page declares.
 pub fn InForce.next(self, max_series: SeriesLimit?, pins: [List<Str>], wait: Wait) -> InForce {
-  claim result.follows(self, max_series, pins, wait)
+  claim result.honors_wait(self, max_series, pins, wait)
 
   var next = InForce {}
   if max_series is some(declared) {
@@ -46,7 +46,7 @@ pub fn InForce.pin_list(self) -> List<List<Str>> {
 pub fn InForce.is_empty(self) -> Bool { @own_limit is none and @pins.is_empty() }
 
 // What's declared has no absences. What's left out has one more, unless its wait is over.
-pub spec fn InForce.follows(
+pub spec fn InForce.honors_wait(
   self,
   last: InForce,
   max_series: SeriesLimit?,

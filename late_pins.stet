@@ -8,17 +8,19 @@ import ./memory { Remembered }
 import ./metricspage { Kind, SeriesLimit }
 import ./places { Applicant, Contender, Outcome, Places, are_folded, behind, left_out }
 import ./proofs/runs { are_full_runs, are_runs_of, chosen_sum }
-import ./rules/choosing { can_spare, overflow_line, still_folded }
+import ./rules/choosing { falls_only_if_shrunk, overflow_line, still_folded }
 import ./rules/folding { column_sum, has_every_column, overflow_count }
 import ./series { Limited }
 import ./totals { Row, add_column, count_columns, running_totals }
 
-// The overflow lines that mustn't fall, as a collector would take that for a restart. `totals` are
-// the running totals of the counts. `number` is a float counter's value, and is 0 for other kinds.
-data Lines { totals: List<i128>, number: F64 }
+// The overflow series' values that mustn't fall, as a collector would take that for a restart.
+// `totals` are the running totals of the counts. `number` is a float counter's value, and is 0 for
+// other kinds.
+data OverflowValues { totals: List<i128>, number: F64 }
 
 // The overflow series on the last page, and on this one if no pin is freed.
-data Baseline { last: Lines, unfreed: Lines } where last.totals.size == unfreed.totals.size
+data Baseline { last: OverflowValues, unfreed: OverflowValues }
+  where last.totals.size == unfreed.totals.size
 
 // Returns the queue without the late pins that have to stay folded.
 internal fn free_late_pins(
@@ -35,7 +37,7 @@ internal fn free_late_pins(
   claim never panics except [running_totals]
   claim is_sound_queue(result, last.places, contenders)
   claim if result.any(applicant => applicant.was_folded) {
-    runs_can_spare(kind, runs, left_out(result, limit, runs.size), last)
+    runs_fall_only_if_shrunk(kind, runs, left_out(result, limit, runs.size), last)
   }
 
   others = queue.filter(applicant => not applicant.was_folded)
@@ -47,8 +49,11 @@ internal fn free_late_pins(
   room = places.room_under(limit, has_overflow: true)
   unfreed = Tally(kind, runs, places.outcomes_of(others, room, runs.size))
   baseline = Baseline {
-    last: Lines { totals: running_totals(last.overflow.counts), number: last.overflow.number },
-    unfreed: unfreed.lines(),
+    last: OverflowValues {
+      totals: running_totals(last.overflow.counts),
+      number: last.overflow.number,
+    },
+    unfreed: unfreed.values(),
   }
 
   prove every at, was_folded in were_folded(runs, last) {
@@ -58,7 +63,7 @@ internal fn free_late_pins(
   spec whole = queue
   spec unfreed_marks = unfreed.is_folded
   all_freed = Tally(kind, runs, places.settle(queue, limit, runs.size).outcomes)
-  chosen = if baseline.is_safe(all_freed.lines()) {
+  chosen = if baseline.is_safe(all_freed.values()) {
     queue
   } else {
     free_in_order(queue, others, room, unfreed, baseline, contenders)
@@ -66,7 +71,7 @@ internal fn free_late_pins(
 
   spec marks = left_out(chosen, limit, runs.size)
   proof dropping_is_sound(chosen, whole, last.places, contenders)
-  proof safe_can_spare(kind, runs, marks, unfreed_marks, baseline, last)
+  proof safe_fall_means_shrunk(kind, runs, marks, unfreed_marks, baseline, last)
   chosen
 }
 
@@ -84,13 +89,13 @@ fn free_in_order(
   from queue, others
   spec kind = (old overflow).kind
   spec runs = (old overflow).runs
-  proved require room >= 0, runs.size == contenders.size, is_in_order(queue, contenders)
+  proved require room >= 0, runs.size == contenders.size, is_ranked_queue(queue, contenders)
   proved require queue.any(applicant => applicant.was_folded)
   proved require every applicant in queue { not applicant.was_folded or applicant.at is not none }
   proved require identical(others, queue.filter(applicant => not applicant.was_folded))
   proved require overflow.is_folded == behind(others, room, runs.size)
   proved require baseline.allows(overflow_of(kind, runs, overflow.is_folded))
-  claim is_in_order(result, contenders) and drops_only_late_pins(result, queue)
+  claim is_ranked_queue(result, contenders) and drops_only_late_pins(result, queue)
   claim behind(result, room + 1, runs.size).has(true)
   claim baseline.allows(overflow_of(kind, runs, behind(result, room, runs.size)))
 
@@ -99,7 +104,7 @@ fn free_in_order(
   var held = queue.find_last_where(applicant => applicant.was_folded)
   var front = List<Applicant>(), rest = others[..]
 
-  proof thinned_is_in_order([], queue, contenders)
+  proof thinned_is_ranked([], queue, contenders)
   proof one_place_fewer(others, room, contenders)
 
   // From here on, `overflow` also has whichever applicant the next pin would push out.
@@ -107,7 +112,7 @@ fn free_in_order(
   for turn, applicant in queue {
     invariant identical(rest, queue[turn..].filter(each => not each.was_folded))
     invariant front.size <= room and drops_only_late_pins(front, queue[..turn])
-    invariant is_in_order(front + queue[turn..], contenders)
+    invariant is_ranked_queue(front + queue[turn..], contenders)
     invariant held is some(own)
       and own < queue.size
       and queue[own].was_folded
@@ -117,7 +122,7 @@ fn free_in_order(
     invariant front.size == room or overflow.is_folded == behind(front + rest, room - 1, runs.size)
     invariant baseline.allows(overflow_of(kind, runs, behind(front + rest, room, runs.size)))
 
-    proof thinned_is_in_order(front, queue[turn..], contenders)
+    proof thinned_is_ranked(front, queue[turn..], contenders)
     spec before = front + rest
     if front.size == room { break }
     if not applicant.was_folded {
@@ -128,7 +133,7 @@ fn free_in_order(
       proof pin_takes_a_place(front, queue[turn..], contenders, room)
       overflow.set(pin, is_folded: false)
       prove overflow.is_folded == behind(front + [applicant] + rest, room, runs.size)
-      if baseline.is_safe(overflow.lines()) {
+      if baseline.is_safe(overflow.values()) {
         front.push(applicant)
         proof one_place_fewer(front + rest, room, contenders)
         if rest.get(room - front.size - 1)?.at is some(at) { overflow.set(at, is_folded: true) }
@@ -149,17 +154,17 @@ fn free_in_order(
 }
 
 // Whether each line that's lower than on the last page would be so with no pin freed.
-fn Baseline.is_safe(self, lines: Lines) -> Bool {
-  proved require lines.totals.size == @last.totals.size
+fn Baseline.is_safe(self, values: OverflowValues) -> Bool {
+  proved require values.totals.size == @last.totals.size
   claim if result {
-    every at, total in lines.totals { not (total < @last.totals[at] <= @unfreed.totals[at]) }
+    every at, total in values.totals { not (total < @last.totals[at] <= @unfreed.totals[at]) }
   }
 
-  for at, total in lines.totals {
+  for at, total in values.totals {
     if total < @last.totals[at] <= @unfreed.totals[at] { return false }
   }
 
-  not (lines.number < @last.number <= @unfreed.number)
+  not (values.number < @last.number <= @unfreed.number)
 }
 
 // What the folded runs add up to, exactly, as runs are folded and freed. An infinity couldn't be
@@ -215,12 +220,12 @@ fn Tally.set(edit self, at: Size, is_folded: Bool) {
   }
 }
 
-fn Tally.lines(self) -> Lines {
+fn Tally.values(self) -> OverflowValues {
   claim never panics except [running_totals]
   claim result.totals.size == @counts.size and every at, total in result.totals {
     total == overflow_of(@kind, @runs, @is_folded)[..at + 1].sum()
   }
 
   number = if @infinite.is_empty() { @finite.value() } else { F64.infinity() }
-  Lines { totals: running_totals(@counts), number }
+  OverflowValues { totals: running_totals(@counts), number }
 }

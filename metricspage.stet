@@ -9,7 +9,7 @@ import ./proofs/reading_back
 import ./proofs/repeats
 import ./proofs/sections as lemmas
 import ./rules/folding
-import ./rules/history { Scrape }
+import ./rules/history { Rendering }
 import ./rules/input
 import ./rules/layout { Section }
 import ./rules/lines
@@ -191,7 +191,11 @@ pub fn render_with_memory(
   // frees what was folded.
   // proofs/growth.stet goes on from here to show that no line falls.
   claim if succeeds {
-    history.is_page_between(Scrape { page: result.0, metrics, max_series, wait }, memory, result.1)
+    history.is_page_between(
+      Rendering { page: result.0, metrics, max_series, wait },
+      memory,
+      result.1,
+    )
   }
 
   claim if succeeds and lines.bounds_print_apart(metrics) {
@@ -211,10 +215,10 @@ pub fn render_with_memory(
     invariant layout.shows(page, sections)
     invariant every section in sections { layout.is_section_of(section, metrics) }
     invariant every section in sections { history.is_in_force(section, memory, max_series, wait) }
-    invariant every section in sections { history.follows(section, memory) }
+    invariant every section in sections { history.frees_only_pins(section, memory) }
     invariant every section in sections { history.serves_pins(section, memory) }
-    invariant every section in sections { history.is_noted(section, next) }
-    invariant every section in sections { history.carries_on(section, memory, next, wait) }
+    invariant every section in sections { history.remembers_fold(section, next) }
+    invariant every section in sections { history.remembers_in_force(section, memory, next, wait) }
     invariant every later in merged[at..] { not next.has(later.name) }
 
     last = memory.recall(family)
@@ -226,7 +230,7 @@ pub fn render_with_memory(
     spec section = Section { family, limit, pins, limited }
     proof lemmas.totals_reach_samples(section, metrics)
     prove history.is_in_force(section, memory, max_series, wait)
-    prove history.follows(section, memory) and history.serves_pins(section, memory)
+    prove history.frees_only_pins(section, memory) and history.serves_pins(section, memory)
     prove every earlier in sections { earlier.family.name != family.name }
 
     page.add_family(family, limited, limit)
@@ -234,10 +238,10 @@ pub fn render_with_memory(
     overflow = memories.overflow_to_remember(limited.overflow)
     next.remember(family.name, Remembered { labels: family.labels, in_force, places, overflow })
     prove if limited.overflow is some(total) { next.has_overflow(family.name, total.counts) }
-    prove history.is_noted(section, next)
-    prove every earlier in sections { history.is_noted(earlier, next) }
-    prove history.carries_on(section, memory, next, wait)
-    prove every earlier in sections { history.carries_on(earlier, memory, next, wait) }
+    prove history.remembers_fold(section, next)
+    prove every earlier in sections { history.remembers_fold(earlier, next) }
+    prove history.remembers_in_force(section, memory, next, wait)
+    prove every earlier in sections { history.remembers_in_force(earlier, memory, next, wait) }
     spec sections = sections + [section]
   }
 

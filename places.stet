@@ -52,7 +52,7 @@ pub fn deal_in_order(is_pinned: [Bool], limit: SeriesLimit) -> List<Outcome> {
   claim result.size == is_pinned.size and keeps_limit(result, limit)
   claim result.count_of(:kept) == if is_pinned.size <= limit { is_pinned.size } else { limit - 1 }
   claim not result.has(:lost)
-  claim are_in_order(result, is_pinned)
+  claim favors_pins_then_labels(result, is_pinned)
 
   places = count_kept(is_pinned.size, limit)
   for_pins = min(is_pinned.count(pinned => pinned), places)
@@ -213,7 +213,7 @@ pub spec fn keeps_limit(outcomes: [Outcome], limit: Int) -> Bool {
 }
 
 // Whatever is kept is pinned where the folded one isn't, or else is the earlier.
-pub spec fn are_in_order(outcomes: [Outcome], is_pinned: [Bool]) -> Bool {
+pub spec fn favors_pins_then_labels(outcomes: [Outcome], is_pinned: [Bool]) -> Bool {
   outcomes.size <= is_pinned.size and every winner in 0..outcomes.size {
     every loser in 0..outcomes.size {
       if outcomes[winner] == :kept and outcomes[loser] != :kept {

@@ -2,7 +2,7 @@
 
 import ./metricspage { Component, Memory, SeriesLimit, Wait, render_with_memory }
 import ./proofs/growth
-import ./rules/history { Scrape }
+import ./rules/history { Rendering }
 import ./rules/input { metrics_of }
 
 // A collector takes a fall for a restart. This holds for any memory, so it covers each two pages in
@@ -19,13 +19,13 @@ pub proof fn no_line_falls(
   claim if render_with_memory(first, first_limit, memory, first_wait) returns one {
     if render_with_memory(second, second_limit, one.1, second_wait) returns two {
       history.has_no_fall(
-        Scrape {
+        Rendering {
           page: one.0,
           metrics: metrics_of(first),
           max_series: first_limit,
           wait: first_wait,
         },
-        Scrape {
+        Rendering {
           page: two.0,
           metrics: metrics_of(second),
           max_series: second_limit,
@@ -38,13 +38,13 @@ pub proof fn no_line_falls(
   if render_with_memory(first, first_limit, memory, first_wait) returns one {
     if render_with_memory(second, second_limit, one.1, second_wait) returns two {
       growth.pages_have_no_fall(
-        Scrape {
+        Rendering {
           page: one.0,
           metrics: metrics_of(first),
           max_series: first_limit,
           wait: first_wait,
         },
-        Scrape {
+        Rendering {
           page: two.0,
           metrics: metrics_of(second),
           max_series: second_limit,

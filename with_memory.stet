@@ -1,6 +1,6 @@
 // Chooses a family's series for `render_with_memory`, by dealing its places.
 
-import ./late_pins { are_contenders_of, can_add_up, free_late_pins, runs_can_spare }
+import ./late_pins { are_contenders_of, can_add_up, free_late_pins, runs_fall_only_if_shrunk }
 import ./memory { Remembered }
 import ./metricspage { Kind, SeriesLimit, Wait }
 import ./places { Contender, Deal, Places, are_folded }
@@ -36,7 +36,7 @@ pub fn merge_and_deal(
   dealt = deal_runs(kind, runs, contenders, limit, last, wait)
   limited = fold_runs(kind, runs, dealt.outcomes)
   proof lemmas.split_is_folding(limited, kind, rows, sorted, runs, dealt.outcomes, limit)
-  proof late_pins.spared_in_rows(limited, kind, rows, sorted, runs, dealt.outcomes, last)
+  proof late_pins.shrinking_reaches_rows(limited, kind, rows, sorted, runs, dealt.outcomes, last)
   (limited, dealt.next)
 }
 
@@ -74,7 +74,8 @@ fn deal_runs(
     if result.outcomes[at] != :kept {
       result.next.has_folded(contender.values)
     } else if last.places.has_folded(contender.values) {
-      contender.is_pinned and runs_can_spare(kind, runs, are_folded(result.outcomes), last)
+      contender.is_pinned
+        and runs_fall_only_if_shrunk(kind, runs, are_folded(result.outcomes), last)
     }
   }
 

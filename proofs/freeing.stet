@@ -24,8 +24,13 @@ spec fn overflow_of(kind: Kind, runs: [[Row]], is_folded: [Bool]) -> [Int] {
   range_list(0, count_columns(kind)).map(column => chosen_sum(runs, is_folded, column, runs.size))
 }
 
-// What `can_spare` says, before the runs are folded.
-pub spec fn runs_can_spare(kind: Kind, runs: [[Row]], is_folded: [Bool], last: Remembered) -> Bool {
+// What `falls_only_if_shrunk` says, before the runs are folded.
+pub spec fn runs_fall_only_if_shrunk(
+  kind: Kind,
+  runs: [[Row]],
+  is_folded: [Bool],
+  last: Remembered,
+) -> Bool {
   columns = count_columns(kind)
   overflow = overflow_of(kind, runs, is_folded)
   last.overflow.counts.size == columns
@@ -35,14 +40,15 @@ pub spec fn runs_can_spare(kind: Kind, runs: [[Row]], is_folded: [Bool], last: R
       })
 }
 
-spec fn is_in_order(queue: [Applicant], contenders: [Contender]) -> Bool {
+// The queue has no contender twice, and the pins go first, in label order.
+spec fn is_ranked_queue(queue: [Applicant], contenders: [Contender]) -> Bool {
   places.is_queue_for(queue, contenders.size)
     and places.pins_lead(queue, contenders)
     and places.has_no_repeat(queue)
 }
 
 spec fn is_sound_queue(queue: [Applicant], last: Places, contenders: [Contender]) -> Bool {
-  is_in_order(queue, contenders)
+  is_ranked_queue(queue, contenders)
     and places.has_pins(queue, last, contenders)
     and every applicant in queue { places.may_queue(applicant, last, contenders) }
 }
@@ -66,20 +72,20 @@ proof fn dropping_is_sound(
   contenders: [Contender],
 ) {
   require is_sound_queue(before, last, contenders), drops_only_late_pins(after, before)
-  require is_in_order(after, contenders)
+  require is_ranked_queue(after, contenders)
   claim is_sound_queue(after, last, contenders)
 }
 
-proof fn thinned_is_in_order(front: [Applicant], later: [Applicant], contenders: [Contender]) {
-  require is_in_order(front + later, contenders)
-  claim is_in_order(front + later.filter(each => not each.was_folded), contenders)
+proof fn thinned_is_ranked(front: [Applicant], later: [Applicant], contenders: [Contender]) {
+  require is_ranked_queue(front + later, contenders)
+  claim is_ranked_queue(front + later.filter(each => not each.was_folded), contenders)
 }
 
 // Whoever has the last place is all that changes.
 proof fn one_place_fewer(queue: [Applicant], room: Int, contenders: [Contender]) {
   spec size = contenders.size
 
-  require is_in_order(queue, contenders)
+  require is_ranked_queue(queue, contenders)
 
   claim every at in 0..size {
     behind(queue, room - 1, size)[at]
@@ -97,10 +103,10 @@ proof fn pin_takes_a_place(
   spec size = contenders.size
   spec rest = later.filter(each => not each.was_folded)
 
-  require is_in_order(front + later, contenders), front.size < room
+  require is_ranked_queue(front + later, contenders), front.size < room
   require later.size > 0, later[0].was_folded
 
-  claim is_in_order(front + [later[0]] + rest, contenders)
+  claim is_ranked_queue(front + [later[0]] + rest, contenders)
   claim every at in 0..size {
     if later[0].at == at {
       behind(front + rest, room - 1, size)[at]
@@ -110,7 +116,7 @@ proof fn pin_takes_a_place(
     }
   }
 
-  thinned_is_in_order(front + [later[0]], later[1..], contenders)
+  thinned_is_ranked(front + [later[0]], later[1..], contenders)
   behind_it = rest.first_items(room - 1 - front.size)
   prove identical((front + [later[0]] + rest).first_items(room), front + [later[0]] + behind_it)
 }
@@ -148,7 +154,7 @@ proof fn column_is_bounded(rows: [Row], column: Int) {
 }
 
 // A line that would fall with no pin freed shows that what was folded has shrunk.
-proof fn safe_can_spare(
+proof fn safe_fall_means_shrunk(
   kind: Kind,
   runs: [[Row]],
   is_folded: [Bool],
@@ -170,7 +176,7 @@ proof fn safe_can_spare(
       and baseline.unfreed.totals[at] == counts[..at + 1].sum()
   }
 
-  claim runs_can_spare(kind, runs, is_folded, last)
+  claim runs_fall_only_if_shrunk(kind, runs, is_folded, last)
 
   prove every column in 0..columns {
     chosen_sum(runs, were_folded(runs, last), column, runs.size) <= counts[column]
@@ -183,7 +189,7 @@ proof fn safe_can_spare(
   }
 }
 
-pub proof fn spared_in_rows(
+pub proof fn shrinking_reaches_rows(
   limited: Limited,
   kind: Kind,
   rows: [Row],
@@ -197,8 +203,8 @@ pub proof fn spared_in_rows(
     overflow_count(limited, column) == chosen_sum(runs, are_folded(outcomes), column, runs.size)
   }
 
-  claim if runs_can_spare(kind, runs, are_folded(outcomes), last) {
-    can_spare(limited, kind, rows, last)
+  claim if runs_fall_only_if_shrunk(kind, runs, are_folded(outcomes), last) {
+    falls_only_if_shrunk(limited, kind, rows, last)
   }
 
   prove every column in 0..count_columns(kind) {

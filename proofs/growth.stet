@@ -4,7 +4,7 @@ import ../memory { Memory, Remembered }
 import ../metricspage { Metric }
 import ../rules/choosing { overflow_line, still_folded }
 import ../rules/folding { count_in, is_rising, overflow_count }
-import ../rules/history { Scrape, is_no_lower, only_grows, samples_of, total_for }
+import ../rules/history { Rendering, is_no_lower, only_grows, samples_of, total_for }
 import ../rules/input
 import ../rules/layout { Layout, Section, total_in }
 import ../rules/merging { Reading, readings_in }
@@ -12,8 +12,8 @@ import ../series { Limited }
 import ../totals { Row, Total, count_columns }
 
 pub proof fn pages_have_no_fall(
-  first: Scrape,
-  second: Scrape,
+  first: Rendering,
+  second: Rendering,
   start: Memory,
   middle: Memory,
   end: Memory,
@@ -27,8 +27,8 @@ pub proof fn pages_have_no_fall(
     every after: Layout {
       if history.is_shown_in(before.sections, first)
           and history.is_shown_in(after.sections, second)
-          and (every section in before.sections { history.is_noted(section, middle) })
-          and (every section in after.sections { history.follows(section, middle) }) {
+          and (every section in before.sections { history.remembers_fold(section, middle) })
+          and (every section in after.sections { history.frees_only_pins(section, middle) }) {
         history.has_no_fall(first, second)
       }
     }
@@ -39,14 +39,14 @@ pub proof fn pages_have_no_fall(
 
 proof fn layouts_have_no_fall(
   before: Layout,
-  first: Scrape,
+  first: Rendering,
   after: Layout,
-  second: Scrape,
+  second: Rendering,
   middle: Memory,
 ) {
   require history.is_shown_in(before.sections, first), history.is_shown_in(after.sections, second)
-  require every section in before.sections { history.is_noted(section, middle) }
-  require every section in after.sections { history.follows(section, middle) }
+  require every section in before.sections { history.remembers_fold(section, middle) }
+  require every section in after.sections { history.frees_only_pins(section, middle) }
   require input.is_well_formed(second.metrics)
   claim history.has_no_fall(first, second)
 
@@ -144,9 +144,9 @@ spec fn has_no_lower_overflow(before: Limited, after: Limited, columns: Int) -> 
 // What was folded hasn't shrunk, so a pin only frees some of it if the overflow series is no lower.
 proof fn leaves_nothing_lower(
   earlier: Section,
-  first: Scrape,
+  first: Rendering,
   later: Section,
-  second: Scrape,
+  second: Rendering,
   middle: Memory,
 ) {
   spec columns = count_columns(earlier.family.kind)
@@ -154,7 +154,7 @@ proof fn leaves_nothing_lower(
   require splits(earlier, first.metrics), only_grows(earlier, first.metrics, later, second.metrics)
   require is_permutation(readings_in(later.family.rows), samples_of(later, second.metrics))
   require has_no_negative(samples_of(later, second.metrics))
-  require history.is_noted(earlier, middle), history.follows(later, middle)
+  require history.remembers_fold(earlier, middle), history.frees_only_pins(later, middle)
 
   claim stays_folded(earlier.limited, later.limited)
     or has_no_lower_overflow(earlier.limited, later.limited, columns)

@@ -36,8 +36,8 @@ pub spec fn puts_pins_first(
   }
 }
 
-// Nothing that was folded on the last page has its own line, unless it's pinned and the overflow
-// series can spare it.
+// Nothing that was folded on the last page has its own line, unless it's pinned. If one is freed,
+// the overflow series only falls if what was folded has shrunk.
 pub spec fn frees_only_pins(
   limited: Limited,
   kind: Kind,
@@ -47,14 +47,20 @@ pub spec fn frees_only_pins(
 ) -> Bool {
   every series in limited.kept {
     if last.places.has_folded(series.labels) {
-      pins.has(series.labels) and can_spare(limited, kind, rows, last)
+      pins.has(series.labels) and falls_only_if_shrunk(limited, kind, rows, last)
     }
   }
 }
 
 // None of the overflow series' lines is lower than on the last page, or else what that page folded
-// has shrunk.
-pub spec fn can_spare(limited: Limited, kind: Kind, rows: [Row], last: Remembered) -> Bool {
+// has shrunk. This isn't the rule for freeing a pin, which is `Baseline.is_safe` in late_pins.stet.
+// It's just the consequence of that rule that proofs/growth.stet needs.
+pub spec fn falls_only_if_shrunk(
+  limited: Limited,
+  kind: Kind,
+  rows: [Row],
+  last: Remembered,
+) -> Bool {
   columns = count_columns(kind)
   last.overflow.counts.size == columns
     and ((every end in 0..=columns {

@@ -14,7 +14,7 @@ pub spec fn is_folding_of(limited: Limited, kind: Kind, rows: [Row], limit: Int)
     and limited.kept.size <= if limited.folded.is_empty() { limit } else { limit - 1 }
 
   // Each combination is either kept or reported as folded, just once and in order.
-  is_in_order = is_rising(kept)
+  lists_in_order = is_rising(kept)
     and is_rising(limited.folded)
     and every labels in kept { not limited.folded.has(labels) }
 
@@ -32,7 +32,7 @@ pub spec fn is_folding_of(limited: Limited, kind: Kind, rows: [Row], limit: Int)
   keeps_own_counts = every series in limited.kept { has_own_counts(series, kind, rows) }
 
   keeps_limit
-    and is_in_order
+    and lists_in_order
     and lists_each
     and lists_no_other
     and keeps_totals

@@ -4,22 +4,22 @@ import ../memory { Memory }
 import ../metricspage { Metric, Page, SeriesLimit, Wait }
 import ../series { Limited }
 import ../totals { Total, count_columns }
-import ./choosing { frees_only_pins, puts_pins_first }
+import ./choosing
 import ./layout { Layout, Section, is_layout_of, shows, total_in }
 import ./merging { Reading, readings_of, written_as }
 
 // A page, and what it was rendered from.
-pub spec data Scrape { page: Page, metrics: [Metric], max_series: SeriesLimit, wait: Wait }
+pub spec data Rendering { page: Page, metrics: [Metric], max_series: SeriesLimit, wait: Wait }
 
 // Whether the page has its metrics' families and nothing else, and comes between these memories.
-pub spec fn is_page_between(scrape: Scrape, last: Memory, next: Memory) -> Bool {
+pub spec fn is_page_between(rendering: Rendering, last: Memory, next: Memory) -> Bool {
   any layout: Layout {
-    is_shown_in(layout.sections, scrape) and every section in layout.sections {
-      is_in_force(section, last, scrape.max_series, scrape.wait)
-        and follows(section, last)
+    is_shown_in(layout.sections, rendering) and every section in layout.sections {
+      is_in_force(section, last, rendering.max_series, rendering.wait)
+        and frees_only_pins(section, last)
         and serves_pins(section, last)
-        and is_noted(section, next)
-        and carries_on(section, last, next, scrape.wait)
+        and remembers_fold(section, next)
+        and remembers_in_force(section, last, next, rendering.wait)
     }
   }
 }
@@ -47,33 +47,48 @@ pub spec fn is_in_force(
     and every pin in section.pins { family.pins.has(pin) or earlier.saves(pin, wait) }
 }
 
-pub spec fn follows(section: Section, last: Memory) -> Bool {
+// What the last page folded has no line of its own, unless it's pinned.
+pub spec fn frees_only_pins(section: Section, last: Memory) -> Bool {
   family = section.family
-  frees_only_pins(section.limited, family.kind, family.rows, section.pins, last.recall(family))
+  choosing.frees_only_pins(
+    section.limited,
+    family.kind,
+    family.rows,
+    section.pins,
+    last.recall(family),
+  )
 }
 
+// A pin is only folded if the last page folded it, or if earlier pins have every place.
 pub spec fn serves_pins(section: Section, last: Memory) -> Bool {
-  puts_pins_first(section.limited, section.pins, section.limit, last.recall(section.family))
+  choosing.puts_pins_first(
+    section.limited,
+    section.pins,
+    section.limit,
+    last.recall(section.family),
+  )
 }
 
-pub spec fn carries_on(section: Section, last: Memory, next: Memory, wait: Wait) -> Bool {
+// The next memory has the family's own limit and its pins that are in force, with their absences.
+pub spec fn remembers_in_force(section: Section, last: Memory, next: Memory, wait: Wait) -> Bool {
   family = section.family
   next.recall(family).in_force
-    .follows(last.recall(family).in_force, family.max_series, family.pins, wait)
+    .honors_wait(last.recall(family).in_force, family.max_series, family.pins, wait)
 }
 
-pub spec fn is_noted(section: Section, next: Memory) -> Bool {
+// The next memory has each combination that was folded, and the overflow series' counts.
+pub spec fn remembers_fold(section: Section, next: Memory) -> Bool {
   family = section.family
   (every values in section.limited.folded { next.has_folded(family.name, family.labels, values) })
     and if section.limited.overflow is some(total) { next.has_overflow(family.name, total.counts) }
 }
 
-pub spec fn is_shown_in(sections: [Section], scrape: Scrape) -> Bool {
-  is_layout_of(sections, scrape.metrics) and shows(scrape.page, sections)
+pub spec fn is_shown_in(sections: [Section], rendering: Rendering) -> Bool {
+  is_layout_of(sections, rendering.metrics) and shows(rendering.page, sections)
 }
 
 // In each family whose samples only grow from the first page to the second, no line falls.
-pub spec fn has_no_fall(first: Scrape, second: Scrape) -> Bool {
+pub spec fn has_no_fall(first: Rendering, second: Rendering) -> Bool {
   any before: Layout {
     any after: Layout {
       is_shown_in(before.sections, first)

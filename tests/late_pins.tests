@@ -152,11 +152,11 @@ type Limit = Int where 1 <= it <= 6
 type Small = Int where 0 <= it <= 9
 
 // Each path is absent, or has a count for each of two buckets.
-data Scrape { paths: [(Small, Small)?; 6], limit: Limit }
+data PathCounts { paths: [(Small, Small)?; 6], limit: Limit }
 
-fn Scraper.page_of(edit self, scrape: Scrape, family: Family, pins: [Text]) -> Page {
+fn Scraper.page_of(edit self, drawn: PathCounts, family: Family, pins: [Text]) -> Page {
   var samples = List<Sample>()
-  for path, counts in scrape.paths {
+  for path, counts in drawn.paths {
     (low, high) = counts else continue
     samples.push(match family.kind {
       :counter => count(["{path}"], low)
@@ -165,7 +165,7 @@ fn Scraper.page_of(edit self, scrape: Scrape, family: Family, pins: [Text]) -> P
     })
   }
 
-  @limit = scrape.limit
+  @limit = drawn.limit
   @page([component("web", pinned(pins.join(" "), family), samples)])
 }
 
@@ -181,22 +181,22 @@ fn folded_paths(page: Page) -> List<Text> {
 
 // The samples come, go, grow and shrink. An overflow series that's gone counts as zero.
 test "no overflow line falls because of late pins" (
-  scrapes: [Scrape; 3],
+  pages: [PathCounts; 3],
   early_pins: List<Path>,
   is_pinned: [Bool; 6],
 ) {
   family = each(hits, spent, histogram("wait", [1.0], ["path"]))
   early = early_pins.first_items(2).map(path => "{path}")
   var run = Scraper { wait: 0 }
-  _ = run.page_of(scrapes[0], family, early)
-  last = run.page_of(scrapes[1], family, early)
+  _ = run.page_of(pages[0], family, early)
+  last = run.page_of(pages[1], family, early)
   folded = folded_paths(last)
   others = early.filter(path => not folded.has(path))
   late = folded.filter(path => is_pinned[path.to_int() else panic("not a path")])
 
   var unpinned = copy run
-  without = overflow_lines(unpinned.page_of(scrapes[2], family, others))
-  with_late = overflow_lines(run.page_of(scrapes[2], family, others + late))
+  without = overflow_lines(unpinned.page_of(pages[2], family, others))
+  with_late = overflow_lines(run.page_of(pages[2], family, others + late))
   for at, before in overflow_lines(last) {
     expect (with_late.get(at) else 0.0) >= before or (without.get(at) else 0.0) < before
   }

@@ -235,29 +235,29 @@ fn model_size(family: Str, events: [Event]) -> i128 {
   })
 }
 
-data Scrape { events: List<Event>, limit: Limit, wait: Digit }
+data PageInput { events: List<Event>, limit: Limit, wait: Digit }
 
 // Also renders each page from shuffled input, and checks that nothing depends on the order.
-fn agrees_with_model(scrapes: [Scrape], seed: Int) -> Bool {
+fn agrees_with_model(inputs: [PageInput], seed: Int) -> Bool {
   var run = Scraper {}, rng = random.new(seed), models = Map<Text, ModelPlaces>()
   var last_listed = Map<List<Text>, Int>(), own_limit: Limit? = none, last_declared = 0
-  for now, scrape in scrapes {
-    events = scrape.events
+  for now, input in inputs {
+    events = input.events
     for pin in pins_of(events) { last_listed[pin] = now }
-    last_listed.retain((_, listed) => now - listed <= scrape.wait)
+    last_listed.retain((_, listed) => now - listed <= input.wait)
     if events.filter_map(event => event.max_series).min() is some(declared) {
       own_limit = declared
       last_declared = now
     }
 
-    if now - last_declared > scrape.wait { own_limit = none }
+    if now - last_declared > input.wait { own_limit = none }
 
     // With no events the families are missing, and no limit applies.
-    limit = if events.is_empty() { 99 } else { own_limit else scrape.limit }
+    limit = if events.is_empty() { 99 } else { own_limit else input.limit }
     var lines = List<Line>(), folds = List<Fold>()
     for family in ["hits", "level", "low", "net", "used", "wait"] {
       edit model = models.get_or_insert(family, ModelPlaces {})
-      lost = model.deal(family, events, last_listed.keys(), limit, scrape.wait, now)
+      lost = model.deal(family, events, last_listed.keys(), limit, input.wait, now)
       kept = model.holders.filter(key => events.any(event => event.key() == key)).sorted()
       all_lines = model_lines(grouped(events, kept, model.folded))
       lines.append(all_lines.filter(line => line.name.starts_with(family)))
@@ -266,7 +266,7 @@ fn agrees_with_model(scrapes: [Scrape], seed: Int) -> Bool {
       folds.push(Fold { family, max_series: limit, labels, combinations: model.folded, lost })
     }
 
-    run = Scraper { ..run, limit: scrape.limit, wait: scrape.wait }
+    run = Scraper { ..run, limit: input.limit, wait: input.wait }
     var shuffled_run = copy run, components = events.map(event => event.component())
     page = run.page(components)
     if collect(page.text) != lines or page.folds != folds { return false }
@@ -279,9 +279,9 @@ fn agrees_with_model(scrapes: [Scrape], seed: Int) -> Bool {
   true
 }
 
-test "a run of pages agrees with a plain model, in any order" (scrapes: List<Scrape>, seed: Int) {
-  expect agrees_with_model(scrapes, seed)
-  unpinned = scrapes.map(scrape => Scrape { ..scrape, events: without_pins(scrape.events) })
+test "a run of pages agrees with a plain model, in any order" (inputs: List<PageInput>, seed: Int) {
+  expect agrees_with_model(inputs, seed)
+  unpinned = inputs.map(input => PageInput { ..input, events: without_pins(input.events) })
   expect agrees_with_model(unpinned, seed)
 }
 
@@ -290,7 +290,7 @@ test "so does a long run, in which combinations come and go" {
   seed = each(0..12)
   has_pins = each(false, true)
   var rng = random.new(seed)
-  scrapes = List.filled_by(60, _ => Scrape {
+  inputs = List.filled_by(60, _ => PageInput {
     events: List.filled_by(rng.below(9), _ => Event {
       host: rng.below(3),
       path: rng.below(3),
@@ -304,13 +304,13 @@ test "so does a long run, in which combinations come and go" {
     wait: max(seed % 3, rng.below(2)),
   })
 
-  expect agrees_with_model(scrapes, seed)
+  expect agrees_with_model(inputs, seed)
 }
 
 // The first pages fold much, and the later ones pin much of it, with more places or fewer.
 test "so does a run with many late pins at once" {
   seed = each(0..100)
-  var rng = random.new(seed), scrapes = List<Scrape>()
+  var rng = random.new(seed), inputs = List<PageInput>()
   var events = List.filled_by(9, at => Event {
     host: at / 3,
     path: at % 3,
@@ -333,14 +333,14 @@ test "so does a run with many late pins at once" {
       }
     }
 
-    scrapes.push(Scrape {
+    inputs.push(PageInput {
       events: events.filter(_ => rng.below(10) < if now == 0 { 4 } else { 9 }),
       limit: 1 + rng.below(if now < 2 { 6 } else { 10 }),
       wait: rng.below(2),
     })
   }
 
-  expect agrees_with_model(scrapes, seed)
+  expect agrees_with_model(inputs, seed)
 }
 
 test "the order of the input doesn't matter" (
