@@ -4,7 +4,7 @@ import ./metricspage { Kind, SeriesLimit }
 import ./places
 import ./proofs/runs as lemmas { are_full_runs, are_rising }
 import ./rules/choosing { folds_the_last }
-import ./rules/folding { column_sum, count_in, has_own_counts, is_folding_of }
+import ./rules/folding { column_sum, count_in, has_own_counts, is_folding_of, is_rising }
 import ./series { Limited, Series, fold_runs, mark_pinned, split_by_labels }
 import ./totals { Row, count_columns, total_of }
 
@@ -54,6 +54,7 @@ pub fn merge_and_fold(kind: Kind, rows: [Row], pins: [List<Str>], limit: SeriesL
     lemmas.series_has_its_rows(limited.kept[at], kind, rows, sorted, runs, at)
   }
 
+  prove is_rising(runs.map(run => run[0].labels))
   proof lemmas.rising_in_parts(limited.kept.map(series => series.labels), limited.folded)
   limited
 }
