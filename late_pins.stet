@@ -42,7 +42,8 @@ internal fn free_late_pins(
 
   others = queue.filter(applicant => not applicant.was_folded)
 
-  // After a change of kind or bounds, there's no telling which lines would fall.
+  // Lines are compared in order, whatever the kind and bounds were on the last page. That can't be
+  // done if it had a different number of counts.
   if last.overflow.counts.size != count_columns(kind) { return others }
 
   // While any pin stays folded, there's an overflow series.
@@ -76,81 +77,84 @@ internal fn free_late_pins(
 }
 
 // Frees each late pin that's safe together with those before it, where freeing all of them isn't.
-// `others` is the queue without them, and `overflow` is what that folds. Each pin that's freed
-// pushes one applicant out of the last place, so the overflow series is never added up again.
+// `others` is the queue without them. `trial` is where each pin is tried, and starts as what
+// `others` folds.
 fn free_in_order(
   take queue: List<Applicant>,
   take others: List<Applicant>,
   room: Int,
-  take overflow: Tally,
+  take trial: Tally,
   baseline: Baseline,
   contenders: ProofOnly<[Contender]>,
 ) -> List<Applicant> {
   from queue, others
-  spec kind = (old overflow).kind
-  spec runs = (old overflow).runs
+  spec kind = (old trial).kind
+  spec runs = (old trial).runs
   proved require room >= 0, runs.size == contenders.size, is_ranked_queue(queue, contenders)
   proved require queue.any(applicant => applicant.was_folded)
   proved require every applicant in queue { not applicant.was_folded or applicant.at is not none }
   proved require identical(others, queue.filter(applicant => not applicant.was_folded))
-  proved require overflow.is_folded == behind(others, room, runs.size)
-  proved require baseline.allows(overflow_of(kind, runs, overflow.is_folded))
+  proved require trial.is_folded == behind(others, room, runs.size)
+  proved require baseline.allows(overflow_of(kind, runs, trial.is_folded))
   claim is_ranked_queue(result, contenders) and drops_only_late_pins(result, queue)
   claim behind(result, room + 1, runs.size).has(true)
   claim baseline.allows(overflow_of(kind, runs, behind(result, room, runs.size)))
 
-  // The turn of a pin that stays folded. If no earlier one does, the last has to. The tally can't
-  // show that, as it doesn't know that the overflow series may vanish once they're all freed.
-  var held = queue.find_last_where(applicant => applicant.was_folded)
+  // At least one pin has to stay folded. A trial can't show that, as it doesn't know that the
+  // overflow series may vanish once they're all freed.
+  var may_free = queue.size - others.size - 1
+
+  // The new queue is always `front + rest`, and a pin that's freed goes in between them.
   var front = List<Applicant>(), rest = others[..]
-
-  proof thinned_is_ranked([], queue, contenders)
-  proof one_place_fewer(others, room, contenders)
-
-  // From here on, `overflow` also has whichever applicant the next pin would push out.
-  if rest.get(room - 1)?.at is some(at) { overflow.set(at, is_folded: true) }
+  spec var done = 0
   for turn, applicant in queue {
-    invariant identical(rest, queue[turn..].filter(each => not each.was_folded))
-    invariant front.size <= room and drops_only_late_pins(front, queue[..turn])
-    invariant is_ranked_queue(front + queue[turn..], contenders)
-    invariant held is some(own)
-      and own < queue.size
-      and queue[own].was_folded
-      and queue[own].at is some(at)
-      and not places.is_queued(at, front)
-    invariant identical(overflow.kind, kind) and identical(overflow.runs, runs)
-    invariant front.size == room or overflow.is_folded == behind(front + rest, room - 1, runs.size)
+    invariant done == turn and is_partway(front, rest, queue, turn, contenders)
+    invariant front.size <= room
+    invariant may_free == queue.size - front.size - rest.size - 1 and may_free >= 0
+    invariant identical(trial.kind, kind) and identical(trial.runs, runs)
+    invariant is_ready_to_try(trial.is_folded, front + rest, room)
     invariant baseline.allows(overflow_of(kind, runs, behind(front + rest, room, runs.size)))
 
-    proof thinned_is_ranked(front, queue[turn..], contenders)
+    if front.size == room or may_free == 0 { break }
+    spec done += 1
     spec before = front + rest
-    if front.size == room { break }
     if not applicant.was_folded {
       front.push(applicant)
       rest = rest[1..]
       prove identical(front + rest, before)
-    } else if turn != held and applicant.at is some(pin) {
-      proof pin_takes_a_place(front, queue[turn..], contenders, room)
-      overflow.set(pin, is_folded: false)
-      prove overflow.is_folded == behind(front + [applicant] + rest, room, runs.size)
-      if baseline.is_safe(overflow.values()) {
+    } else if applicant.at is some(pin) {
+      pushed_out = rest.get(room - front.size - 1)?.at
+      proof pin_pushes_one_out(trial.is_folded, front, queue[turn..], contenders, room)
+      if trial.try_to_free(pin, pushed_out, baseline) {
         front.push(applicant)
-        proof one_place_fewer(front + rest, room, contenders)
-        if rest.get(room - front.size - 1)?.at is some(at) { overflow.set(at, is_folded: true) }
-        prove front.size == room or overflow.is_folded == behind(front + rest, room - 1, runs.size)
-      } else {
-        overflow.set(pin, is_folded: true)
-        prove overflow.is_folded == behind(before, room - 1, runs.size)
-        held = turn
+        may_free -= 1
+        prove trial.is_folded == behind(front + rest, room, runs.size)
       }
     }
   }
 
-  prove held is some(own)
-    and queue[own].at is some(at)
-    and at < runs.size
-    and behind(front + rest, room + 1, runs.size)[at]
+  proof partway_is_sound(front, rest, queue, done, contenders, room)
   front + rest
+}
+
+// Folds whoever has the last place, if they're present, and frees the pin if that's then safe.
+// Any later pin would push them out too, so they stay in the tally even if this one is refused.
+// Otherwise their rows, which may be very many, would be added up again for each pin.
+fn Tally.try_to_free(edit self, pin: Size, pushed_out: Size?, baseline: Baseline) -> Bool {
+  proved require pin < @runs.size, if pushed_out is some(at) { at < @runs.size }
+  proved require baseline.last.totals.size == count_columns(@kind)
+  claim identical(@kind, old @kind) and identical(@runs, old @runs)
+  claim every at, mark in @is_folded {
+    mark == if at == pin { not result } else { pushed_out == at or (old @is_folded)[at] }
+  }
+
+  claim if result { baseline.allows(overflow_of(@kind, @runs, @is_folded)) }
+
+  if pushed_out is some(at) { @set(at, is_folded: true) }
+  @set(pin, is_folded: false)
+  if baseline.is_safe(@values()) { return true }
+  @set(pin, is_folded: true)
+  false
 }
 
 // Whether each line that's lower than on the last page would be so with no pin freed.

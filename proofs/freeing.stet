@@ -58,6 +58,37 @@ spec fn drops_only_late_pins(after: [Applicant], before: [Applicant]) -> Bool {
     and every applicant in before { applicant.was_folded or after.has(applicant) }
 }
 
+// `front` is what's left of the queue before this turn, and `rest` is the later applicants who
+// aren't late pins.
+spec fn is_partway(
+  front: [Applicant],
+  rest: [Applicant],
+  queue: [Applicant],
+  turn: Int,
+  contenders: [Contender],
+) -> Bool {
+  0 <= turn <= queue.size
+    and identical(rest, queue[turn..].filter(each => not each.was_folded))
+    and drops_only_late_pins(front, queue[..turn])
+    and is_ranked_queue(front + queue[turn..], contenders)
+    and (front.size == turn or any pin in queue[..turn] { is_dropped(pin, front) })
+}
+
+spec fn is_dropped(pin: Applicant, queue: [Applicant]) -> Bool {
+  pin.was_folded and pin.at is some(at) and not places.is_queued(at, queue)
+}
+
+// The marks are for what the queue folds, and perhaps also for whoever has its last place.
+spec fn is_ready_to_try(is_folded: [Bool], queue: [Applicant], room: Int) -> Bool {
+  every at, mark in is_folded {
+    if mark {
+      behind(queue, room - 1, is_folded.size)[at]
+    } else {
+      not behind(queue, room, is_folded.size)[at]
+    }
+  }
+}
+
 // What `is_safe` says of the integer lines of an overflow series with these counts.
 spec fn Baseline.allows(self, counts: [Int]) -> Bool {
   counts.size == @last.totals.size and every at in 0..counts.size {
@@ -119,6 +150,58 @@ proof fn pin_takes_a_place(
   thinned_is_ranked(front + [later[0]], later[1..], contenders)
   behind_it = rest.first_items(room - 1 - front.size)
   prove identical((front + [later[0]] + rest).first_items(room), front + [later[0]] + behind_it)
+}
+
+// Freeing the late pin at the head of `later` only changes its own mark, and the last place's.
+proof fn pin_pushes_one_out(
+  is_folded: [Bool],
+  front: [Applicant],
+  later: [Applicant],
+  contenders: [Contender],
+  room: Int,
+) {
+  spec size = contenders.size
+  spec rest = later.filter(each => not each.was_folded)
+  spec pushed_out = rest.get(room - front.size - 1)?.at
+
+  require is_ranked_queue(front + later, contenders), front.size < room
+  require later.size > 0, later[0].was_folded
+  require is_folded.size == size, is_ready_to_try(is_folded, front + rest, room)
+
+  claim if pushed_out is some(at) { at < size }
+  claim every at, mark in is_folded {
+    behind(front + rest, room - 1, size)[at] == (later[0].at == at or pushed_out == at or mark)
+      and behind(front + [later[0]] + rest, room, size)[at]
+        == (later[0].at != at and (pushed_out == at or mark))
+  }
+
+  thinned_is_ranked(front, later, contenders)
+  one_place_fewer(front + rest, room, contenders)
+  pin_takes_a_place(front, later, contenders, room)
+}
+
+// It would do to stop at this turn.
+proof fn partway_is_sound(
+  front: [Applicant],
+  rest: [Applicant],
+  queue: [Applicant],
+  turn: Int,
+  contenders: [Contender],
+  room: Int,
+) {
+  require is_ranked_queue(queue, contenders), is_partway(front, rest, queue, turn, contenders)
+  require every applicant in queue { not applicant.was_folded or applicant.at is not none }
+  require front.size + rest.size < queue.size
+  claim is_ranked_queue(front + rest, contenders) and drops_only_late_pins(front + rest, queue)
+  claim behind(front + rest, room + 1, contenders.size).has(true)
+
+  thinned_is_ranked(front, queue[turn..], contenders)
+  prove any pin in queue { is_dropped(pin, front) }
+  dropped = queue.find_where(pin => is_dropped(pin, front))
+  prove dropped is some(own)
+    and queue[own].at is some(at)
+    and at < contenders.size
+    and behind(front + rest, room + 1, contenders.size)[at]
 }
 
 proof fn one_mark_changes(kind: Kind, runs: [[Row]], before: [Bool], after: [Bool], at: Int) {
