@@ -1,5 +1,6 @@
-import metricspage { Component, Family, Kind, Problem, Sample, Value }
+import metricspage { Component, Family, Kind, Problem, Sample, Value, render }
 import ./helpers { component, count, counter, lines, refusal, text_of }
+import ./scraper { Scraper, counts, summary }
 
 expect text_of([]) == ""
 
@@ -49,6 +50,21 @@ test "a component can add one family twice, and one with no samples" {
   web.add(counter("misses"), [])
   web.add(counter("hits"), [count([], 10)])
   expect text_of([web]) == lines(["# TYPE hits counter", "hits 11", "# TYPE misses counter"])
+}
+
+test "a merged line falls when one of its components restarts or is left out" {
+  hits = counter("hits", ["path"])
+  var run = Scraper {}
+  has_memory = each(false, true)
+  for (web, worker, expected) in [
+    ("a=1000000", "a=5", "a=1000005"),
+    ("a=1000001", "a=0", "a=1000001"),
+    ("", "a=0", "a=0"),
+  ] {
+    components = [component("web", hits, counts(web)), component("worker", hits, counts(worker))]
+    expect summary(if has_memory { run.page(components) } else { render(components, 3) })
+      == expected
+  }
 }
 
 test "a total is exact beyond 64 bits" {

@@ -1,7 +1,7 @@
-// Pinned combinations, with and without a memory.
+// Pinned combinations, with and without a memory. late_pins.tests has those already folded.
 
 import metricspage { Component, Family, Page, Problem, SeriesLimit, render }
-import ./helpers { buckets, component, counter, histogram, lines, number }
+import ./helpers { buckets, component, counter, histogram, lines }
 import ./scraper { Scraper, counts, hits, pinned, summary }
 
 fn plain_scrape(samples: Str, family: Family) -> Text {
@@ -123,84 +123,4 @@ test "a pinned holder loses its place to an earlier pin" {
   var run = Scraper { limit: 2 }
   expect run.scrape("a=1 b=1 z=5", pinned("y z")) == "z=5 overflow=2 | folded a b"
   expect run.scrape("a=1 b=1 y=1 z=5", pinned("y z")) == "y=1 overflow=7 | folded a b z | lost z"
-}
-
-test "a late pin stays folded if the overflow series would fall, until the memory is emptied" {
-  var run = Scraper {}
-  expect run.scrape("a=1 b=1") == "a=1 b=1"
-  expect run.scrape("a=1 b=1 c=1 pay=500") == "a=1 b=1 overflow=501 | folded c pay"
-  expect run.scrape("a=1 b=1 c=1 pay=600", pinned("pay")) == "a=1 b=1 overflow=601 | folded c pay"
-  run = Scraper {}
-  expect run.scrape("a=1 b=1 c=1 pay=700", pinned("pay")) == "a=1 pay=700 overflow=2 | folded b c"
-}
-
-test "a late pin gets its line as soon as the overflow series wouldn't fall" {
-  var run = Scraper {}
-  expect run.scrape("a=9 b=8 c=2 d=1") == "a=9 b=8 overflow=3 | folded c d"
-  var outgrown = copy run
-  expect run.scrape("a=9 b=8 c=2 d=1", pinned("c")) == "a=9 c=2 overflow=9 | folded b d | lost b"
-
-  expect outgrown.scrape("a=9 b=8 c=20 d=1") == "a=9 b=8 overflow=21 | folded c d"
-  expect outgrown.scrape("a=9 b=8 c=20 d=12", pinned("c")) == "a=9 b=8 overflow=32 | folded c d"
-  expect outgrown.scrape("a=9 b=8 c=20 d=24", pinned("c"))
-    == "a=9 c=20 overflow=32 | folded b d | lost b"
-}
-
-test "a pin that stays folded doesn't hold up one that's new" {
-  var run = Scraper {}
-  expect run.scrape("a=9 b=8") == "a=9 b=8"
-  expect run.scrape("a=9 b=8 c=50 d=1") == "a=9 b=8 overflow=51 | folded c d"
-  expect run.scrape("a=9 b=8 c=50 d=1 z=1", pinned("c z"))
-    == "a=9 z=1 overflow=59 | folded b c d | lost b"
-}
-
-test "a higher limit doesn't let pins empty the overflow series" {
-  var run = Scraper { limit: 1 }
-  expect run.scrape("y=1 z=2", pinned("y z")) == "overflow=3 | folded y z"
-  run.limit = 9
-  expect run.scrape("y=1 z=2", pinned("y z")) == "overflow=3 | folded y z"
-}
-
-test "a late pin gets its line once what was folded shrinks or goes absent" {
-  var run = Scraper {}
-  expect run.scrape("a=1 b=1") == "a=1 b=1"
-  expect run.scrape("a=1 b=1 c=5 pay=500") == "a=1 b=1 overflow=505 | folded c pay"
-  (samples, expected) = each(
-    ("a=1 b=1 pay=500", "a=1 b=1 pay=500"),
-    ("a=1 b=1 c=0 pay=7", "a=1 pay=7 overflow=1 | folded b c | lost b"),
-  )
-
-  expect run.scrape(samples, pinned("pay")) == expected
-}
-
-test "a gauge's late pin gets its line at once" {
-  family = Family { ..hits, kind: :gauge(:sum) }
-  samples = [number(["a"], 1.0), number(["z"], 50.0)]
-  var run = Scraper { limit: 1 }
-  expect summary(run.page([component("web", family, samples)])) == "overflow=51 | folded a z"
-  run.limit = 2
-  expect summary(run.page([component("web", pinned("z", family), samples)]))
-    == "z=50 overflow=1 | folded a"
-}
-
-test "a histogram's late pin stays folded if any one bucket line would fall" {
-  wait = histogram("wait", [1.0], ["queue"])
-  (held, is_freed) = each(([0, 9], false), ([1, 0], false), ([2, 0], true), ([1, 1], true))
-  holder = buckets(["a"], held, 0.0)
-  samples = [holder, buckets(["b"], [0, 0], 0.0), buckets(["z"], [1, 1], 0.0)]
-  var run = Scraper { limit: 2 }
-  _ = run.page([component("web", wait, [holder])])
-  _ = run.page([component("web", wait, samples)])
-  page = run.page([component("web", pinned("z", wait), samples)])
-  expect page.folds.map(fold => fold.combinations.has(["z"])) == [not is_freed]
-}
-
-test "a late pin stays folded on a page that changes the bounds" {
-  var run = Scraper { limit: 1 }
-  narrow = [buckets(["a"], [1], 0.0), buckets(["z"], [5], 0.0)]
-  _ = run.page([component("web", histogram("wait", [], ["queue"]), narrow)])
-  run.limit = 2
-  wide = [buckets(["a"], [1, 0], 0.0), buckets(["z"], [5, 0], 0.0)]
-  page = run.page([component("web", pinned("z", histogram("wait", [1.0], ["queue"])), wide)])
-  expect page.text.ends_with(lines([`wait_count{series_overflow="true"} 6`]))
 }

@@ -1,6 +1,6 @@
 // Runs of pages, in which each takes the memory of the one before.
 
-import metricspage { Component, Family, Fold, Problem, render }
+import metricspage { Component, Family, Fold, Problem }
 import ./collector { collect, read_number }
 import ./helpers { buckets, component, count, counter, histogram, lines, number }
 import ./scraper { Scraper, counts, hits, summary }
@@ -65,20 +65,6 @@ test "a holder that lost its place while it was absent is folded, and isn't repo
   expect run.scrape("a=1000000 b=8 c=7") == "a=1000000 b=8 c=7"
   expect run.scrape("b=8 c=7 d=1") == "b=8 c=7 overflow=1 | folded d"
   expect run.scrape("a=1000000 b=8 c=7 d=1") == "b=8 c=7 overflow=1000001 | folded a d"
-}
-
-test "a merged line falls when one of its components restarts or is left out" {
-  var run = Scraper {}
-  has_memory = each(false, true)
-  for (web, worker, expected) in [
-    ("a=1000000", "a=5", "a=1000005"),
-    ("a=1000001", "a=0", "a=1000001"),
-    ("", "a=0", "a=0"),
-  ] {
-    components = [component("web", hits, counts(web)), component("worker", hits, counts(worker))]
-    expect summary(if has_memory { run.page(components) } else { render(components, 3) })
-      == expected
-  }
 }
 
 test "places outlast a refusal and a missing family, but not a renamed label" {
