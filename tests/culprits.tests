@@ -2,7 +2,7 @@
 
 import metricspage { Component, Conflict, Family, Metric, Problem, Reason, Sample }
 import random
-import ./helpers { buckets, count, histogram, text_of }
+import ./helpers { buckets, count, histogram, problem_in }
 
 type Few = Int where 0 <= it <= 3
 
@@ -72,9 +72,4 @@ test "a bad declaration's Problem has its component and family" (seed: Int) {
   for (family, reason) in cases {
     expect problem_in(planted(Metric { family, samples: [] }, seed)) == blame(family.name, reason)
   }
-}
-
-fn problem_in(components: [Component]) -> Problem? {
-  _ = text_of(components) catch problem { return problem }
-  none
 }

@@ -1,7 +1,7 @@
 // Runs of pages that leave out a pin, or a family's own limit.
 
 import metricspage { Component, Family, Memory, SeriesLimit }
-import ./helpers { component, counter }
+import ./helpers { Limit, Path, component, counter }
 import ./scraper { Scraper, counts, hits, numbers, pinned, summary }
 
 const four = "a=9 b=8 c=7 d=6"
@@ -116,8 +116,6 @@ test "the memory forgets a limit and a pin once their wait is over" {
   expect run.memory == Memory()
 }
 
-type Path = Int where 0 <= it <= 7
-type Limit = Int where 1 <= it <= 9
 type ShortWait = Int where 1 <= it <= 3
 
 data Gap { samples: List<(Path, u8)>, has_limit: Bool, has_pin: [Bool; 8] }

@@ -3,9 +3,7 @@
 import metricspage { Component, Family, Page, Sample }
 import ./collector { collect, read_number }
 import ./helpers { buckets, component, count, histogram, lines, number }
-import ./scraper { Scraper, hits, pinned, summary }
-
-const spent = Family { ..hits, kind: :float_counter }
+import ./scraper { Scraper, hits, pinned, spent, summary }
 
 test "a late pin stays folded if the overflow series would fall, until the memory is emptied" {
   var run = Scraper {}
@@ -138,7 +136,7 @@ test "after a bound is moved, a late pin is judged by the bucket lines in order"
 }
 
 test "a gauge that becomes a float counter is held to its last overflow line" {
-  level = Family { ..hits, kind: :gauge(:sum) }
+  level = Family { ..spent, kind: :gauge(:sum) }
   (last, expected) = each(
     (50.0, "overflow=51 | folded a z"),
     (-50.0, "z=50 overflow=1 | folded a"),
@@ -227,12 +225,14 @@ test "a float counter's late pins are judged by the lines as they're written" {
   expect run.scrape(samples, pinned("x y z", spent)) == expected
 }
 
-type Path = Int where 0 <= it <= 5
-type Limit = Int where 1 <= it <= 6
+// These are narrower than Path and Limit, so that most pages fold something that can then be
+// pinned.
+type OneOfSix = Int where 0 <= it <= 5
+type TightLimit = Int where 1 <= it <= 6
 type Small = Int where 0 <= it <= 9
 
 // Each path is absent, or has a count for each of two buckets.
-data PathCounts { paths: [(Small, Small)?; 6], limit: Limit }
+data PathCounts { paths: [(Small, Small)?; 6], limit: TightLimit }
 
 fn Scraper.page_of(edit self, drawn: PathCounts, family: Family, pins: [Text]) -> Page {
   var samples = List<Sample>()
@@ -262,7 +262,7 @@ fn folded_paths(page: Page) -> List<Text> {
 // The samples come, go, grow and shrink. An overflow series that's gone counts as zero.
 test "no overflow line falls because of late pins" (
   pages: [PathCounts; 3],
-  early_pins: List<Path>,
+  early_pins: List<OneOfSix>,
   is_pinned: [Bool; 6],
 ) {
   family = each(hits, spent, histogram("wait", [1.0], ["path"]))

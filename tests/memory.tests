@@ -1,9 +1,9 @@
 // What the memory keeps and forgets, and how it ranks odd sizes.
 
-import metricspage { Component, Family, Memory, Page, Problem, render }
+import metricspage { Component, Family, Memory, Page }
 import ./collector { collect }
-import ./helpers { buckets, component, count, counter, histogram, number }
-import ./scraper { Scraper, hits, summary }
+import ./helpers { buckets, component, count, counter, histogram, number, problem_in }
+import ./scraper { Scraper, hits, spent, summary }
 
 test "a family is known by its clean names, in whatever order they're declared" {
   var run = Scraper { limit: 2 }
@@ -62,7 +62,6 @@ test "one-off paths leave nothing behind, and the busy ones keep their lines" {
 }
 
 test "a float counter's newcomers go by their values, and the two zeros tie" {
-  spent = Family { ..hits, kind: :float_counter }
   var run = Scraper {}
   samples = [
     number(["a"], 0.5),
@@ -119,16 +118,11 @@ test "any input gives a sound page, or the Problem that `render` gives" (
   _ = run.scrape("a=9 b=8 c=2 d=1")
   for components in pages {
     page = run.page(components) catch problem {
-      expect plain_problem(components) == problem
+      expect problem_in(components, run.limit) == problem
       continue
     }
 
-    expect plain_problem(components) is none
+    expect problem_in(components, run.limit) is none
     expect collect(page.text) succeeds
   }
-}
-
-fn plain_problem(components: [Component]) -> Problem? {
-  _ = render(components, max_series: 3) catch problem { return problem }
-  none
 }

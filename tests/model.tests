@@ -3,13 +3,12 @@
 import metricspage { Component, Family, Fold, Problem, Sample, render }
 import random
 import ./collector { Line, collect }
-import ./helpers { buckets, component, count, counter, histogram, number }
+import ./helpers { Limit, buckets, component, count, counter, histogram, number }
 import ./scraper { Scraper }
 
 // With so few values, samples often share a series.
 type Digit = Int where 0 <= it <= 2
 type Count = Int where it >= 0
-type Limit = Int where 1 <= it <= 10
 
 data Event {
   host: Digit,

@@ -2,8 +2,8 @@
 
 import metricspage { Component, Family, Fold, Problem }
 import ./collector { collect, read_number }
-import ./helpers { buckets, component, count, counter, histogram, lines, number }
-import ./scraper { Scraper, counts, hits, summary }
+import ./helpers { Limit, Path, buckets, component, count, counter, histogram, lines, number }
+import ./scraper { Scraper, counts, hits, spent, summary }
 
 test "the overflow series takes the last place, once" {
   var run = Scraper {}
@@ -119,15 +119,11 @@ test "a histogram's newcomers go by their counts" {
     ])
 }
 
-type Path = Int where 0 <= it <= 7
-type Limit = Int where 1 <= it <= 9
-
 data Growth { added: List<(Path, u8, u8, F64)>, pins: List<Path>, limit: Limit, wait: u8 }
 
 // A collector takes a fall for a restart. A line is compared with the last page that had it.
 test "no counter or bucket line falls while the samples only grow" (steps: List<Growth>) {
   var run = Scraper {}, web = Component { name: "web" }, latest = Map<Text, F64>()
-  spent = Family { ..hits, name: "spent", kind: :float_counter }
   has_pins = each(false, true)
   for step in steps {
     web.add(hits, step.added.map(((path, low, _, _)) => count(["{path}"], low)))

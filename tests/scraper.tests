@@ -3,6 +3,7 @@ import ./collector { collect, read_number }
 import ./helpers { component, count, counter, number }
 
 pub const hits = counter("hits", ["path"])
+pub const spent = Family { ..hits, name: "spent", kind: :float_counter }
 
 // Takes the pins as "a b", or as "x,a y,b" for two labels.
 pub fn pinned(pins: Str, family: Family = hits) -> Family {
