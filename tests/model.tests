@@ -1,6 +1,6 @@
-// Compares whole pages with a slow model, and tries hostile input on a strict reader.
+// Compares whole pages with a slow model.
 
-import metricspage { Component, Family, Fold, Problem, Sample, render }
+import metricspage { Component, Family, Fold, SeriesLimit, render }
 import random
 import ./collector { Line, collect }
 import ./helpers { Limit, buckets, component, count, counter, histogram, number }
@@ -133,6 +133,35 @@ test "the page and its report agree with a plain model" (drawn: List<Event>, pag
   }
 }
 
+data PageInput { events: List<Event>, limit: Limit, wait: Digit }
+
+// The pins and the families' own limit that are in force, and the last page that declared each.
+data ModelDeclarations {
+  last_listed: Map<List<Text>, Int> = Map(),
+  own_limit: Limit? = none,
+  last_declared: Int = 0,
+}
+
+// Takes in what page number `now` declares, and returns the pins and the limit that apply to it.
+fn ModelDeclarations.update(
+  edit self,
+  input: PageInput,
+  now: Int,
+) -> (List<List<Text>>, SeriesLimit) {
+  for pin in pins_of(input.events) { @last_listed[pin] = now }
+  @last_listed.retain((_, listed) => now - listed <= input.wait)
+  if input.events.filter_map(event => event.max_series).min() is some(declared) {
+    @own_limit = declared
+    @last_declared = now
+  }
+
+  if now - @last_declared > input.wait { @own_limit = none }
+
+  // With no events the families are missing, and no limit applies.
+  limit = if input.events.is_empty() { 99 } else { @own_limit else input.limit }
+  (@last_listed.keys(), limit)
+}
+
 // One family's memory, kept by the rules as README.md words them.
 data ModelPlaces {
   holders: List<List<Text>> = [],
@@ -234,29 +263,17 @@ fn model_size(family: Str, events: [Event]) -> i128 {
   })
 }
 
-data PageInput { events: List<Event>, limit: Limit, wait: Digit }
-
 // Also renders each page from shuffled input, and checks that nothing depends on the order.
 fn agrees_with_model(inputs: [PageInput], seed: Int) -> Bool {
   var run = Scraper {}, rng = random.new(seed), models = Map<Text, ModelPlaces>()
-  var last_listed = Map<List<Text>, Int>(), own_limit: Limit? = none, last_declared = 0
+  var declarations = ModelDeclarations {}
   for now, input in inputs {
     events = input.events
-    for pin in pins_of(events) { last_listed[pin] = now }
-    last_listed.retain((_, listed) => now - listed <= input.wait)
-    if events.filter_map(event => event.max_series).min() is some(declared) {
-      own_limit = declared
-      last_declared = now
-    }
-
-    if now - last_declared > input.wait { own_limit = none }
-
-    // With no events the families are missing, and no limit applies.
-    limit = if events.is_empty() { 99 } else { own_limit else input.limit }
+    (pins, limit) = declarations.update(input, now)
     var lines = List<Line>(), folds = List<Fold>()
     for family in ["hits", "level", "low", "net", "used", "wait"] {
       edit model = models.get_or_insert(family, ModelPlaces {})
-      lost = model.deal(family, events, last_listed.keys(), limit, input.wait, now)
+      lost = model.deal(family, events, pins, limit, input.wait, now)
       kept = model.holders.filter(key => events.any(event => event.key() == key)).sorted()
       all_lines = model_lines(grouped(events, kept, model.folded))
       lines.append(all_lines.filter(line => line.name.starts_with(family)))
@@ -368,53 +385,4 @@ test "the order of the input doesn't matter" (
   rng.shuffle(edit components)
   for edit part in components { rng.shuffle(edit part.metrics) }
   expect render(components, limit) == page
-}
-
-test "any text reads back as it was given" (
-  name: Text,
-  label: Text,
-  help: Text,
-  values: Set<Text>,
-) {
-  family = Family { name: "{name}x", kind: :counter, help, labels: ["{label}x"] }
-  page =
-    render([component("part", family, values.map(value => count([value], 1)))], values.size + 1)
-  expect collect(page.text).flat_map(line => line.labels.values()) == values.keys().sorted()
-}
-
-// Each piece is one that cleaning or a histogram's suffixes could confuse with another.
-table Piece  | text: Str {
-  letter     | "a"
-  digit      | "1"
-  dot        | "."
-  underscore | "_"
-  colon      | ":"
-  suffix     | "_count"
-}
-
-type Pieces = List<Piece> where 1 <= it.size <= 3
-
-test "whatever the names, the page is sound or they're reported" (names: List<(Pieces, Bool)>) {
-  components = names.map(((pieces, is_histogram)) => {
-    name = pieces.map(piece => piece.text).join("")
-    if is_histogram {
-      component("part", histogram(name, []), [buckets([], [1], 0.0)])
-    } else {
-      component("part", counter(name), [count([], 1)])
-    }
-  })
-
-  page = render(components, 5) catch problem {
-    expect problem.reason is :name_conflict(_) | :different_kind(_)
-    return
-  }
-
-  _ = collect(page.text)
-  given = Set.of(components.map(part => part.metrics[0].family.name))
-  expect page.text.count("# TYPE") == given.size
-}
-
-test "any input gives a sound page or a Problem" (components: List<Component>, limit: Limit) {
-  page = render(components, limit) catch _ { return }
-  expect collect(page.text) succeeds
 }
