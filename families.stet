@@ -256,11 +256,7 @@ fn check_family_names(sources: [Source]) fails Problem {
     invariant repeats_no_need(needs)
 
     family = source.metric.family
-    for done, spelling in names.spellings(names.clean_family(family.name), family.kind) {
-      invariant every need in needs {
-        if need.given == family.name { taken_by(source)[..done].has(need.spelling) }
-      }
-
+    for spelling in names.spellings(names.clean_family(family.name), family.kind) {
       needs.push(Need { source, given: family.name, spelling })
     }
   }

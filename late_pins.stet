@@ -111,7 +111,6 @@ fn free_in_order(
     invariant done == turn and is_partway(front, rest, queue, turn, contenders)
     invariant front.size <= room
     invariant may_free == queue.size - front.size - rest.size - 1 and may_free >= 0
-    invariant identical(trial.kind, kind) and identical(trial.runs, runs)
     invariant is_ready_to_try(trial.is_folded, front + rest, room)
     invariant baseline.allows(overflow_of(kind, runs, behind(front + rest, room, runs.size)))
 

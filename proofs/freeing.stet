@@ -112,18 +112,6 @@ proof fn thinned_is_ranked(front: [Applicant], later: [Applicant], contenders: [
   claim is_ranked_queue(front + later.filter(each => not each.was_folded), contenders)
 }
 
-// Whoever has the last place is all that changes.
-proof fn one_place_fewer(queue: [Applicant], room: Int, contenders: [Contender]) {
-  spec size = contenders.size
-
-  require is_ranked_queue(queue, contenders)
-
-  claim every at in 0..size {
-    behind(queue, room - 1, size)[at]
-      == (behind(queue, room, size)[at] or (0 < room <= queue.size and queue[room - 1].at == at))
-  }
-}
-
 // The late pin at the head of `later` takes a place, and the others share one fewer.
 proof fn pin_takes_a_place(
   front: [Applicant],
@@ -175,8 +163,6 @@ proof fn pin_pushes_one_out(
         == (later[0].at != at and (pushed_out == at or mark))
   }
 
-  thinned_is_ranked(front, later, contenders)
-  one_place_fewer(front + rest, room, contenders)
   pin_takes_a_place(front, later, contenders, room)
 }
 

@@ -9,7 +9,7 @@ import ../rules/input
 import ../rules/layout { Layout, Section, total_in }
 import ../rules/merging { Reading, readings_in }
 import ../series { Limited }
-import ../totals { Row, Total, count_columns }
+import ../totals { Row, count_columns }
 
 pub proof fn pages_have_no_fall(
   first: Rendering,

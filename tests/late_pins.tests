@@ -1,6 +1,6 @@
 // Pins for combinations that are already folded.
 
-import metricspage { Component, Family, Page, Sample }
+import metricspage { Family, Page, Sample }
 import ./collector { collect, read_number }
 import ./helpers { buckets, component, count, histogram, lines, number }
 import ./scraper { Scraper, hits, pinned, spent, summary }
